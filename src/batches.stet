@@ -1,0 +1,31 @@
+// Updates, and sets of them that travel together.
+import ./lifts { Lift, State }
+
+pub data Update {
+  state: State,
+  // The number of the feed's line that gave this state. A higher one is newer.
+  line: Int,
+  // When the oldest change that this update stands for arrived.
+  since: MonotonicTime,
+}
+
+// At most one update for each lift.
+pub type Batch = Map<Lift, Update>
+
+// What a sign has acknowledged.
+pub type Display = Map<Lift, State>
+
+// A sign that never got the older update has been waiting since that one arrived.
+pub fn Update.replacing(self, older: Update?) -> Update {
+  Update { ..self, since: older?.since else @since }
+}
+
+pub fn closes(batch: Batch, lift: Lift) -> Bool { batch.get(lift)?.state is some(:closed) }
+
+pub fn has_closure(batch: Batch) -> Bool { batch.any((_, update) => update.state is :closed) }
+
+pub fn overlaps(a: Batch, b: Batch) -> Bool { a.any((lift, _) => b.has(lift)) }
+
+pub fn merge(edit older: Batch, newer: Batch) {
+  for lift, update in newer { older[lift] = update.replacing(older.get(lift)) }
+}

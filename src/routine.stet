@@ -1,0 +1,86 @@
+// A sign's routine updates: those that don't travel with a closure. There's at most one for each
+// lift, in a group with the others that it has to be sent with.
+import ./batches { Batch, Display, Update }
+import ./lifts { Lift, State }
+
+// The lifts are in the order in which they began to wait.
+pub type Routine { waiting: Map<Lift, Waiting> = Map(), last_group: Group = 0 }
+
+pub type Group = Int
+data Waiting { update: Update, group: Group }
+
+// The kinds of difference between a sign and the truth, the most important first.
+type Difference = stopped | started | waiting_time
+
+table difference(shown: State?, state: State) -> Difference {
+  _              | :hold or :closed => :stopped
+  some(:open(_)) | _                => :waiting_time
+  _              | _                => :started
+}
+
+pub fn Routine.new() -> Routine { Routine {} }
+
+pub fn Routine.is_empty(self) -> Bool { @waiting.is_empty() }
+
+pub fn Routine.updates(self) -> Batch {
+  Map.of_pairs(@waiting.map((lift, waiting) => (copy lift, waiting.update)))
+}
+
+// Adds updates that belong together, in place of any older ones for their lifts. Whatever belonged
+// with those now belongs with these. Returns the group that they're all in.
+pub fn Routine.add(edit self, batch: Batch) -> Group {
+  group = @join_groups_of(batch)
+  for lift, update in batch {
+    @waiting[lift] = Waiting { update: update.replacing(@waiting.get(lift)?.update), group }
+  }
+
+  group
+}
+
+fn Routine.join_groups_of(edit self, batch: Batch) -> Group {
+  groups = batch.filter_map((lift, _) => @waiting.get(lift)?.group)
+  joined = groups.first() else {
+    @last_group += 1
+    return @last_group
+  }
+
+  if groups.any(group => group != joined) {
+    absorbed = Set.of(groups)
+    for _, edit waiting in @waiting {
+      if absorbed.has(waiting.group) { waiting.group = joined }
+    }
+  }
+
+  joined
+}
+
+pub fn Routine.members(self, group: Group) -> Batch {
+  var batch = Map<Lift, Update>()
+  for lift, waiting in @waiting {
+    if waiting.group == group { batch[lift] = waiting.update }
+  }
+
+  batch
+}
+
+pub fn Routine.remove(edit self, group: Group) {
+  @waiting.retain((_, waiting) => waiting.group != group)
+}
+
+// Removes and returns the group with the most important difference from the display. Of equals,
+// the one that has waited longest goes first, so that a busy lift can't crowd out a quiet one.
+pub fn Routine.take_next(edit self, display: Display) -> Batch? {
+  differences = @waiting.filter_map((lift, waiting) => {
+    (shown, state) = (display.get(lift), waiting.update.state)
+    if shown == state { none } else { (difference(shown, state), waiting.group) }
+  })
+
+  // The other groups' changes have canceled out.
+  needed = Set.of(differences.map(((_, group)) => group))
+  @waiting.retain((_, waiting) => needed.has(waiting.group))
+
+  (_, group) = try differences.min_by(((kind, _)) => Int(kind))
+  batch = @members(group)
+  @remove(group)
+  batch
+}

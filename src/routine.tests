@@ -1,0 +1,41 @@
+import ./helpers
+
+fn routine_of(lines: [Str]) -> Routine {
+  var routine = Routine.new()
+  for index, line in lines { _ = routine.add(helpers.batch(line, index + 1)) }
+  routine
+}
+
+// The messages for a sign that shows `shown`, and was busy while these lines arrived.
+fn messages(shown: Str, lines: [Str]) -> List<Text> {
+  var routine = routine_of(lines), sent = List<Text>()
+  while routine.take_next(helpers.display(shown)) is some(batch) { sent.push(helpers.words(batch)) }
+  expect routine.is_empty()
+  sent
+}
+
+test "an overtaken update is replaced, and keeps its turn and its age" {
+  lines: [Str] = ["a open 1", "b open 2", "a open 3"]
+  expect messages("a open; b open", lines) == ["a open 3", "b open 2"]
+  expect routine_of(lines).updates()["a"]
+    == Update { state: :open(3), line: 3, since: helpers.at(1) }
+}
+
+test "a hold goes before an opening, and that before a waiting time" {
+  expect messages("a open; b closed; c open", ["a open 5", "b open", "c hold"])
+    == ["c hold", "b open", "a open 5"]
+}
+
+test "changes that cancel out aren't sent" {
+  expect messages("a open 5", ["a hold", "a open 5"]).is_empty()
+}
+
+test "changes that belong together stay together when one is overtaken" {
+  expect messages("", ["a open; b open", "c open; d open", "e open", "b open 2; c open 3"])
+    == ["a open; b open 2; c open 3; d open", "e open"]
+}
+
+test "a group is as important as its most important member" {
+  expect messages("a open; b open; c open", ["a open 1", "b open 2; c hold"])
+    == ["b open 2; c hold", "a open 1"]
+}
