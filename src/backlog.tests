@@ -1,0 +1,52 @@
+import ./helpers
+
+// The messages for a blank sign that was busy while these lines arrived.
+fn messages(lines: [Str]) -> List<Text> {
+  var backlog = Backlog.new(), sent = List<Text>()
+  for index, line in lines { backlog.add(helpers.batch(line, index + 1)) }
+  while backlog.take_next(Map()) is some(batch) { sent.push(helpers.words(batch)) }
+  expect backlog.is_empty()
+  sent
+}
+
+test "closures go first, and all at once" {
+  expect messages(["a open 5", "b hold", "c closed", "d closed; e open 20"])
+    == ["c closed; d closed; e open 20", "b hold", "a open 5"]
+}
+
+test "a closure replaces an older waiting time" {
+  expect messages(["a open 5", "a closed"]) == ["a closed"]
+}
+
+test "a closure is sent even if the lift has reopened" {
+  expect messages(["a closed", "a hold", "a open 1", "a open 2"]) == ["a closed", "a open 2"]
+}
+
+test "two unsent closures of a lift go as one" {
+  expect messages(["a closed", "a open", "a closed"]) == ["a closed"]
+  expect messages(["a closed", "a open", "a closed", "a open"]) == ["a closed", "a open"]
+}
+
+test "what travels with a closure is kept fresh" {
+  expect messages(["a closed; b open 1", "b open 2"]) == ["a closed; b open 2"]
+}
+
+test "a closure brings along what belonged with the update that it replaces" {
+  expect messages(["a open; b open", "a closed"]) == ["a closed; b open"]
+}
+
+test "what belongs with a reopening waits for it" {
+  expect messages(["a closed; b open 1", "a open; b open 2"])
+    == ["a closed; b open 1", "a open; b open 2"]
+}
+
+test "a closure that belongs with a reopening goes second, and others don't wait for it" {
+  expect messages(["d open 5", "a closed", "a open; b closed", "c closed"])
+    == ["a closed; c closed", "a open; b closed", "d open 5"]
+}
+
+test "two lifts that keep swapping don't pile up messages" {
+  lines =
+    List.filled_by(1000, n => if n % 2 == 0 { "a closed; b open" } else { "a open; b closed" })
+  expect messages(lines) == ["a closed; b open", "a open; b closed", "a open; b closed"]
+}
