@@ -1,0 +1,69 @@
+import ./helpers { at, batch }
+
+// A sign whose driver has acknowledged this picture.
+fn showing(picture: Batch) -> Sign {
+  var sign = Sign.new(at(0))
+  sign.driver_started(picture)
+  _ = sign.deliver_all()
+  sign
+}
+
+fn Sign.deliver_all(edit self) -> List<Text> {
+  var sent = List<Text>()
+  while @send() is some(message) {
+    sent.push(helpers.words(message))
+    @acknowledge()
+  }
+
+  sent
+}
+
+test "a sign gets one message at a time, and shows only what it has acknowledged" {
+  var sign = showing(batch("a open", 1))
+  sign.hear(batch("a open 2", 2))
+  expect sign.send() == batch("a open 2", 2)
+  sign.hear(batch("a open 3", 3))
+  expect sign.send() is none and sign.display == helpers.display("a open")
+  expect sign.behind_since() == at(2)
+
+  sign.acknowledge()
+  expect sign.display == helpers.display("a open 2") and sign.behind_since() == at(3)
+  expect sign.deliver_all() == ["a open 3"] and sign.behind_since() is none
+}
+
+test "a sign that looks right is behind while it's owed a closure" {
+  var sign = showing(batch("a open", 1))
+  sign.hear(batch("a closed", 2))
+  sign.hear(batch("a open", 3))
+  expect sign.wrong_lifts(batch("a open", 3)).is_empty()
+  expect sign.condition(batch("a open", 3)) == :behind and sign.owed_closures().keys() == ["a"]
+  expect sign.deliver_all() == ["a closed", "a open"]
+}
+
+test "a restarted driver is loading until it has acknowledged the whole picture" {
+  picture = batch("a open 5; b closed; c hold", 1)
+  var sign = showing(picture)
+  expect sign.condition(picture) == :up_to_date
+
+  sign.driver_stopped(at(10))
+  expect sign.condition(picture) == :down and sign.wrong_lifts(picture) == picture
+  expect sign.send() is none
+
+  sign.driver_started(picture)
+  expect helpers.words(sign.send() else Map()) == "a open 5; b closed; c hold"
+  expect sign.condition(picture) == :loading and sign.behind_since() == at(10)
+  sign.acknowledge()
+  expect sign.condition(picture) == :up_to_date
+}
+
+test "a closure outlasts a driver that never acknowledged it, and what came with it doesn't" {
+  var sign = showing(batch("a open; b hold", 1))
+  sign.hear(batch("a closed; b open", 2))
+  _ = sign.send()
+  sign.driver_stopped(at(3))
+  sign.hear(batch("a open 4; b closed", 4))
+  expect sign.behind_since() == at(2)
+
+  sign.driver_started(batch("a open 4; b closed", 4))
+  expect sign.deliver_all() == ["a closed; b closed", "a open 4; b closed"]
+}
