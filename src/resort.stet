@@ -1,0 +1,60 @@
+// The current state of every lift, and the signs that follow it.
+import ./batches { Batch, Update }
+import ./lifts { Lift, Report }
+import ./signs { Sign }
+
+pub type Resort {
+  // The latest update of each lift.
+  pub readonly picture: Batch = Map(),
+  pub readonly signs: List<Sign>,
+  pub readonly feed: FeedProgress = FeedProgress {},
+}
+
+pub data FeedProgress {
+  lines: Int = 0,
+  rejected_lines: Int = 0,
+  last_line_at: MonotonicTime? = none,
+  has_ended: Bool = false,
+}
+
+// A sign's position in the list.
+pub type SignId = Size
+
+pub fn Resort.new(sign_count: Size, now: MonotonicTime) -> Resort {
+  Resort { signs: List.filled(sign_count, Sign.new(now)) }
+}
+
+// Takes in the reports of the feed's next line.
+pub fn Resort.hear(edit self, reports: Map<Lift, Report>, now: MonotonicTime) {
+  @feed.lines += 1
+  @feed.last_line_at = now
+  var changes = Map<Lift, Update>()
+  for lift, report in reports {
+    state = lifts.change(@picture.get(lift)?.state, report) else continue
+    changes[lift] = Update { state, line: @feed.lines, since: now }
+  }
+
+  if changes.is_empty() { return }
+  for lift, update in changes { @picture[lift] = update }
+  for edit sign in @signs { sign.hear(changes) }
+}
+
+// Counts a line that couldn't be read, and returns its number.
+pub fn Resort.reject_line(edit self, now: MonotonicTime) -> Int {
+  @feed.lines += 1
+  @feed.rejected_lines += 1
+  @feed.last_line_at = now
+  @feed.lines
+}
+
+pub fn Resort.end_feed(edit self) { @feed.has_ended = true }
+
+pub fn Resort.send(edit self, sign: SignId) -> Batch? { @signs[sign].send() }
+
+pub fn Resort.acknowledge(edit self, sign: SignId) { @signs[sign].acknowledge() }
+
+pub fn Resort.driver_started(edit self, sign: SignId) { @signs[sign].driver_started(@picture) }
+
+pub fn Resort.driver_stopped(edit self, sign: SignId, now: MonotonicTime) {
+  @signs[sign].driver_stopped(now)
+}

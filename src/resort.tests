@@ -1,0 +1,192 @@
+// Plays feeds and drivers against a Resort. An observer keeps the feed's whole history, and judges
+// each message by the rules in NOTES.md.
+import random
+import ./helpers { at }
+import ./lifts { State }
+
+// With few lifts and states, lines often overlap and changes often cancel out.
+type Name = a | b | c | d
+
+table Said | report: Report {
+  open     | :state(:open(none))
+  short    | :state(:open(1))
+  long     | :wait(2)
+  hold     | :state(:hold)
+  closed   | :state(:closed)
+}
+
+type Which = Int where 0 <= it <= 1
+type Step = line(List<(Name, Said)>) | send(Which) | acknowledge(Which) | stop(Which) | start(Which)
+
+// What the observer knows about one sign.
+data Watched {
+  is_running: Bool = false,
+  is_first_message: Bool = false,
+  in_flight: Batch? = none,
+  display: Map<Lift, State> = Map(),
+  newest_sent: Map<Lift, Int> = Map(),
+  // The lifts that have closed since the sign was last sent "closed" for them.
+  untold: Set<Lift> = Set(),
+}
+
+data Observer {
+  resort: Resort = Resort.new(2, at(0)),
+  // The state of every lift after each line, beginning with line 0.
+  history: List<Map<Lift, State>> = [Map()],
+  signs: List<Watched> = [Watched {}, Watched {}],
+}
+
+fn Observer.truth(self) -> Map<Lift, State> { @history[@history.size - 1] }
+
+fn Observer.line(edit self, said: [(Name, Said)]) {
+  reports = Map.of(said, ((name, what)) => (copy name.name, what.report))
+  var next = @truth()
+  for lift, report in reports {
+    was = copy next.get(lift)
+    match (report, was) {
+      (:wait(minutes), some(:open(_))) => next[lift] = :open(minutes)
+      (:wait(_), _) | (:state(:open(none)), some(:open(_))) => {}
+      (:state(state), _) => next[lift] = state
+    }
+
+    if report is :state(:closed) and was != State.closed {
+      for edit sign in @signs { sign.untold.add(lift) }
+    }
+  }
+
+  @resort.hear(reports, at(@history.size))
+  @history.push(next)
+}
+
+fn Observer.send(edit self, which: Which) {
+  is_ready = @signs[which].is_running and @signs[which].in_flight is none
+  message = @resort.send(which) else {
+    // Rules 1 and 6: a driver is left idle only when there's nothing to tell it.
+    if is_ready {
+      expect @signs[which].untold.is_empty() and @signs[which].display == @truth()
+    }
+
+    return
+  }
+
+  expect is_ready and not message.is_empty()
+  @judge(@signs[which], message)
+  edit sign = @signs[which]
+  for lift, update in message {
+    sign.newest_sent[lift] = update.line
+    if update.state is :closed { sign.untold.swap_remove(lift) }
+  }
+
+  sign.in_flight = message
+  sign.is_first_message = false
+}
+
+fn Observer.judge(self, sign: Watched, message: Batch) {
+  closures = message.count((_, update) => update.state is :closed)
+  expect sign.untold.is_empty() or closures > 0  // Rule 2
+
+  var after = sign.display
+  for lift, update in message {
+    expect @history[update.line].get(lift) == update.state
+    expect update.line >= (sign.newest_sent.get(lift) else 0)  // Rule 3
+
+    // Only a closure's message may hold something that has been overtaken.
+    expect closures > 0 or @truth().get(lift) == update.state
+    after[lift] = update.state
+  }
+
+  // Rule 4, and its one exception: if the message has caught up with a line for one lift that the
+  // line changed, the sign then shows the others as they were at that line or later.
+  if sign.is_first_message and closures == message.size { return }
+  for line in 1..@history.size {
+    changed = @history[line].filter((lift, state) => @history[line - 1].get(lift) != state).keys()
+    if changed.any(lift => (message.get(lift)?.line else 0) >= line) {
+      expect changed.all(lift => @history[line..].any(past => past.get(lift) == after.get(lift)))
+    }
+  }
+}
+
+fn Observer.acknowledge(edit self, which: Which) {
+  @resort.acknowledge(which)
+  edit sign = @signs[which]
+  message = sign.in_flight.take() else return
+  for lift, update in message { sign.display[lift] = update.state }
+}
+
+fn Observer.stop(edit self, which: Which) {
+  @resort.driver_stopped(which, at(@history.size))
+  edit sign = @signs[which]
+  for lift, update in sign.in_flight.take() else Map() {
+    if update.state is :closed { sign.untold.add(lift) }
+  }
+
+  sign.display.clear()
+  sign.is_running = false
+}
+
+fn Observer.start(edit self, which: Which) {
+  @resort.driver_started(which)
+  edit sign = @signs[which]
+  if not sign.is_running { sign.is_first_message = true }
+  sign.is_running = true
+}
+
+fn Observer.play(edit self, step: Step) {
+  match step {
+    :line(said) => @line(said)
+    :send(which) => @send(which)
+    :acknowledge(which) => @acknowledge(which)
+    :stop(which) => @stop(which)
+    :start(which) => @start(which)
+  }
+
+  for which, watched in @signs {
+    sign = @resort.signs[which]
+    expect sign.display == watched.display
+    wrong = @truth().filter((lift, state) => watched.display.get(lift) != state)
+    expect sign.wrong_lifts(@resort.picture).keys().sorted() == wrong.keys().sorted()
+
+    is_up_to_date = sign.condition(@resort.picture) is :up_to_date
+    expect is_up_to_date == (sign.behind_since() is none)
+    if is_up_to_date {
+      expect watched.is_running and wrong.is_empty() and watched.untold.is_empty()  // Rule 5
+    }
+  }
+}
+
+// However long the feed was, each sign catches up in a few messages for each lift.
+fn Observer.finish(edit self) {
+  for which in 0..2 {
+    @play(:start(which))
+    for _ in 0..2 * Name.all.size + 3 {
+      @play(:acknowledge(which))
+      @play(:send(which))
+    }
+
+    expect @resort.signs[which].condition(@resort.picture) == :up_to_date
+  }
+}
+
+test "any steps keep the rules" (steps: List<Step>) {
+  var observer = Observer {}
+  for step in steps { observer.play(step) }
+  observer.finish()
+}
+
+// Sign 0 is quick and sign 1 is slow, so that closures and groups pile up for it.
+test "a long run with a busy feed keeps the rules" (seed: u32) {
+  var observer = Observer {}, rng = random.new(seed)
+  for _ in 0..150 {
+    which: Which = if rng.below(4) == 0 { 1 } else { 0 }
+    said = List.filled_by(1 + rng.below(2), _ => (Name.all[rng.below(4)], Said.all[rng.below(5)]))
+    observer.play(match rng.below(30) {
+      0 => :stop(which)
+      1..=3 => :start(which)
+      4..=8 => :send(which)
+      9..=13 => :acknowledge(which)
+      else => :line(said)
+    })
+  }
+
+  observer.finish()
+}
