@@ -1,0 +1,26 @@
+// The operator's list of signs.
+import json { Json }
+import settings
+import time
+import ./feed
+
+pub data Config is Json { signs: List<SignConfig> }
+  where not signs.is_empty(), "there has to be at least one sign",
+    has_distinct_names(signs), "two signs have the same name"
+
+pub data SignConfig {
+  name: SignName,
+  // A shell line that runs the sign's driver.
+  command: CommandLine,
+  // How long the driver may take to start, or to acknowledge one message.
+  timeout_seconds: time.Seconds = 30s,
+} where timeout_seconds > 0s, "timeout_seconds has to be above 0"
+
+type SignName = Text where feed.is_name(it), "has to be one word"
+type CommandLine = Text where not it.is_blank(), "can't be blank"
+
+fn has_distinct_names(signs: [SignConfig]) -> Bool {
+  Set.of(signs.map(sign => sign.name)).size == signs.size
+}
+
+pub fn load(file: Path) -> Config { settings.json_file<Config>(file) }
