@@ -58,3 +58,7 @@ pub fn Resort.driver_started(edit self, sign: SignId) { @signs[sign].driver_star
 pub fn Resort.driver_stopped(edit self, sign: SignId, now: MonotonicTime) {
   @signs[sign].driver_stopped(now)
 }
+
+pub fn Resort.has_backlog(self, sign: SignId) -> Bool { @signs[sign].has_backlog() }
+
+pub fn Resort.progress(self) -> FeedProgress { @feed }

@@ -1,0 +1,43 @@
+// The task that reads the feed. It never waits for a sign.
+import io
+import streams
+import system
+import tasks
+import ./feed
+import ./live { Live }
+
+// Reads standard input until it ends or the task is canceled. Returns true if it was all
+// understood.
+pub fn read_feed() -> Bool {
+  var is_whole = true
+  read_lines() catch e {
+    if tasks.is_canceled() { return false }
+    Log.line("feed: can't be read: {e}")
+    is_whole = false
+  }
+
+  Live.end_feed()
+  live.feed_moved.wake_all()
+  is_whole and Live.progress().rejected_lines == 0
+}
+
+fn read_lines() {
+  var lines = streams.LineReader.new(system.no_limit)
+  while lines.next(next_chunk) {
+    now = Clock.monotonic()
+    reports = feed.parse_line(lines.line_with_ending()) catch problem {
+      number = Live.reject_line(now)
+      Log.line("feed: line {number} was ignored: {problem.message}")
+      continue
+    }
+
+    Live.hear(reports, now)
+  }
+}
+
+// The signs get a turn before each read, even if the feed never pauses.
+fn next_chunk() -> List<u8>? {
+  live.feed_moved.wake_all()
+  _ = tasks.sleep(0s)
+  io.read_stdin_chunk()
+}

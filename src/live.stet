@@ -1,0 +1,23 @@
+// The state that the program's tasks share.
+import tasks
+import ./resort { Resort, SignId }
+
+pub shared port Live = Resort {
+  hear,
+  reject_line,
+  end_feed,
+  send,
+  acknowledge,
+  driver_started,
+  driver_stopped,
+  has_backlog,
+  progress,
+}
+
+// Woken when the feed has said something, or has ended.
+pub const feed_moved = tasks.Notify.new()
+
+// Returns when a sign may have something to do, or the task is canceled.
+pub fn wait_for_news(sign: SignId) {
+  _ = feed_moved.wait_until(forever, () => Live.has_backlog(sign) or Live.progress().has_ended)
+}
