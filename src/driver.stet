@@ -27,7 +27,7 @@ pub type Driver {
 }
 
 // After any of these the driver has to be stopped, since nobody knows what its sign shows.
-pub type Failure = not_started(LogLine) | quit | too_slow(Duration) | wrong_answer(Text)
+pub type Failure = not_started(LogLine) | quit | too_slow(Duration) | wrong_answer(Text) | canceled
 
 pub Failure is Shown {
   fn text(self) -> LogLine {
@@ -36,6 +36,7 @@ pub Failure is Shown {
       :quit => "the driver quit"
       :too_slow(timeout) => "the driver didn't answer within {timeout}"
       :wrong_answer(answer) => "the driver unexpectedly said {answer}"
+      :canceled => "the driver was told to stop"
     }
   }
 }
@@ -100,6 +101,7 @@ pub fn Driver.watch(edit self) -> Failure? {
 }
 
 fn Driver.failure_of(self, e: error.Error) -> Failure {
+  if tasks.is_canceled() { return :canceled }
   match e.cause {
     :timed_out => :too_slow(@timeout)
     :long_line(..) => :wrong_answer("a line of over {max_answer_bytes} bytes")
@@ -111,7 +113,8 @@ fn Driver.failure_of(self, e: error.Error) -> Failure {
 pub fn Driver.stop(take self) -> exec.StopResult { exec.stop(@child, :term, grace) }
 
 // Closes the driver's input, and lets it exit by itself before stopping it.
-pub fn Driver.dismiss(take self) {
+pub fn Driver.dismiss(take self) -> exec.StopResult {
   Net.close(@input)
-  if tasks.limit_waits(grace, () => exec.wait_for_end(@child)) is :timed_out { _ = @stop() }
+  ending = tasks.limit_waits(grace, () => exec.wait_for_end(@child))
+  if ending is :timed_out { @stop() } else { ending }
 }

@@ -24,7 +24,7 @@ test "messages are numbered, and begin with their closures" {
 
   driver.deliver(batch("b open 5; a hold; c closed", 1))
   driver.deliver(batch("a open", 2))
-  driver.dismiss()
+  expect driver.dismiss() is :exited(0)
   expect Exec.calls == [["sh", "-c", "./paint"]] and Exec.signals.is_empty()
   expect Exec.stdin_of(0) == "1 c closed; b open 5; a hold\n2 a open\n"
 }

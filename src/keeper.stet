@@ -1,46 +1,70 @@
-// The task that looks after one sign.
+// The task that looks after one sign, and replaces its driver whenever that fails.
+import backoff { Backoff }
 import tasks
 import ./config { SignConfig }
-import ./driver { Driver }
+import ./driver { Driver, Failure }
 import ./live { Live }
 import ./resort { SignId }
 
-// Keeps the sign up to date. Returns true once the feed has ended and the sign has caught up.
-pub fn keep_sign(id: SignId, sign: SignConfig) -> Bool {
-  run_driver(id, sign) catch failure {
-    Log.line("sign {sign.name}: {failure}")
-    return false
-  }
+// Once the feed has ended, a dead sign mustn't keep the program from exiting, since whatever runs
+// it can't start a new feed until it does.
+const max_failures_after_feed = 3
 
-  true
+// Keeps the sign up to date. Returns true once the feed has ended and the sign has caught up, or
+// false if it was given up on or the task was canceled.
+pub fn keep_sign(id: SignId, sign: SignConfig) -> Bool {
+  var retries = Backoff.new(max_attempts: Int.max_value(), first_delay: 500ms, max_delay: 10s)
+  var failures_after_feed = 0
+  loop {
+    trouble = run_driver(id, sign, edit retries) else return true
+    if tasks.is_canceled() { return false }
+    Log.line("sign {sign.name}: {trouble}")
+
+    if Live.progress().has_ended { failures_after_feed += 1 }
+    if failures_after_feed == max_failures_after_feed {
+      Log.line(
+        "sign {sign.name}: giving up, as the feed has ended. It may be showing the wrong state"
+      )
+      return false
+    }
+
+    if not retries.wait() { return false }
+  }
 }
 
-fn run_driver(id: SignId, sign: SignConfig) {
-  var running = Driver.start(sign)
-  serve(id, edit running) catch failure {
+// Runs one driver until it has ended. Returns what went wrong, if anything did.
+fn run_driver(id: SignId, sign: SignConfig, edit retries: Backoff) -> LogLine? {
+  var running = Driver.start(sign) catch failure { return "{failure}" }
+  serve(id, edit running, edit retries) catch failure {
     Live.driver_stopped(id, Clock.monotonic())
-    _ = running.stop()
-    fail failure
+    ending = if failure is :quit { running.dismiss() } else { running.stop() }
+    return match (failure, ending) {
+      (:quit, :exited(code)) => "{failure} with exit code {code}"
+      (:quit, :killed(signal)) => "{failure} on signal {signal}"
+      else => "{failure}"
+    }
   }
 
-  running.dismiss()
+  _ = running.dismiss()
+  none
 }
 
 // Each message is chosen at the moment that the driver is ready for it, so none grows stale in a
 // pipe.
-fn serve(id: SignId, edit running: Driver) {
+fn serve(id: SignId, edit running: Driver, edit retries: Backoff) {
   running.wait_until_ready()
   Live.driver_started(id)
   loop {
     if Live.send(id) is some(message) {
       running.deliver(message)
       Live.acknowledge(id)
+      retries.reset()
     } else if Live.progress().has_ended {
       return
     } else {
       trouble = tasks.cancel_when(() => running.watch(), () => live.wait_for_news(id))
       if trouble is some(failure) { fail failure }
-      if tasks.is_canceled() { fail NoAnswer {} }
+      if tasks.is_canceled() { fail Failure.canceled }
     }
   }
 }

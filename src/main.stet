@@ -1,8 +1,10 @@
 // slowsigns run CONFIG
 import cli
 import io
+import sockets
 import tasks
 import ./config { Config }
+import ./driver
 import ./intake
 import ./keeper
 import ./live { Live }
@@ -28,9 +30,14 @@ fn relay(config: Config) -> Bool {
 
 fn run(config_file: Path) -> u8 {
   loaded = config.load(config_file) catch e { return io.report(2, "slowsigns: {e}") }
-  with Live = Resort.new(loaded.signs.size, Clock.monotonic()) {
-    if relay(loaded) { 0 } else { 1 }
-  }
+
+  // A signal cancels the work, which then needs long enough to stop its drivers.
+  (is_complete, received) = sockets.until_signal([:int, :term, :hup], driver.grace * 2, () => {
+    with Live = Resort.new(loaded.signs.size, Clock.monotonic()) { relay(loaded) }
+  })
+
+  if received is some(signal) { Signals.exit_with_signal(signal) }
+  if is_complete { 0 } else { 1 }
 }
 
 fn main() -> u8 {

@@ -14,14 +14,26 @@ shared port Received = Journal { record, of }
 
 with Received = Journal {}
 
-// The command is the sign's name, and then how many milliseconds each message takes.
+// The command is the sign's name, and then how many milliseconds each message takes. After that may
+// come a fault, which the sign's first driver has at its second message, or "broken".
 fn fake_driver(_program: Str) -> u8 {
   words = Env.args()[1].words().map(word => copy word)
   delay = Duration.from_ms(words[1].to_int() else panic("a delay is a number"))
+  fault = words.get(2) else ""
+  if fault == "broken" { return 127 }
   io.write_stdout("ready\n") catch _ { return 1 }
   io.each_stdin_line(line => {
     Received.record(words[0], line.utf8_lossy())
     _ = tasks.sleep(delay)
+    if Received.of(words[0]).size == 2 {
+      match fault {
+        "crashes" => fail NoAnswer {}
+        "hangs" => _ = tasks.sleep(24h)
+        "babbles" => io.write_stdout("oops\n")
+        else => {}
+      }
+    }
+
     io.write_stdout(concat(["ok ", line.cut(' ').0, "\n"]))
   }) catch _ {
     return 1
@@ -82,5 +94,50 @@ test "an empty feed, a missing config and the help" with scenarios {
     expect run_command("run signs.json") == CommandResult {}
     expect run_command("run missing.json").exit_code == 2
     expect run_command("--help").stdout.contains("usage")
+  })
+}
+
+test "a driver that fails is replaced, and its sign loses no closure" with scenarios {
+  (fault, logged) = each(
+    ("crashes", "the driver quit with exit code 1"),
+    ("hangs", "the driver didn't answer within 30s"),
+    ("babbles", "the driver unexpectedly said oops"),
+  )
+
+  with_signs(["faulty 1200 {fault}", "sound 10"], () => {
+    process = start_relay()
+    say(process, ["a open 1; b open 2; c hold", "a closed", "a open 3"])
+    expect Received.of("sound").size == 3
+    wait(1m)
+    expect Received.of("faulty") == [
+      "1 a open 1; b open 2; c hold",
+      "2 a closed",
+      "1 a closed",
+      "2 a open 3; b open 2; c hold",
+    ]
+    expect process.stderr().contains("sign faulty: {logged}")
+  })
+}
+
+test "a broken driver is tried for as long as the feed lasts, and then given up on" with scenarios {
+  with_signs(["dark 10 broken", "sound 10"], () => {
+    process = start_relay()
+    say(process, ["a closed"])
+    wait(5m)
+    expect process.exit_code() is none and Received.of("sound") == ["1 a closed"]
+    expect 30 <= process.stderr().count("exit code 127") <= 70
+
+    process.close_input()
+    expect process.wait_for_exit(1m) == 1
+    expect process.stderr().contains("sign dark: giving up")
+  })
+}
+
+test "a signal stops busy and idle drivers quietly" with scenarios {
+  with_signs(["busy 20000", "idle 10"], () => {
+    process = start_relay()
+    say(process, ["a closed"])
+    process.signal(:term)
+    expect process.wait_for_exit(3s) == 143 and process.stderr() == ""
   })
 }
