@@ -3,6 +3,8 @@ stet 55 sha384:26ddffcae810c9e652173bd82c143449b901fbec22662ef3d37be99e9c436ea6b
 // All that this program may access. If its code needs more, stet check says what to add.
 limits src/main.stet
   may read args
+  may listen on $--socket, ./slowsigns.sock
+  may connect to $--socket, ./slowsigns.sock
   may run sh -c *
   only src/driver may use programs
   only src/driver may use exec.any_program

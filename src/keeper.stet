@@ -34,7 +34,11 @@ pub fn keep_sign(id: SignId, sign: SignConfig) -> Bool {
 
 // Runs one driver until it has ended. Returns what went wrong, if anything did.
 fn run_driver(id: SignId, sign: SignConfig, edit retries: Backoff) -> LogLine? {
-  var running = Driver.start(sign) catch failure { return "{failure}" }
+  var running = Driver.start(sign) catch failure {
+    Live.driver_stopped(id, Clock.monotonic())
+    return "{failure}"
+  }
+
   serve(id, edit running, edit retries) catch failure {
     Live.driver_stopped(id, Clock.monotonic())
     ending = if failure is :quit { running.dismiss() } else { running.stop() }

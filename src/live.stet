@@ -12,6 +12,7 @@ pub shared port Live = Resort {
   driver_stopped,
   has_backlog,
   progress,
+  snapshot,
 }
 
 // Woken when the feed has said something, or has ended.

@@ -1,9 +1,12 @@
-// slowsigns run CONFIG
+// slowsigns run CONFIG [--socket PATH]
+// slowsigns status [--socket PATH]
 import cli
 import io
+import net
 import sockets
 import tasks
-import ./config { Config }
+import ./config { SignConfig }
+import ./control
 import ./driver
 import ./intake
 import ./keeper
@@ -11,38 +14,73 @@ import ./live { Live }
 import ./resort { Resort }
 
 // Feeds lift status to sign drivers of very different speeds.
-data Options { command: Subcommand }
+data Options {
+  socket: cli.File?,  // the socket for status requests (default: slowsigns.sock)
+  command: Subcommand,
+}
 
 type Subcommand =
   | run(config: cli.File)  // read the feed on standard input, and drive the signs
+  | status                 // show how far behind each sign is, and what it has wrong
 
-Options is cli.Cli { command as "COMMAND" }
+Options is cli.Cli { socket as "--socket PATH", command as "COMMAND" }
 
 // Returns true if the whole feed was understood, and every sign caught up with it.
-fn relay(config: Config) -> Bool {
+fn relay(signs: [SignConfig]) -> Bool {
   (is_feed_whole, caught_up) = tasks.all(
     intake.read_feed,
-    () => tasks.map_index(config.signs.size, id => keeper.keep_sign(id, config.signs[id])),
+    () => tasks.map_index(signs.size, id => keeper.keep_sign(id, signs[id])),
   )
 
   is_feed_whole and not caught_up.has(false)
 }
 
-fn run(config_file: Path) -> u8 {
+fn relay_and_serve_status(signs: [SignConfig], listener: net.Conn) -> Bool {
+  with Live = Resort.new(signs.size, Clock.monotonic()) {
+    (is_complete, _) = tasks.all(
+      () => {
+        is_relayed = relay(signs)
+        Net.close(listener)  // Callers who are already connected still get their answers.
+        is_relayed
+      },
+      () => control.serve(listener, signs.map(sign => copy sign.name)),
+    )
+
+    is_complete
+  }
+}
+
+fn run(config_file: Path, socket: Path) -> u8 {
   loaded = config.load(config_file) catch e { return io.report(2, "slowsigns: {e}") }
+
+  // This comes before any driver starts, so that a second copy can't write to the same signs.
+  listener = net.listen_at(socket) catch e {
+    return io.report(2, "slowsigns: can't listen on {socket.display()}: {e}")
+  }
 
   // A signal cancels the work, which then needs long enough to stop its drivers.
   (is_complete, received) = sockets.until_signal([:int, :term, :hup], driver.grace * 2, () => {
-    with Live = Resort.new(loaded.signs.size, Clock.monotonic()) { relay(loaded) }
+    relay_and_serve_status(loaded.signs, listener)
   })
 
   if received is some(signal) { Signals.exit_with_signal(signal) }
   if is_complete { 0 } else { 1 }
 }
 
+fn show_status(socket: Path) -> u8 {
+  report = control.ask(socket) catch e {
+    return io.report(1, "slowsigns: no status from {socket.display()}: {e}")
+  }
+
+  io.write_stdout(report) catch e { return io.report(1, "slowsigns: {e}") }
+  0
+}
+
 fn main() -> u8 {
   options = cli.read<Options>("slowsigns") catch e { return cli.report(e) }
+  socket: Path = options.socket?.path() else "slowsigns.sock"
   match options.command {
-    :run(config_file) => run(config_file.path())
+    :run(config_file) => run(config_file.path(), socket)
+    :status => show_status(socket)
   }
 }

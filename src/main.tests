@@ -141,3 +141,62 @@ test "a signal stops busy and idle drivers quietly" with scenarios {
     expect process.wait_for_exit(3s) == 143 and process.stderr() == ""
   })
 }
+
+// The status's line for a sign, with single spaces and no time.
+fn status_of(sign: Str) -> Text {
+  result = run_command("status")
+  expect result.exit_code == 0
+  line =
+    result.stdout.lines().first_where(line => line.starts_with("{sign} ")) else panic("no line")
+  line.words().filter(word => not word.contains(".")).join(" ")
+}
+
+test "the status follows a sign through a restart" with scenarios {
+  with_signs(["hill 5000 crashes"], () => {
+    process = start_relay()
+    say(process, ["a open 1; b open 2"])
+    wait(6s)
+    expect status_of("hill") == "hill up to date - 0 0"
+
+    say(process, ["a closed"])
+    expect status_of("hill") == "hill behind 1 0"
+    wait(7s)
+    expect status_of("hill") == "hill loading 2 1"
+    wait(5s)
+    expect status_of("hill") == "hill up to date - 0 1"
+    expect Received.of("hill").last() == "1 a closed; b open 2"
+  })
+}
+
+test "operators can ask at once, while the feed and the drivers are busy" with scenarios {
+  with_signs(["quick 10", "slow 900"], () => {
+    process = start_relay()
+    (_, results) = simulate(
+      only: [],
+      () => tasks.all(
+        () => say(process, ["a open 1", "a closed", "a open 2"]),
+        () => tasks.map_index(3, _ => run_command("status")),
+      ),
+    )
+
+    expect results.all(result => result.exit_code == 0 and result.stdout.contains("slow "))
+    process.close_input()
+    expect process.wait_for_exit(5m) == 0
+    for sign in ["quick", "slow"] {
+      messages = Received.of(sign).map(line => copy (line.cut(' ').1 else ""))
+      expect messages.last_items(2) == ["a closed", "a open 2"]
+    }
+  })
+}
+
+test "there's no status without a running copy, and no second copy beside one" with scenarios {
+  with_signs(["base 10"], () => {
+    expect run_command("status").exit_code == 1
+    first = start_relay()
+    expect run_command("run signs.json", input: "a open\n").exit_code == 2
+    expect Received.of("base").is_empty() and status_of("base") == "base up to date - 0 0"
+
+    first.signal(:kill)
+    expect run_command("run signs.json", input: "a open\n") == CommandResult {}
+  })
+}

@@ -62,3 +62,5 @@ pub fn Resort.driver_stopped(edit self, sign: SignId, now: MonotonicTime) {
 pub fn Resort.has_backlog(self, sign: SignId) -> Bool { @signs[sign].has_backlog() }
 
 pub fn Resort.progress(self) -> FeedProgress { @feed }
+
+pub fn Resort.snapshot(self) -> Resort { self }

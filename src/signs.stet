@@ -13,6 +13,7 @@ pub type Sign {
   // The last message, until it's acknowledged. It outlasts a driver that stops before that.
   in_flight: Batch = Map(),
   backlog: Backlog = Backlog.new(),
+  pub readonly failures: Int = 0,
 }
 
 pub table Condition | words: Str {
@@ -48,6 +49,7 @@ pub fn Sign.acknowledge(edit self) {
 pub fn Sign.driver_stopped(edit self, now: MonotonicTime) {
   @driver = :down(@behind_since() else now)
   @display.clear()
+  @failures += 1
 }
 
 // The current picture takes the place of all that was waiting, except for the closures. If none of

@@ -1,0 +1,58 @@
+import ./feed
+import ./helpers { at }
+
+fn Resort.read(edit self, line: Str, time: Int) { @hear(feed.parse_line("{line}\n"), at(time)) }
+
+fn Resort.catch_up(edit self, sign: Size) {
+  while @send(sign) is not none { @acknowledge(sign) }
+}
+
+test "a report with nothing wrong is short" {
+  var resort = Resort.new(1, at(0))
+  resort.driver_started(0)
+  expect report(resort, ["base"], at(5)) == """
+    feed: 0 lines
+
+    SIGN  STATE       BEHIND  WRONG  FAILURES
+    base  up to date       -      0         0
+
+    """
+}
+
+test "a report says how far behind each sign is, and what it has wrong" {
+  var resort = Resort.new(4, at(0))
+  resort.read("ridge open 5; gondola open", 1)
+  for sign in 0..4 {
+    resort.driver_started(sign)
+    resort.catch_up(sign)
+  }
+
+  resort.read("ridge wait 9", 10)
+  resort.read("gondola closed", 11)
+  resort.read("gondola open", 12)
+  _ = resort.reject_line(at(13))
+  resort.catch_up(0)
+  resort.catch_up(2)
+  resort.driver_stopped(2, at(17))
+  resort.driver_stopped(3, at(18))
+  resort.driver_started(3)
+
+  expect report(resort, ["base", "summit", "cafe", "bus"], at(20)) == """
+    feed: 5 lines (1 ignored), the latest 7.0s ago
+
+    SIGN    STATE        BEHIND  WRONG  FAILURES
+    base    up to date        -      0         0
+    summit  behind        10.0s      1         0
+    cafe    driver down    3.0s      2         1
+    bus     loading       10.0s      2         1
+
+    SIGN    LIFT     SHOWS    SHOULD SHOW
+    summit  gondola  open     closed, then open
+    summit  ridge    open 5   open 9
+    cafe    gondola  unknown  open
+    cafe    ridge    unknown  open 9
+    bus     gondola  unknown  closed, then open
+    bus     ridge    unknown  open 9
+
+    """
+}
