@@ -54,9 +54,7 @@ fn run(config_file: Path, socket: Path) -> u8 {
   loaded = config.load(config_file) catch e { return io.report(2, "slowsigns: {e}") }
 
   // This comes before any driver starts, so that a second copy can't write to the same signs.
-  listener = net.listen_at(socket) catch e {
-    return io.report(2, "slowsigns: can't listen on {socket.display()}: {e}")
-  }
+  listener = net.listen_at(socket) catch e { return io.report(2, "slowsigns: {e}") }
 
   // A signal cancels the work, which then needs long enough to stop its drivers.
   (is_complete, received) = sockets.until_signal([:int, :term, :hup], driver.grace * 2, () => {
@@ -68,9 +66,7 @@ fn run(config_file: Path, socket: Path) -> u8 {
 }
 
 fn show_status(socket: Path) -> u8 {
-  report = control.ask(socket) catch e {
-    return io.report(1, "slowsigns: no status from {socket.display()}: {e}")
-  }
+  report = control.ask(socket) catch e { return io.report(1, "slowsigns: no status: {e}") }
 
   io.write_stdout(report) catch e { return io.report(1, "slowsigns: {e}") }
   0

@@ -1,14 +1,86 @@
 #!/bin/sh
-# Tests the built program, $PROGRAM, with real drivers. It runs in an empty folder.
+# Tests the built program, $PROGRAM, with real drivers and signals. It runs in an empty folder.
 set -eu
 
+# wait_for TEST...: waits up to twenty seconds for the test to pass.
+wait_for() {
+  for _ in $(seq 200); do
+    if "$@"; then return; fi
+    sleep 0.1
+  done
+  echo "still not true: $*"
+  exit 1
+}
+
+status_has() { "$PROGRAM" status 2> /dev/null | tr -s ' ' | grep -q "$1"; }
+has_ended() { ! grep -qs '^State:.[^Z]' "/proc/$1/status"; }
+
+# This driver leaves a helper running, and is stuck for as long as there's a file named stuck.
 cat > driver <<'END'
+echo $$ > driver.pid
+setsid sleep 60 &
+echo $! > helper.pid
 echo ready
 while read -r number changes; do
   echo "$changes" >> received
+  while [ -e stuck ]; do sleep 0.05; done
   echo "ok $number"
 done
 END
 echo '{"signs": [{"name": "base", "command": "sh driver"}]}' > signs.json
+
+# A feed that ends is delivered before the program exits.
 printf 'a open 5\na closed\na open 7\n' | "$PROGRAM" run signs.json
 printf 'a closed\na open 7\n' | diff - received
+has_ended "$(cat helper.pid)"
+rm received
+
+mkfifo feed
+"$PROGRAM" run signs.json < feed 2> log &
+relay=$!
+trap 'kill $relay 2> /dev/null || true' EXIT
+exec 3> feed
+echo 'a open 5; b open 1' >&3
+wait_for test -e received
+wait_for status_has 'base up to date'
+
+code=0
+"$PROGRAM" run signs.json < /dev/null 2> /dev/null || code=$?
+test $code = 2
+
+# The driver is killed while it has a closure in hand, and the lift has already reopened.
+touch stuck
+echo 'a closed' >&3
+wait_for grep -q closed received
+printf 'a open 9\nb wait 2\nb wait 3\n' >&3
+wait_for status_has 'base b open 1 open 3'
+status_has 'base a open 5 closed, then open 9'
+helper=$(cat helper.pid)
+kill -KILL "$(cat driver.pid)"
+wait_for status_has 'base loading'
+has_ended "$helper"
+rm stuck
+wait_for status_has 'base up to date - 0 1'
+printf 'a open 5; b open 1\na closed\na closed\na open 9; b open 3\n' | diff - received
+
+# An idle driver is replaced too, without waiting for the next change.
+kill -KILL "$(cat driver.pid)"
+wait_for status_has 'base up to date - 0 2'
+test "$(tail -n +5 received)" = 'a open 9; b open 3'
+
+kill -TERM $relay
+code=0
+wait $relay || code=$?
+trap - EXIT
+test $code = 143 # This is how the shell reports SIGTERM.
+has_ended "$(cat driver.pid)"
+has_ended "$(cat helper.pid)"
+
+# A driver that ignores SIGTERM and never reads is still ended, even with a message too big for a pipe.
+echo '{"signs": [{"name": "deaf", "timeout_seconds": 0.5,
+  "command": "trap \"\" TERM; echo ready; exec sleep 60"}]}' > deaf.json
+code=0
+seq -f 'lift%.0f closed' 20000 | "$PROGRAM" run deaf.json 2> log || code=$?
+test $code = 1
+grep -q "didn't answer within" log
+grep -q 'giving up' log

@@ -1,0 +1,6 @@
+{
+  "signs": [
+    { "name": "base", "command": "sh demo/sign.sh base 0.2", "timeout_seconds": 2 },
+    { "name": "summit", "command": "sh demo/sign.sh summit 3" }
+  ]
+}

@@ -1,0 +1,70 @@
+#!/usr/bin/env python3
+"""Floods the built program, $PROGRAM, while twenty signs run at different speeds."""
+import json
+import os
+import random
+import subprocess
+import time
+
+PROGRAM = os.environ["PROGRAM"]
+LIFTS = [f"lift{n}" for n in range(100)]
+DELAYS = [0] * 4 + [0.01] * 15 + [0.1]
+LINES = 500_000
+
+with open("driver", "w") as driver:
+    driver.write("""
+        echo ready
+        while read -r number changes; do
+          [ "$2" = 0 ] || sleep "$2"
+          echo "$changes" >> "$1.received"
+          echo "ok $number"
+        done""")
+with open("signs.json", "w") as config:
+    signs = [{"name": f"s{n}", "command": f"sh driver s{n} {delay}"} for n, delay in enumerate(DELAYS)]
+    json.dump({"signs": signs}, config)
+
+# A waiting time is its line's number, so a sign that goes back in time shows a smaller one. The two
+# sections of the gondola always change together.
+rng = random.Random(1)
+truth, closed, lines = {}, set(), []
+for number in range(LINES):
+    lifts = ["lower", "upper"] if number % 50 == 0 else [rng.choice(LIFTS)]
+    state = "closed" if rng.random() < 0.0002 else f"open {number}"
+    lines.append("; ".join(f"{lift} {state}" for lift in lifts) + "\n")
+    truth.update((lift, state) for lift in lifts)
+    closed.update(lift for lift in lifts if state == "closed")
+
+relay = subprocess.Popen([PROGRAM, "run", "signs.json"], stdin=subprocess.PIPE, text=True)
+try:
+    start = time.monotonic()
+    relay.stdin.writelines(lines)
+    relay.stdin.flush()
+    print(f"{LINES / (time.monotonic() - start):,.0f} lines a second")
+
+    # The signs weren't starved by the feed, and the feed wasn't kept in memory.
+    assert os.path.exists("s0.received")
+    assert "s19" in subprocess.check_output([PROGRAM, "status"], text=True)
+    with open(f"/proc/{relay.pid}/status") as status:
+        peak_kb = next(int(line.split()[1]) for line in status if line.startswith("VmHWM"))
+    print(f"{peak_kb:,} KB at most")
+    assert peak_kb < 50_000
+
+    relay.stdin.close()
+    assert relay.wait(60) == 0
+finally:
+    relay.kill()
+
+for sign in signs:
+    shown, newest, told_closed = {}, {}, set()
+    with open(f"{sign['name']}.received") as received:
+        for count, message in enumerate(received):
+            for change in message.strip().split("; "):
+                lift, state = change.split(" ", 1)
+                shown[lift] = state
+                if state == "closed":
+                    told_closed.add(lift)
+                else:
+                    assert int(state.split()[1]) > newest.get(lift, -1), message
+                    newest[lift] = int(state.split()[1])
+            assert shown.get("lower") == shown.get("upper"), message
+    assert shown == truth and told_closed == closed, sign
