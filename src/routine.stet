@@ -1,6 +1,6 @@
 // A sign's routine updates: those that don't travel with a closure. There's at most one for each
 // lift, in a group with the others that it has to be sent with.
-import ./batches { Batch, Display, Update }
+import ./batches { Batch, Display, Update, agrees }
 import ./lifts { Lift, State }
 
 // The lifts are in the order in which they began to wait.
@@ -18,6 +18,14 @@ table difference(shown: State?, state: State) -> Difference {
   _              | _                => :started
 }
 
+pub spec fn Routine.has(self, lift: Lift) -> Bool { @waiting.has(lift) }
+
+pub spec fn Routine.get(self, lift: Lift) -> Update? { @waiting.get(lift)?.update }
+
+pub spec fn Routine.is_in(self, lift: Lift, group: Group) -> Bool {
+  @waiting.has(lift) and @waiting[lift].group == group
+}
+
 pub fn Routine.new() -> Routine { Routine {} }
 
 pub fn Routine.is_empty(self) -> Bool { @waiting.is_empty() }
@@ -29,6 +37,14 @@ pub fn Routine.updates(self) -> Batch {
 // Adds updates that belong together, in place of any older ones for their lifts. Whatever belonged
 // with those now belongs with these. Returns the group that they're all in.
 pub fn Routine.add(edit self, batch: Batch) -> Group {
+  claim every lift: Lift {
+    if batch.has(lift) {
+      @is_in(lift, result) and @get(lift) is some(update) and agrees(update, batch[lift])
+    } else {
+      @get(lift) == (old self).get(lift)
+    }
+  }
+
   group = @join_groups_of(batch)
   for lift, update in batch {
     @waiting[lift] = Waiting { update: update.replacing(@waiting.get(lift)?.update), group }
@@ -38,6 +54,8 @@ pub fn Routine.add(edit self, batch: Batch) -> Group {
 }
 
 fn Routine.join_groups_of(edit self, batch: Batch) -> Group {
+  claim every lift: Lift { @get(lift) == (old self).get(lift) }
+
   groups = batch.filter_map((lift, _) => @waiting.get(lift)?.group)
   joined = groups.first() else {
     @last_group += 1
@@ -55,6 +73,10 @@ fn Routine.join_groups_of(edit self, batch: Batch) -> Group {
 }
 
 pub fn Routine.members(self, group: Group) -> Batch {
+  claim every lift: Lift {
+    result.get(lift) == if @is_in(lift, group) { @get(lift) } else { none }
+  }
+
   var batch = Map<Lift, Update>()
   for lift, waiting in @waiting {
     if waiting.group == group { batch[lift] = waiting.update }
@@ -64,6 +86,10 @@ pub fn Routine.members(self, group: Group) -> Batch {
 }
 
 pub fn Routine.remove(edit self, group: Group) {
+  claim every lift: Lift {
+    @get(lift) == if (old self).is_in(lift, group) { none } else { (old self).get(lift) }
+  }
+
   @waiting.retain((_, waiting) => waiting.group != group)
 }
 

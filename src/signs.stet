@@ -1,6 +1,6 @@
 // What one sign has acknowledged, and what it's still owed.
 import ./backlog { Backlog }
-import ./batches { Batch, Display, Update, closes }
+import ./batches { Batch, Display, Update, says_any_closed, says_closed }
 import ./lifts { Lift }
 
 // A driver that's down holds the time since which its sign has been behind.
@@ -15,6 +15,7 @@ pub type Sign {
   backlog: Backlog = Backlog.new(),
   pub readonly failures: Int = 0,
 }
+  claim if @driver is :ready { @in_flight.is_empty() }
 
 pub table Condition | words: Str {
   down              | "driver down"
@@ -23,15 +24,36 @@ pub table Condition | words: Str {
   up_to_date        | "up to date"
 }
 
+// The lift has closed, and the sign has yet to acknowledge that.
+pub spec fn Sign.is_owed_closure(self, lift: Lift) -> Bool {
+  says_closed(@in_flight, lift) or @backlog.owes_closure(lift)
+}
+
 pub fn Sign.new(now: MonotonicTime) -> Sign { Sign { driver: :down(now) } }
 
 // Queues changes that belong together.
-pub fn Sign.hear(edit self, changes: Batch) { @backlog.add(changes) }
+pub fn Sign.hear(edit self, changes: Batch) {
+  claim every lift: Lift {
+    if says_closed(changes, lift) or (old self).is_owed_closure(lift) { @is_owed_closure(lift) }
+  }
+
+  @backlog.add(changes)
+}
 
 pub fn Sign.has_backlog(self) -> Bool { not @backlog.is_empty() }
 
 // Returns the message to send now, if the driver is ready and there's anything to say.
 pub fn Sign.send(edit self) -> Batch? {
+  claim if result is some(message) { @in_flight == message }
+
+  // While a closure is owed, a ready driver is sent a closure.
+  claim every lift: Lift {
+    if (old self).is_owed_closure(lift) {
+      @is_owed_closure(lift)
+        and (old @driver is not :ready or (result is some(message) and says_any_closed(message)))
+    }
+  }
+
   if @driver is not :ready { return none }
   @in_flight = try @backlog.take_next(@display)
   @driver = :busy
@@ -39,6 +61,14 @@ pub fn Sign.send(edit self) -> Batch? {
 }
 
 pub fn Sign.acknowledge(edit self) {
+  // A closure stops being owed only when the sign shows it.
+  claim every lift: Lift {
+    if (old self).is_owed_closure(lift) {
+      @is_owed_closure(lift)
+        or (says_closed(old @in_flight, lift) and @display.get(lift) is some(:closed))
+    }
+  }
+
   if @driver is not :busy { return }
   for lift, update in @in_flight { @display[lift] = update.state }
   @in_flight.clear()
@@ -47,6 +77,10 @@ pub fn Sign.acknowledge(edit self) {
 
 // Nobody knows what the sign shows from now on.
 pub fn Sign.driver_stopped(edit self, now: MonotonicTime) {
+  claim every lift: Lift {
+    if (old self).is_owed_closure(lift) { @is_owed_closure(lift) }
+  }
+
   @driver = :down(@behind_since() else now)
   @display.clear()
   @failures += 1
@@ -55,12 +89,15 @@ pub fn Sign.driver_stopped(edit self, now: MonotonicTime) {
 // The current picture takes the place of all that was waiting, except for the closures. If none of
 // those is over, it all makes one message.
 pub fn Sign.driver_started(edit self, picture: Batch) {
-  :down(since) = @driver else return
-  current = Map.of_pairs(picture.map((lift, update) => (copy lift, Update { ..update, since })))
-  var closures = current.filter((_, update) => update.state is :closed)
-  for (lift, update) in @unacknowledged() {
-    if update.state is :closed and not closes(current, lift) { closures[lift] = update }
+  claim every lift: Lift {
+    if (old self).is_owed_closure(lift) { @is_owed_closure(lift) }
   }
+
+  :down(since) = @driver else return
+  var current = picture
+  for _, edit update in current { update.since = since }
+  var closures = @owed_closures()
+  batches.merge(edit closures, batches.closures(current))
 
   @backlog = Backlog.new()
   @backlog.add(closures)
@@ -69,15 +106,15 @@ pub fn Sign.driver_started(edit self, picture: Batch) {
   @driver = :ready
 }
 
-fn Sign.unacknowledged(self) -> List<(Lift, Update)> {
-  (copy @in_flight).into_list() + @backlog.updates()
-}
+// The closures that the sign hasn't acknowledged, even of lifts that have reopened.
+pub fn Sign.owed_closures(self) -> Batch {
+  claim every lift: Lift {
+    if @is_owed_closure(lift) { says_closed(result, lift) }
+  }
 
-// The lifts with a closure that the sign hasn't acknowledged, even if they've reopened.
-pub fn Sign.owed_closures(self) -> Set<Lift> {
-  Set.of(
-    @unacknowledged().filter(((_, update)) => update.state is :closed).map(((lift, _)) => lift)
-  )
+  var owed = batches.closures(@in_flight)
+  batches.merge(edit owed, @backlog.closures())
+  owed
 }
 
 // The part of the current picture that the sign doesn't show.
@@ -88,7 +125,8 @@ pub fn Sign.wrong_lifts(self, picture: Batch) -> Batch {
 // When the oldest change that the sign is still waiting for arrived.
 pub fn Sign.behind_since(self) -> MonotonicTime? {
   if @driver is :down(since) { return since }
-  @unacknowledged()
+  unacknowledged = (copy @in_flight).into_list() + @backlog.updates()
+  unacknowledged
     .filter_map(((lift, update)) => {
       matters =
         update.state is :closed or @in_flight.has(lift) or @display.get(lift) != update.state
