@@ -38,6 +38,16 @@ pub fn closures(batch: Batch) -> Batch { batch.filter((_, update) => update.stat
 
 pub fn overlaps(a: Batch, b: Batch) -> Bool { a.any((lift, _) => b.has(lift)) }
 
+pub fn awaited_since(take batch: Batch, since: MonotonicTime) -> Batch {
+  claim every lift: Lift {
+    result.has(lift) == (old batch).has(lift)
+      and (not result.has(lift) or agrees(result[lift], (old batch)[lift]))
+  }
+
+  for _, edit update in batch { update.since = since }
+  batch
+}
+
 pub fn merge(edit older: Batch, newer: Batch) {
   claim every lift: Lift {
     if newer.has(lift) {

@@ -9,6 +9,10 @@ pub type Resort {
   pub readonly signs: List<Sign>,
   pub readonly feed: FeedProgress = FeedProgress {},
 }
+  claim @feed.lines >= 0 and every _, update in @picture { 0 <= update.line <= @feed.lines }
+  claim every sign in @signs {
+    every lift: Lift { sign.is_no_newer_than(lift, @picture.get(lift)?.line else 0) }
+  }
 
 pub data FeedProgress {
   lines: Int = 0,
@@ -28,15 +32,22 @@ pub fn Resort.new(sign_count: Size, now: MonotonicTime) -> Resort {
 pub fn Resort.hear(edit self, reports: Map<Lift, Report>, now: MonotonicTime) {
   @feed.lines += 1
   @feed.last_line_at = now
-  var changes = Map<Lift, Update>()
-  for lift, report in reports {
-    state = lifts.change(@picture.get(lift)?.state, report) else continue
-    changes[lift] = Update { state, line: @feed.lines, since: now }
-  }
-
+  changes = changes_in(reports, @picture, @feed.lines, now)
   if changes.is_empty() { return }
   for lift, update in changes { @picture[lift] = update }
   for edit sign in @signs { sign.hear(changes) }
+}
+
+fn changes_in(reports: Map<Lift, Report>, picture: Batch, line: Int, now: MonotonicTime) -> Batch {
+  claim every _, update in result { update.line == line }
+
+  var changes = Map<Lift, Update>()
+  for lift, report in reports {
+    state = lifts.change(picture.get(lift)?.state, report) else continue
+    changes[lift] = Update { state, line, since: now }
+  }
+
+  changes
 }
 
 // Counts a line that couldn't be read, and returns its number.

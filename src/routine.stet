@@ -96,6 +96,21 @@ pub fn Routine.remove(edit self, group: Group) {
 // Removes and returns the group with the most important difference from the display. Of equals,
 // the one that has waited longest goes first, so that a busy lift can't crowd out a quiet one.
 pub fn Routine.take_next(edit self, display: Display) -> Batch? {
+  // Each update stays, is returned, or is dropped because the display has it already.
+  claim every lift: Lift {
+    if result is some(batch) and batch.has(lift) {
+      batch.get(lift) == (old self).get(lift) and not @has(lift)
+    } else if @has(lift) {
+      @get(lift) == (old self).get(lift)
+    } else {
+      not (old self).has(lift) or (old self).get(lift)?.state == display.get(lift)
+    }
+  }
+
+  claim if result is none {
+    every lift: Lift { not @has(lift) }
+  }
+
   differences = @waiting.filter_map((lift, waiting) => {
     (shown, state) = (display.get(lift), waiting.update.state)
     if shown == state { none } else { (difference(shown, state), waiting.group) }

@@ -14,14 +14,46 @@ pub type Sign {
   in_flight: Batch = Map(),
   backlog: Backlog = Backlog.new(),
   pub readonly failures: Int = 0,
+  // Every message that the sign has been sent, through any of its drivers.
+  pub readonly sent: ProofOnly<List<Batch>> = proof_only([]),
 }
   claim if @driver is :ready { @in_flight.is_empty() }
+  claim every message in @sent {
+    every lift, update in message {
+      every line: Int {
+        if @holds(lift, line) { line >= update.line }
+      }
+    }
+  }
+  // A sign is never sent an older state after a newer one.
+  claim every later in 0..@sent.size {
+    every earlier in 0..later {
+      every lift, update in @sent[later] {
+        if @sent[earlier].has(lift) { @sent[earlier][lift].line <= update.line }
+      }
+    }
+  }
 
 pub table Condition | words: Str {
   down              | "driver down"
   loading           | "loading"  // Its driver hasn't acknowledged every lift yet.
   behind            | "behind"
   up_to_date        | "up to date"
+}
+
+// An update of this lift from this line may yet be sent, or sent again.
+spec fn Sign.holds(self, lift: Lift, line: Int) -> Bool {
+  @in_flight.get(lift)?.line == line or @backlog.holds(lift, line)
+}
+
+// Nothing about this lift that the sign has been sent, or may yet be, is from a later line.
+pub spec fn Sign.is_no_newer_than(self, lift: Lift, limit: Int) -> Bool {
+  (every line: Int {
+    if @holds(lift, line) { line <= limit }
+  })
+    and every message in @sent {
+      if message.has(lift) { message[lift].line <= limit }
+    }
 }
 
 // The lift has closed, and the sign has yet to acknowledge that.
@@ -33,6 +65,7 @@ pub fn Sign.new(now: MonotonicTime) -> Sign { Sign { driver: :down(now) } }
 
 // Queues changes that belong together.
 pub fn Sign.hear(edit self, changes: Batch) {
+  proved require every lift, update in changes { @is_no_newer_than(lift, update.line) }
   claim every lift: Lift {
     if says_closed(changes, lift) or (old self).is_owed_closure(lift) { @is_owed_closure(lift) }
   }
@@ -44,7 +77,7 @@ pub fn Sign.has_backlog(self) -> Bool { not @backlog.is_empty() }
 
 // Returns the message to send now, if the driver is ready and there's anything to say.
 pub fn Sign.send(edit self) -> Batch? {
-  claim if result is some(message) { @in_flight == message }
+  claim if result is some(message) { @in_flight == message and @sent == old @sent + [message] }
 
   // While a closure is owed, a ready driver is sent a closure.
   claim every lift: Lift {
@@ -57,6 +90,7 @@ pub fn Sign.send(edit self) -> Batch? {
   if @driver is not :ready { return none }
   @in_flight = try @backlog.take_next(@display)
   @driver = :busy
+  @sent = proof_only(@sent + [@in_flight])
   @in_flight
 }
 
@@ -89,13 +123,13 @@ pub fn Sign.driver_stopped(edit self, now: MonotonicTime) {
 // The current picture takes the place of all that was waiting, except for the closures. If none of
 // those is over, it all makes one message.
 pub fn Sign.driver_started(edit self, picture: Batch) {
+  proved require every lift, update in picture { @is_no_newer_than(lift, update.line) }
   claim every lift: Lift {
     if (old self).is_owed_closure(lift) { @is_owed_closure(lift) }
   }
 
   :down(since) = @driver else return
-  var current = picture
-  for _, edit update in current { update.since = since }
+  current = batches.awaited_since(picture, since)
   var closures = @owed_closures()
   batches.merge(edit closures, batches.closures(current))
 
@@ -108,6 +142,7 @@ pub fn Sign.driver_started(edit self, picture: Batch) {
 
 // The closures that the sign hasn't acknowledged, even of lifts that have reopened.
 pub fn Sign.owed_closures(self) -> Batch {
+  claim every lift, update in result { @holds(lift, update.line) }
   claim every lift: Lift {
     if @is_owed_closure(lift) { says_closed(result, lift) }
   }
