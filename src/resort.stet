@@ -1,5 +1,5 @@
 // The current state of every lift, and the signs that follow it.
-import ./batches { Batch, Update }
+import ./batches { Batch, Update, says_closed }
 import ./lifts { Lift, Report }
 import ./signs { Sign }
 
@@ -30,6 +30,13 @@ pub fn Resort.new(sign_count: Size, now: MonotonicTime) -> Resort {
 
 // Takes in the reports of the feed's next line.
 pub fn Resort.hear(edit self, reports: Map<Lift, Report>, now: MonotonicTime) {
+  // When a lift closes, every sign is owed that closure.
+  claim every lift, report in reports {
+    if report is :state(:closed) and not says_closed(old @picture, lift) {
+      every sign in @signs { sign.is_owed_closure(lift) }
+    }
+  }
+
   @feed.lines += 1
   @feed.last_line_at = now
   changes = changes_in(reports, @picture, @feed.lines, now)
@@ -40,6 +47,9 @@ pub fn Resort.hear(edit self, reports: Map<Lift, Report>, now: MonotonicTime) {
 
 fn changes_in(reports: Map<Lift, Report>, picture: Batch, line: Int, now: MonotonicTime) -> Batch {
   claim every _, update in result { update.line == line }
+  claim every lift, report in reports {
+    if report is :state(:closed) and not says_closed(picture, lift) { says_closed(result, lift) }
+  }
 
   var changes = Map<Lift, Update>()
   for lift, report in reports {

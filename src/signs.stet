@@ -18,6 +18,8 @@ pub type Sign {
   pub readonly sent: ProofOnly<List<Batch>> = proof_only([]),
 }
   claim if @driver is :ready { @in_flight.is_empty() }
+  // So each driver begins with a blank display.
+  claim if @driver is :down(_) { @display.is_empty() }
   claim every message in @sent {
     every lift, update in message {
       every line: Int {
@@ -70,6 +72,8 @@ pub fn Sign.hear(edit self, changes: Batch) {
     if says_closed(changes, lift) or (old self).is_owed_closure(lift) { @is_owed_closure(lift) }
   }
 
+  claim @display == old @display
+
   @backlog.add(changes)
 }
 
@@ -77,6 +81,7 @@ pub fn Sign.has_backlog(self) -> Bool { not @backlog.is_empty() }
 
 // Returns the message to send now, if the driver is ready and there's anything to say.
 pub fn Sign.send(edit self) -> Batch? {
+  claim @display == old @display
   claim if result is some(message) { @in_flight == message and @sent == old @sent + [message] }
 
   // While a closure is owed, a ready driver is sent a closure.
@@ -95,6 +100,10 @@ pub fn Sign.send(edit self) -> Batch? {
 }
 
 pub fn Sign.acknowledge(edit self) {
+  claim every lift, state in @display {
+    (old @display).get(lift) == state or (old @in_flight).get(lift)?.state == state
+  }
+
   // A closure stops being owed only when the sign shows it.
   claim every lift: Lift {
     if (old self).is_owed_closure(lift) {
@@ -111,6 +120,7 @@ pub fn Sign.acknowledge(edit self) {
 
 // Nobody knows what the sign shows from now on.
 pub fn Sign.driver_stopped(edit self, now: MonotonicTime) {
+  claim @driver is :down(_)
   claim every lift: Lift {
     if (old self).is_owed_closure(lift) { @is_owed_closure(lift) }
   }
@@ -127,6 +137,8 @@ pub fn Sign.driver_started(edit self, picture: Batch) {
   claim every lift: Lift {
     if (old self).is_owed_closure(lift) { @is_owed_closure(lift) }
   }
+
+  claim @display == old @display
 
   :down(since) = @driver else return
   current = batches.awaited_since(picture, since)
@@ -171,6 +183,12 @@ pub fn Sign.behind_since(self) -> MonotonicTime? {
 }
 
 pub fn Sign.condition(self, picture: Batch) -> Condition {
+  claim if result is :up_to_date {
+    @driver is :ready
+      and (every lift, update in picture { @display.get(lift) == update.state })
+      and every lift: Lift { not @is_owed_closure(lift) }
+  }
+
   if @driver is :down(_) { return :down }
   if picture.any((lift, _) => not @display.has(lift)) { return :loading }
   is_settled = @driver is :ready and @owed_closures().is_empty()
