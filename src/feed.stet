@@ -27,7 +27,9 @@ pub fn parse_line(line: [u8]) -> Map<Lift, Report> {
   if not line.ends_with("\n") { fail Problem.unfinished }
   text = line.utf8() else fail Problem.not_utf8
   var reports = Map<Lift, Report>()
-  for part in text.split(';') {
+
+  // A byte-order mark would become part of a name, and so pass one lift off as another.
+  for part in text.trim_prefix("\u{feff}").split(';') {
     words = part.words().list()
     lift = words.first() else continue
     if not is_name(lift) { fail Problem.bad_name }

@@ -8,6 +8,10 @@ test "a line has any number of reports" {
   expect parse_line(" \n").is_empty()
 }
 
+test "a byte-order mark isn't part of a name" {
+  expect parse_line("\u{feff}a closed\n").keys() == ["a"]
+}
+
 test "a state reads back from its words" (state: State) {
   expect parse_line("a {state.words()}\n").values() == [:state(state)]
 }
