@@ -25,3 +25,27 @@
    every lift.
 6. Once the feed goes quiet, every working sign ends up showing the truth.
 7. A slow, stuck or dead driver holds up neither the feed nor another sign.
+
+## Other rules
+- A line with any mistake is ignored as a whole, and is logged and counted. Naming a lift twice is a
+  mistake, and so is a last line with no line ending, which may have been cut short.
+- A lift's name is any one word, and case matters. A lift exists from its first state on, and every
+  sign is sent every lift.
+- A waiting time for a lift that isn't open is dropped. A bare `open` keeps the waiting time of a
+  lift that's already open, and otherwise leaves it without one.
+- A report that changes nothing isn't sent, and doesn't tie its lift to the rest of its line.
+- Changes that cancel out before a sign is ready aren't sent, unless one is a closure.
+- The order of importance is strict, so a sign that can't keep up with closures, holds and openings
+  gets no waiting times until it can.
+- A message lists its closures first, and may repeat a state that the sign already shows.
+- The whole picture for a new driver is one message, so `timeout_seconds` has to allow for that.
+- A failed driver is started again within half a second. While it keeps failing the pause grows, up
+  to 10 seconds.
+- After the feed has ended, a sign is given up on at its driver's third failure.
+- A driver that has to stop gets SIGTERM, and SIGKILL 2 seconds later. At the end of the feed, it
+  first gets the end of its input and 2 seconds to exit by itself.
+- SIGTERM, SIGINT and SIGHUP stop the drivers at once, without sending what's waiting.
+- Nothing is saved. When the program itself starts again, the feed has to report every lift again.
+- A feed that goes silent changes no sign. The status says how old its latest line is.
+- A second copy on the same socket refuses to start. Anyone who may write to the socket's file can
+  read the status.
