@@ -100,6 +100,11 @@ pub fn Sign.send(edit self) -> Batch? {
 }
 
 pub fn Sign.acknowledge(edit self) {
+  // A message that went to an earlier driver can't be acknowledged.
+  claim if old @driver is not :busy {
+    @driver == old @driver and @display == old @display and @in_flight == old @in_flight
+  }
+
   claim every lift, state in @display {
     (old @display).get(lift) == state or (old @in_flight).get(lift)?.state == state
   }
