@@ -29,6 +29,7 @@
 ## Other rules
 - A line with any mistake is ignored as a whole, and is logged and counted. Naming a lift twice is a
   mistake, and so is a last line with no line ending, which may have been cut short.
+- A line of over 1 MiB, counting its ending, is a mistake too. The number of lifts has no limit.
 - A lift's name is any one word, and case matters. A lift exists from its first state on, and every
   sign is sent every lift.
 - A waiting time for a lift that isn't open is dropped. A bare `open` keeps the waiting time of a

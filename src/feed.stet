@@ -3,12 +3,16 @@
 //     gondola closed; ridge open 15; meadow wait 3
 import ./lifts { Lift, Minutes, Report }
 
+// This has room for tens of thousands of reports. It stops a broken feed from filling the memory.
+pub const max_line_bytes = 1 << 20
+
 pub table Problem | message: LogLine {
   not_utf8        | "it isn't UTF-8"
   bad_report      | "expected a lift and then open, open MINUTES, wait MINUTES, hold or closed"
   bad_name        | "a lift's name has a space or a control character"
   bad_minutes     | "a waiting time isn't a whole number of minutes"
   repeated_lift   | "it names a lift twice"
+  too_long        | "it's longer than 1 MiB"
   unfinished      | "the feed ended in the middle of it"
 }
 

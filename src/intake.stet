@@ -1,7 +1,6 @@
 // The task that reads the feed. It never waits for a sign.
 import io
 import streams
-import system
 import tasks
 import ./feed
 import ./live { Live }
@@ -22,17 +21,26 @@ pub fn read_feed() -> Bool {
 }
 
 fn read_lines() {
-  var lines = streams.LineReader.new(system.no_limit)
-  while lines.next(next_chunk) {
-    now = Clock.monotonic()
-    reports = feed.parse_line(lines.line_with_ending()) catch problem {
-      number = Live.reject_line(now)
-      Log.line("feed: line {number} was ignored: {problem.message}")
+  var lines = streams.LineReader.new(feed.max_line_bytes)
+  loop {
+    has_line = lines.next(next_chunk) catch streams.LineTooLong(_) {
+      reject(:too_long)
       continue
     }
 
-    Live.hear(reports, now)
+    if not has_line { return }
+    reports = feed.parse_line(lines.line_with_ending()) catch problem {
+      reject(problem)
+      continue
+    }
+
+    Live.hear(reports, Clock.monotonic())
   }
+}
+
+fn reject(problem: feed.Problem) {
+  number = Live.reject_line(Clock.monotonic())
+  Log.line("feed: line {number} was ignored: {problem.message}")
 }
 
 // The signs get a turn before each read, even if the feed never pauses.

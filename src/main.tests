@@ -89,6 +89,17 @@ test "a bad line is reported and skipped as a whole" with scenarios {
   })
 }
 
+test "a line of over 1 MiB is skipped to its end, and one of 1 MiB is read" with scenarios {
+  with_signs(["base 10"], () => {
+    longest = "a closed".pad_end((1 << 20) - 1)
+    too_long = "b closed;".pad_end((1 << 20) - 8) + "c closed"
+    result = run_command("run signs.json", input: "{too_long}\n{longest}\nd shut\n")
+    expect result.exit_code == 1 and Received.of("base") == ["1 a closed"]
+    expect result.stderr.contains("line 1 was ignored: it's longer than 1 MiB")
+    expect result.stderr.contains("line 3 was ignored: expected a lift")
+  })
+}
+
 test "an empty feed, a missing config and the help" with scenarios {
   with_signs(["base 10"], () => {
     expect run_command("run signs.json") == CommandResult {}
