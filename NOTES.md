@@ -48,5 +48,8 @@
 - SIGTERM, SIGINT and SIGHUP stop the drivers at once, without sending what's waiting.
 - Nothing is saved. When the program itself starts again, the feed has to report every lift again.
 - A feed that goes silent changes no sign. The status says how old its latest line is.
+- The log and the drivers' standard error reach the program's through a queue of 1 MiB. While that
+  is full, more is dropped, and a line then says how much. At the exit, the reader gets one second
+  to take the rest.
 - A second copy on the same socket refuses to start. Anyone who may write to the socket's file can
   read the status.

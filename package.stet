@@ -6,5 +6,6 @@ limits src/main.stet
   may listen on $--socket, ./slowsigns.sock
   may connect to $--socket, ./slowsigns.sock
   may run sh -c *
-  only src/driver may use programs
+  only src/driver may use programs except Exec.pipe, Exec.standard_stream
+  only src/log may use Exec.pipe, Exec.standard_stream
   only src/driver may use exec.any_program

@@ -41,11 +41,11 @@ pub Failure is Shown {
   }
 }
 
-pub fn Driver.start(sign: SignConfig) -> Driver {
+pub fn Driver.start(sign: SignConfig, log_pipe: net.ConnId) -> Driver {
   options = exec.Start {
     input: :pipe,
     output: :pipe,
-    error: :inherit,
+    error: :conn(log_pipe),
     // Whatever the driver started ends with it. A leftover process could otherwise write an old
     // state to the sign after the next driver had written a newer one.
     group: :tree(0s),

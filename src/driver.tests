@@ -6,7 +6,9 @@ with Exec, Scripts = FakeExec.new(), Net = FakeStreams.new()
 // A driver that says it's ready, and then takes these steps.
 fn ready_driver(steps: List<ScriptStep>) -> Driver {
   Exec.register("sh", Script { steps: [ScriptStep.stdout("ready\n")] + steps })
-  var driver = Driver.start(SignConfig { name: "base", command: "./paint", timeout_seconds: 5s })
+  :ok(_, log_pipe) = Exec.pipe() else panic("the fake can make a pipe")
+  sign = SignConfig { name: "base", command: "./paint", timeout_seconds: 5s }
+  var driver = Driver.start(sign, log_pipe.id())
   driver.wait_until_ready()
   driver
 }

@@ -41,6 +41,7 @@ fn read_lines() {
 fn reject(problem: feed.Problem) {
   number = Live.reject_line(Clock.monotonic())
   Log.line("feed: line {number} was ignored: {problem.message}")
+  _ = tasks.yield_now()  // One read's worth of bad lines could fill the log's queue.
 }
 
 // The signs get a turn before each read, even if the feed never pauses.

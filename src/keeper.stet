@@ -1,5 +1,6 @@
 // The task that looks after one sign, and replaces its driver whenever that fails.
 import backoff { Backoff }
+import net
 import tasks
 import ./config { SignConfig }
 import ./driver { Driver, Failure }
@@ -12,11 +13,11 @@ const max_failures_after_feed = 3
 
 // Keeps the sign up to date. Returns true once the feed has ended and the sign has caught up, or
 // false if it was given up on or the task was canceled.
-pub fn keep_sign(id: SignId, sign: SignConfig) -> Bool {
+pub fn keep_sign(id: SignId, sign: SignConfig, log_pipe: net.ConnId) -> Bool {
   var retries = Backoff.new(max_attempts: Int.max_value(), first_delay: 500ms, max_delay: 10s)
   var failures_after_feed = 0
   loop {
-    trouble = run_driver(id, sign, edit retries) else return true
+    trouble = run_driver(id, sign, log_pipe, edit retries) else return true
     if tasks.is_canceled() { return false }
     Log.line("sign {sign.name}: {trouble}")
 
@@ -33,8 +34,13 @@ pub fn keep_sign(id: SignId, sign: SignConfig) -> Bool {
 }
 
 // Runs one driver until it has ended. Returns what went wrong, if anything did.
-fn run_driver(id: SignId, sign: SignConfig, edit retries: Backoff) -> LogLine? {
-  var running = Driver.start(sign) catch failure {
+fn run_driver(
+  id: SignId,
+  sign: SignConfig,
+  log_pipe: net.ConnId,
+  edit retries: Backoff,
+) -> LogLine? {
+  var running = Driver.start(sign, log_pipe) catch failure {
     Live.driver_stopped(id, Clock.monotonic())
     return "{failure}"
   }

@@ -11,6 +11,7 @@ import ./driver
 import ./intake
 import ./keeper
 import ./live { Live }
+import ./log { Queued }
 import ./resort { Resort }
 
 // Feeds lift status to sign drivers of very different speeds.
@@ -26,20 +27,20 @@ type Subcommand =
 Options is cli.Cli { socket as "--socket PATH", command as "COMMAND" }
 
 // Returns true if the whole feed was understood, and every sign caught up with it.
-fn relay(signs: [SignConfig]) -> Bool {
+fn relay(signs: [SignConfig], log_pipe: net.ConnId) -> Bool {
   (is_feed_whole, caught_up) = tasks.all(
     intake.read_feed,
-    () => tasks.map_index(signs.size, id => keeper.keep_sign(id, signs[id])),
+    () => tasks.map_index(signs.size, id => keeper.keep_sign(id, signs[id], log_pipe)),
   )
 
   is_feed_whole and not caught_up.has(false)
 }
 
-fn relay_and_serve_status(signs: [SignConfig], listener: net.Conn) -> Bool {
+fn relay_and_serve_status(signs: [SignConfig], listener: net.Conn, log_pipe: net.ConnId) -> Bool {
   with Live = Resort.new(signs.size, Clock.monotonic()) {
     (is_complete, _) = tasks.all(
       () => {
-        is_relayed = relay(signs)
+        is_relayed = relay(signs, log_pipe)
         Net.close(listener)  // Callers who are already connected still get their answers.
         is_relayed
       },
@@ -58,8 +59,14 @@ fn run(config_file: Path, socket: Path) -> u8 {
 
   // A signal cancels the work, which then needs long enough to stop its drivers.
   (is_complete, received) = sockets.until_signal([:int, :term, :hup], driver.grace * 2, () => {
-    relay_and_serve_status(loaded.signs, listener)
-  })
+    with Queued = log.Queue.new() {
+      with Log = log.ToQueue {} {
+        log.write_during(log_pipe => relay_and_serve_status(loaded.signs, listener, log_pipe))
+      }
+    }
+  }) catch e {
+    return io.report(2, "slowsigns: no pipe for the log: {e}")
+  }
 
   if received is some(signal) { Signals.exit_with_signal(signal) }
   if is_complete { 0 } else { 1 }

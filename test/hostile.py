@@ -3,6 +3,9 @@
 import contextlib
 import json
 import os
+import select
+import signal
+import socket
 import subprocess
 import tempfile
 import time
@@ -61,5 +64,60 @@ def an_endless_line_is_not_kept():
         assert peak_kb(relay) < 50_000, peak_kb(relay)
 
 
+def status():
+    return subprocess.check_output([PROGRAM, "status"], text=True)
+
+
+def an_unread_log_stops_nothing(reader, writer):
+    """Bad lines, a driver that keeps failing and one that never stops talking all fill the log."""
+    talker = RECORDER.replace("do ", "do seq 50000 >&2 || exit; ")
+    with running([talker, "echo oops >&2; exit 1", "echo ready; yes >&2"], stderr=writer) as relay:
+        say(relay, "bad line\n" * 3000 + "a closed\n")
+        wait_for(lambda: received() == ["a closed"])
+        say(relay, "b closed\n")
+        wait_for(lambda: received() == ["a closed", "b closed"])
+        assert "(3,000 ignored)" in status()
+        assert peak_kb(relay) < 50_000, peak_kb(relay)
+
+        # Once the reader is back, it's told what it missed.
+        log, deadline = b"", time.monotonic() + 20
+        while b"bytes were dropped" not in log:
+            assert time.monotonic() < deadline and select.select([reader], [], [], 20)[0]
+            log = log[-100:] + os.read(reader, 1 << 16)
+    assert relay.returncode == -signal.SIGTERM
+
+
+def an_unread_log_does_not_stop_the_exit():
+    with running([RECORDER], stderr=subprocess.PIPE) as relay:
+        say(relay, "bad line\n" * 3000 + "a closed\n")
+        relay.stdin.close()
+        assert relay.wait(20) == 1 and received() == ["a closed"]
+
+
+def a_closed_log_stops_nothing():
+    with running([f"echo hello >&2; {RECORDER}"], stderr=subprocess.PIPE) as relay:
+        relay.stderr.close()
+        say(relay, "bad line\na closed\n")
+        relay.stdin.close()
+        assert relay.wait(20) == 1 and received() == ["a closed"]
+
+
+def a_log_that_is_read_loses_nothing():
+    with tempfile.TemporaryFile("w+", dir=TOP) as log:
+        print("earlier", file=log, flush=True)
+        with running([f"{RECORDER}; echo goodbye >&2"], stderr=log) as relay:
+            say(relay, "x\n" * 100_000)
+            relay.stdin.close()
+            assert relay.wait(20) == 1
+        log.seek(0)
+        lines = log.read().splitlines()
+    assert len(lines) == 100_002 and (lines[0], lines[-1]) == ("earlier", "goodbye"), lines[-3:]
+
+
 TOP = os.getcwd()
 an_endless_line_is_not_kept()
+an_unread_log_stops_nothing(*os.pipe())
+an_unread_log_stops_nothing(*(end.detach() for end in socket.socketpair()))
+an_unread_log_does_not_stop_the_exit()
+a_closed_log_stops_nothing()
+a_log_that_is_read_loses_nothing()
