@@ -15,7 +15,8 @@ shared port Received = Journal { record, of }
 with Received = Journal {}
 
 // The command is the sign's name, and then how many milliseconds each message takes. After that may
-// come a fault, which the sign's first driver has at its second message, or "broken".
+// come a fault, which the sign's first driver has at its second message, or "broken", or "once" for
+// drivers that each quit at their second message.
 fn fake_driver(_program: Str) -> u8 {
   words = Env.args()[1].words().map(word => copy word)
   delay = Duration.from_ms(words[1].to_int() else panic("a delay is a number"))
@@ -25,6 +26,7 @@ fn fake_driver(_program: Str) -> u8 {
   io.each_stdin_line(line => {
     Received.record(words[0], line.utf8_lossy())
     _ = tasks.sleep(delay)
+    if fault == "once" and line.starts_with("2 ") { fail NoAnswer {} }
     if Received.of(words[0]).size == 2 {
       match fault {
         "crashes" => fail NoAnswer {}
@@ -127,6 +129,18 @@ test "a driver that fails is replaced, and its sign loses no closure" with scena
       "2 a open 3; b open 2; c hold",
     ]
     expect process.stderr().contains("sign faulty: {logged}")
+  })
+}
+
+test "a driver that has worked is replaced within half a second, every time" with scenarios {
+  with_signs(["flaky 10 once"], () => {
+    process = start_relay()
+    say(process, ["a open 0"])
+    for minutes in 1..=12 {
+      say(process, ["a wait {minutes}"])
+      wait(100ms)
+      expect Received.of("flaky").last_items(2) == ["2 a open {minutes}", "1 a open {minutes}"]
+    }
   })
 }
 

@@ -114,6 +114,33 @@ def a_log_that_is_read_loses_nothing():
     assert len(lines) == 100_002 and (lines[0], lines[-1]) == ("earlier", "goodbye"), lines[-3:]
 
 
+def a_feed_that_never_pauses_starves_nobody():
+    # Reading a file never has to wait. This one is a hole of 256 GiB after its first line.
+    with tempfile.TemporaryFile(dir=TOP) as feed:
+        feed.write(b"a closed\n")
+        feed.truncate(1 << 38)
+        feed.seek(0)
+        with running([RECORDER], stdin=feed):
+            wait_for(lambda: received() == ["a closed"])
+            assert "ended" not in status()
+
+
+def status_callers_that_never_read_hold_up_nobody():
+    # The report lists every lift for a driver that never gets ready, so it overfills a socket.
+    with running(["exec sleep 60"]) as relay, contextlib.ExitStack() as callers:
+        say(relay, "; ".join(f"{'lift' * 100}{n} open" for n in range(2000)) + "\n")
+        wait_for(lambda: "feed: 1 line" in status())
+        stalled = [callers.enter_context(socket.socket(socket.AF_UNIX)) for _ in range(3)]
+        for caller in stalled:
+            caller.connect("slowsigns.sock")
+        report = status()
+        assert len(report) > 800_000
+
+        # That answer didn't have to wait until they were cut off.
+        for caller in stalled:
+            assert caller.makefile("rb").read().endswith(b"\n.\n")
+
+
 TOP = os.getcwd()
 an_endless_line_is_not_kept()
 an_unread_log_stops_nothing(*os.pipe())
@@ -121,3 +148,5 @@ an_unread_log_stops_nothing(*(end.detach() for end in socket.socketpair()))
 an_unread_log_does_not_stop_the_exit()
 a_closed_log_stops_nothing()
 a_log_that_is_read_loses_nothing()
+a_feed_that_never_pauses_starves_nobody()
+status_callers_that_never_read_hold_up_nobody()
