@@ -143,8 +143,13 @@ fn urgent_position(urgent: [Batch], tied: Batch) -> Size? {
     return if has_closure(tied) { 0 } else { none }
   }
 
-  if not tied.any((lift, _) => reopens(tied, urgent[last], lift)) { return last }
-  if not has_closure(tied) { return none }
+  if not has_closure(tied) {
+    if tied.any((lift, _) => reopens(tied, urgent[last], lift)) { return none }
+
+    // They may freshen a message that's ahead of a closure, but not make it longer.
+    is_ahead = last < urgent.size - 1
+    return if is_ahead and tied.any((lift, _) => not urgent[last].has(lift)) { none } else { last }
+  }
 
   // A closure may be replaced if an earlier message closes that lift too. Without this, two lifts
   // that kept swapping would add messages forever.

@@ -45,6 +45,18 @@ test "a closure that belongs with a reopening goes second, and others don't wait
     == ["a closed; c closed", "a open; b closed", "d open 5"]
 }
 
+test "a later line adds no lift to a message that's ahead of a closure" {
+  lines: List<Str> = ["a closed; c open 3", "a open; b closed"]
+  expect messages(lines + ["c open 9; d open 2"])
+    == ["a closed; c open 3", "a open; b closed", "c open 9; d open 2"]
+  expect messages(lines + ["c open 9"]) == ["a closed; c open 9", "a open; b closed"]
+}
+
+test "each link in a chain of reopenings costs a closure one message" {
+  expect messages(["a closed", "a open; b closed", "b open; c closed", "c open; d closed"])
+    == ["a closed", "a open; b closed", "b open; c closed", "c open; d closed"]
+}
+
 test "two lifts that keep swapping don't pile up messages" {
   lines =
     List.filled_by(1000, n => if n % 2 == 0 { "a closed; b open" } else { "a open; b closed" })
