@@ -7,12 +7,14 @@
 2. **Which changes belong together?** Here, those that the feed writes on one line.
 3. **What if a waiting time belongs together with a closure?** It travels in the closure's message.
    All waiting closures share that message, so it overtakes none of them, with one exception: a
-   closure that belongs with the reopening of another lift has to wait until that lift's own closure
-   has gone.
+   closure that is tied to a change in a lift whose own closure is still unsent has to wait until
+   that has gone. In a chain such as `a closed`, `a open; b closed`, `b open; c closed`, each link
+   costs one message. While a closure waits like that, a line with no closure may freshen the
+   messages ahead of it, but adds no lift to them.
 4. **Is a restarted driver told of a closure that is already over?** Yes, if the sign never
    acknowledged it. Its first message then holds closures only, without the changes that came with
-   them, since those may be hours old. The whole current picture follows. This is the one exception
-   to rule 4.
+   them, since those may be hours old. The whole current picture follows, and doesn't hold up a
+   newer closure. This is the one exception to rule 4.
 5. **Is a hold a closure?** No. It is a short stop, so one that is over before a sign is ready is
    never sent.
 

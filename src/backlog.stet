@@ -41,6 +41,13 @@ pub spec fn Backlog.owes_closure(self, lift: Lift) -> Bool { any_closes(@urgent,
 
 pub fn Backlog.new() -> Backlog { Backlog {} }
 
+// A backlog of updates that belong together, and that aren't urgent even if some are closures.
+pub fn Backlog.of_routine(updates: Batch) -> Backlog {
+  var routine = Routine.new()
+  _ = routine.add(updates)
+  Backlog { routine }
+}
+
 pub fn Backlog.is_empty(self) -> Bool { @urgent.is_empty() and @routine.is_empty() }
 
 // Every waiting update, the oldest first for each lift.
@@ -81,13 +88,15 @@ pub fn Backlog.add(edit self, changes: Batch) {
   }
 
   group = @routine.add(changes)
-  if not has_closure(changes) and not @urgent.any(message => overlaps(changes, message)) { return }
+  is_closing = has_closure(changes)
+  if not is_closing and not @urgent.any(message => overlaps(changes, message)) { return }
 
-  if add_urgent(edit @urgent, @routine.members(group)) { @routine.remove(group) }
+  if add_urgent(edit @urgent, @routine.members(group), is_closing) { @routine.remove(group) }
 }
 
 // Adds updates that belong together to an urgent message, or returns false if they're routine.
-fn add_urgent(edit urgent: List<Batch>, tied: Batch) -> Bool {
+// `is_closing` says that one of them is a new closure.
+fn add_urgent(edit urgent: List<Batch>, tied: Batch, is_closing: Bool) -> Bool {
   proved require is_in_order(urgent), every message in urgent { says_any_closed(message) }
   proved require every lift: Lift, line: Int {
     if any_holds(urgent, lift, line) and tied.has(lift) { line <= tied[lift].line }
@@ -110,7 +119,7 @@ fn add_urgent(edit urgent: List<Batch>, tied: Batch) -> Bool {
     }
   }
 
-  position = urgent_position(urgent, tied) else return false
+  position = urgent_position(urgent, tied, is_closing) else return false
   if position == urgent.size {
     urgent.push(tied)
   } else {
@@ -122,7 +131,7 @@ fn add_urgent(edit urgent: List<Batch>, tied: Batch) -> Bool {
 
 // Returns the position of the urgent message that these updates join, which may be a new one at the
 // end, or none if they're routine.
-fn urgent_position(urgent: [Batch], tied: Batch) -> Size? {
+fn urgent_position(urgent: [Batch], tied: Batch, is_closing: Bool) -> Size? {
   claim if says_any_closed(tied) { result is not none }
   claim if result is some(position) and position < urgent.size {
     every lift, _ in tied {
@@ -140,10 +149,10 @@ fn urgent_position(urgent: [Batch], tied: Batch) -> Size? {
 
   // Joining a message before this one would send a lift's states out of order.
   last = urgent.find_last_where(message => overlaps(tied, message)) else {
-    return if has_closure(tied) { 0 } else { none }
+    return if is_closing { 0 } else { none }
   }
 
-  if not has_closure(tied) {
+  if not is_closing {
     if tied.any((lift, _) => reopens(tied, urgent[last], lift)) { return none }
 
     // They may freshen a message that's ahead of a closure, but not make it longer.

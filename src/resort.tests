@@ -83,7 +83,14 @@ fn Observer.send(edit self, which: Which) {
 
 fn Observer.judge(self, sign: Watched, message: Batch) {
   closures = message.count((_, update) => update.state is :closed)
-  expect sign.untold.is_empty() or closures > 0  // Rule 2
+
+  // Rule 2. Repeating a closure that was sent before doesn't count, except to a new driver.
+  has_new_closure = message.any((lift, update) => {
+    update.state is :closed
+      and (sign.is_first_message or update.line > (sign.newest_sent.get(lift) else 0))
+  })
+
+  expect sign.untold.is_empty() or has_new_closure
 
   var after = sign.display
   for lift, update in message {

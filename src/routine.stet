@@ -1,5 +1,5 @@
-// A sign's routine updates: those that don't travel with a closure. There's at most one for each
-// lift, in a group with the others that it has to be sent with.
+// A sign's routine updates: those that don't travel with a new closure. There's at most one for
+// each lift, in a group with the others that it has to be sent with.
 import ./batches { Batch, Display, Update, agrees }
 import ./lifts { Lift, State }
 

@@ -3,8 +3,9 @@ import ./backlog { Backlog }
 import ./batches { Batch, Display, Update, says_any_closed, says_closed }
 import ./lifts { Lift }
 
-// A driver that's down holds the time since which its sign has been behind.
-type Driver = down(MonotonicTime) | ready | busy
+// A driver that's down holds the time since which its sign has been behind. One that's `starting`
+// is ready for its first message, which has closures and is already in `in_flight`.
+type Driver = down(MonotonicTime) | starting | ready | busy
 
 pub type Sign {
   driver: Driver,
@@ -77,7 +78,7 @@ pub fn Sign.hear(edit self, changes: Batch) {
   @backlog.add(changes)
 }
 
-pub fn Sign.has_backlog(self) -> Bool { not @backlog.is_empty() }
+pub fn Sign.has_backlog(self) -> Bool { @driver is :starting or not @backlog.is_empty() }
 
 // Returns the message to send now, if the driver is ready and there's anything to say.
 pub fn Sign.send(edit self) -> Batch? {
@@ -92,8 +93,12 @@ pub fn Sign.send(edit self) -> Batch? {
     }
   }
 
-  if @driver is not :ready { return none }
-  @in_flight = try @backlog.take_next(@display)
+  match @driver {
+    :down(_) | :busy => return none
+    :starting => {}
+    :ready => @in_flight = try @backlog.take_next(@display)
+  }
+
   @driver = :busy
   @sent = proof_only(@sent + [@in_flight])
   @in_flight
@@ -150,11 +155,16 @@ pub fn Sign.driver_started(edit self, picture: Batch) {
   var closures = @owed_closures()
   batches.merge(edit closures, batches.closures(current))
 
-  @backlog = Backlog.new()
-  @backlog.add(closures)
-  @backlog.add(current)
-  @in_flight.clear()
-  @driver = :ready
+  if not closures.is_empty() and closures.all((lift, _) => batches.closes(current, lift)) {
+    batches.merge(edit closures, current)
+    @backlog = Backlog.new()
+  } else {
+    // The picture's closures have gone by the time that it's sent, so they don't make it urgent.
+    @backlog = Backlog.of_routine(current)
+  }
+
+  @driver = if closures.is_empty() { :ready } else { :starting }
+  @in_flight = closures
 }
 
 // The closures that the sign hasn't acknowledged, even of lifts that have reopened.

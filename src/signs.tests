@@ -67,3 +67,20 @@ test "a closure outlasts a driver that never acknowledged it, and what came with
   sign.driver_started(batch("a open 4; b closed", 4))
   expect sign.deliver_all() == ["a closed; b closed", "a open 4; b closed"]
 }
+
+test "a new closure doesn't wait behind a picture whose closures the driver already has" {
+  var sign = showing(batch("a open; b open; c open; d open 5", 1))
+  sign.driver_stopped(at(2))
+  sign.hear(batch("a closed; b closed", 2))
+  sign.hear(batch("a open", 3))
+
+  var picture = batch("c open; d open 5", 1)
+  batches.merge(edit picture, batch("b closed", 2))
+  batches.merge(edit picture, batch("a open", 3))
+  sign.driver_started(picture)
+  expect helpers.words(sign.send() else Map()) == "a closed; b closed"
+
+  sign.hear(batch("b open; c closed", 4))
+  sign.acknowledge()
+  expect sign.deliver_all() == ["a open; b open; c closed; d open 5"]
+}
