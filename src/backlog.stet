@@ -1,8 +1,11 @@
 // All that a sign has yet to be sent, and the order in which it goes.
+part proofs/backlog
+
 import ./batches {
-  Batch, Display, Update, closes, has_closure, overlaps, says_any_closed, says_closed,
+  Batch, Display, Update, agrees, all_precede, any_says, closes, has_closure, is_in_order, overlaps,
+  says, says_any_closed, says_closed,
 }
-import ./lifts { Lift }
+import ./lifts { Lift, State }
 import ./routine { Routine }
 
 // `urgent` has the messages with closures, which go first and in order. Nearly always there's at
@@ -12,29 +15,27 @@ pub type Backlog { urgent: List<Batch> = [], routine: Routine = Routine.new() }
   claim every message in @urgent { says_any_closed(message) }
   // A lift's updates are queued in the order of their lines.
   claim is_in_order(@urgent)
-  claim every lift: Lift, line: Int {
-    if any_holds(@urgent, lift, line) and @routine.get(lift) is some(update) { line <= update.line }
-  }
-
-spec fn is_in_order(messages: [Batch]) -> Bool {
-  every lift: Lift, i: Int, j: Int {
-    if 0 <= i < j < messages.size and messages[i].has(lift) and messages[j].has(lift) {
-      messages[i][lift].line <= messages[j][lift].line
+  claim every lift: Lift, i: Int {
+    if 0 <= i < @urgent.size and @urgent[i].has(lift) and @routine.get(lift) is some(update) {
+      @urgent[i][lift].line < update.line
     }
   }
-}
-
-spec fn any_holds(messages: [Batch], lift: Lift, line: Int) -> Bool {
-  any i in 0..messages.size { messages[i].has(lift) and messages[i][lift].line == line }
-}
 
 spec fn any_closes(messages: [Batch], lift: Lift) -> Bool {
   any i in 0..messages.size { says_closed(messages[i], lift) }
 }
 
-// An update of this lift from this line is waiting.
-pub spec fn Backlog.holds(self, lift: Lift, line: Int) -> Bool {
-  @routine.get(lift)?.line == line or any_holds(@urgent, lift, line)
+// An update that gives this lift this state, as of this line, is waiting.
+pub spec fn Backlog.holds(self, lift: Lift, line: Int, state: State) -> Bool {
+  (@routine.get(lift) is some(update) and update.line == line and update.state == state)
+    or any_says(@urgent, lift, line, state)
+}
+
+// Nothing that's waiting is older than what the batch says of its lift.
+pub spec fn Backlog.follows(self, batch: Batch) -> Bool {
+  every lift: Lift, line: Int, state: State {
+    if @holds(lift, line, state) and batch.has(lift) { batch[lift].line <= line }
+  }
 }
 
 pub spec fn Backlog.owes_closure(self, lift: Lift) -> Bool { any_closes(@urgent, lift) }
@@ -43,6 +44,10 @@ pub fn Backlog.new() -> Backlog { Backlog {} }
 
 // A backlog of updates that belong together, and that aren't urgent even if some are closures.
 pub fn Backlog.of_routine(updates: Batch) -> Backlog {
+  claim every lift: Lift, line: Int, state: State {
+    result.holds(lift, line, state) == says(updates, lift, line, state)
+  }
+
   var routine = Routine.new()
   _ = routine.add(updates)
   Backlog { routine }
@@ -61,7 +66,9 @@ pub fn Backlog.closures(self) -> Batch {
     if @owes_closure(lift) { result.has(lift) }
   }
 
-  claim every lift, update in result { update.state is :closed and @holds(lift, update.line) }
+  claim every lift, update in result {
+    update.state is :closed and @holds(lift, update.line, update.state)
+  }
 
   var found = Map<Lift, Update>()
   for message in @urgent { batches.merge(edit found, batches.closures(message)) }
@@ -70,15 +77,13 @@ pub fn Backlog.closures(self) -> Batch {
 
 // Adds changes that belong together.
 pub fn Backlog.add(edit self, changes: Batch) {
-  proved require every lift, update in changes {
-    every line: Int {
-      if @holds(lift, line) { line <= update.line }
-    }
+  proved require every lift: Lift, line: Int, state: State {
+    if @holds(lift, line, state) and changes.has(lift) { line < changes[lift].line }
   }
 
-  claim every lift: Lift, line: Int {
-    if @holds(lift, line) {
-      (old self).holds(lift, line) or changes.get(lift)?.line == line
+  claim every lift: Lift, line: Int, state: State {
+    if @holds(lift, line, state) {
+      (old self).holds(lift, line, state) or says(changes, lift, line, state)
     }
   }
 
@@ -87,65 +92,42 @@ pub fn Backlog.add(edit self, changes: Batch) {
     if says_closed(changes, lift) or (old self).owes_closure(lift) { @owes_closure(lift) }
   }
 
+  prove all_precede(@urgent, changes) by {
+    prove every lift: Lift, i: Int {
+      if 0 <= i < @urgent.size and @urgent[i].has(lift) {
+        @holds(lift, @urgent[i][lift].line, @urgent[i][lift].state)
+      }
+    }
+  }
+
   group = @routine.add(changes)
   is_closing = has_closure(changes)
   if not is_closing and not @urgent.any(message => overlaps(changes, message)) { return }
 
-  if add_urgent(edit @urgent, @routine.members(group), is_closing) { @routine.remove(group) }
+  tied = @routine.members(group)
+  position = urgent_position(@urgent, tied, is_closing) else return
+  join(edit @urgent, position, tied)
+  proof join_keeps_closures(@urgent, old @urgent, position, tied, is_closing)
+  @routine.remove(group)
 }
 
-// Adds updates that belong together to an urgent message, or returns false if they're routine.
-// `is_closing` says that one of them is a new closure.
-fn add_urgent(edit urgent: List<Batch>, tied: Batch, is_closing: Bool) -> Bool {
-  proved require is_in_order(urgent), every message in urgent { says_any_closed(message) }
-  proved require every lift: Lift, line: Int {
-    if any_holds(urgent, lift, line) and tied.has(lift) { line <= tied[lift].line }
-  }
+// Adds updates to the urgent message at this position, which may be a new one at the end.
+fn join(edit urgent: List<Batch>, position: Size, tied: Batch) {
+  proved require position <= urgent.size
+  claim is_joined(urgent, old urgent, position, tied)
 
-  claim is_in_order(urgent), every message in urgent { says_any_closed(message) }
-  claim every lift: Lift {
-    if says_closed(tied, lift) or any_closes(old urgent, lift) { any_closes(urgent, lift) }
-  }
-
-  claim every lift: Lift, line: Int {
-    if any_holds(urgent, lift, line) {
-      any_holds(old urgent, lift, line) or (result and tied.get(lift)?.line == line)
-    }
-  }
-
-  prove every lift: Lift, i: Int {
-    if 0 <= i < urgent.size and urgent[i].has(lift) and tied.has(lift) {
-      any_holds(urgent, lift, urgent[i][lift].line) and urgent[i][lift].line <= tied[lift].line
-    }
-  }
-
-  position = urgent_position(urgent, tied, is_closing) else return false
   if position == urgent.size {
     urgent.push(tied)
   } else {
     batches.merge(edit urgent[position], tied)
   }
-
-  true
 }
 
 // Returns the position of the urgent message that these updates join, which may be a new one at the
-// end, or none if they're routine.
+// end, or none if they're routine. `is_closing` says that one of them is a new closure.
 fn urgent_position(urgent: [Batch], tied: Batch, is_closing: Bool) -> Size? {
-  claim if says_any_closed(tied) { result is not none }
-  claim if result is some(position) and position < urgent.size {
-    every lift, _ in tied {
-      if says_closed(urgent[position], lift) {
-        says_closed(tied, lift) or any_closes(urgent[..position], lift)
-      }
-    }
-  }
-
-  claim if result is some(position) {
-    position <= urgent.size and every i in position + 1..urgent.size {
-      every lift, _ in tied { not urgent[i].has(lift) }
-    }
-  }
+  claim if is_closing { result is not none }
+  claim if result is some(position) { can_join(urgent, position, tied, is_closing) }
 
   // Joining a message before this one would send a lift's states out of order.
   last = urgent.find_last_where(message => overlaps(tied, message)) else {
@@ -176,16 +158,18 @@ fn reopens(newer: Batch, older: Batch, lift: Lift) -> Bool {
 // Removes and returns the next message for a sign with this display. Returns none, and is then
 // empty, if nothing that's waiting would make a difference.
 pub fn Backlog.take_next(edit self, display: Display) -> Batch? {
-  claim every lift: Lift, line: Int {
-    if @holds(lift, line) { (old self).holds(lift, line) }
+  claim every lift: Lift, line: Int, state: State {
+    if @holds(lift, line, state) { (old self).holds(lift, line, state) }
   }
 
-  // Nothing older than the message is left behind.
   claim if result is some(message) {
-    every lift, update in message {
-      (old self).holds(lift, update.line) and every line: Int {
-        if @holds(lift, line) { line >= update.line }
-      }
+    every lift, update in message { (old self).holds(lift, update.line, update.state) }
+  }
+
+  // Only newer updates of the message's lifts are left behind.
+  claim every lift: Lift, line: Int, state: State {
+    if result is some(message) and message.has(lift) and @holds(lift, line, state) {
+      line > message[lift].line
     }
   }
 

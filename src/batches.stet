@@ -20,12 +20,59 @@ pub fn Update.replacing(self, older: Update?) -> Update {
   Update { ..self, since: older?.since else @since }
 }
 
+pub spec fn says(batch: Batch, lift: Lift, line: Int, state: State) -> Bool {
+  batch.has(lift) and batch[lift].line == line and batch[lift].state == state
+}
+
+pub spec fn any_says(batches: [Batch], lift: Lift, line: Int, state: State) -> Bool {
+  any i in 0..batches.size { says(batches[i], lift, line, state) }
+}
+
+pub spec fn is_from(batch: Batch, history: [Batch]) -> Bool {
+  every lift, update in batch { any_says(history, lift, update.line, update.state) }
+}
+
+pub spec fn is_no_newer(a: Batch, b: Batch) -> Bool {
+  every lift: Lift {
+    if a.has(lift) and b.has(lift) { a[lift].line <= b[lift].line }
+  }
+}
+
+// Each lift's updates are in the order of their lines.
+pub spec fn is_in_order(batches: [Batch]) -> Bool {
+  every lift: Lift, i: Int, j: Int {
+    if 0 <= i < j < batches.size and batches[i].has(lift) and batches[j].has(lift) {
+      batches[i][lift].line < batches[j][lift].line
+    }
+  }
+}
+
+// Each of the newer updates is from a later line than any of its lift in the batches.
+pub spec fn all_precede(batches: [Batch], newer: Batch) -> Bool {
+  every i in 0..batches.size {
+    every lift: Lift {
+      if batches[i].has(lift) and newer.has(lift) { batches[i][lift].line < newer[lift].line }
+    }
+  }
+}
+
+// The picture has the latest update of each lift in the history, and nothing else.
+pub spec fn is_latest_of(picture: Batch, history: [Batch]) -> Bool {
+  is_from(picture, history) and every i in 0..history.size {
+    every lift: Lift {
+      if history[i].has(lift) {
+        picture.has(lift) and history[i][lift].line <= picture[lift].line
+      }
+    }
+  }
+}
+
 pub spec fn says_closed(batch: Batch, lift: Lift) -> Bool {
   batch.has(lift) and batch[lift].state == State.closed
 }
 
 pub spec fn says_any_closed(batch: Batch) -> Bool {
-  any _, update in batch { update.state == State.closed }
+  any lift: Lift { says_closed(batch, lift) }
 }
 
 pub spec fn agrees(a: Update, b: Update) -> Bool { a.state == b.state and a.line == b.line }

@@ -21,8 +21,21 @@ pub fn State.words(self) -> Text {
   }
 }
 
+// The state that a lift is in after a report, as README.md's table of reports has it.
+pub spec fn state_after(current: State?, report: Report?) -> State? {
+  match (report, current) {
+    (some(:wait(minutes)), some(:open(_))) => State.open(minutes)
+    (some(:state(:open(none))), some(:open(_))) => current
+    (some(:state(state)), _) => state
+    else => current
+  }
+}
+
 // Returns the lift's new state, or none if the report changes nothing.
 pub fn change(current: State?, report: Report) -> State? {
+  claim (result else current) == state_after(current, report)
+  claim result is none or result != current
+
   // A waiting time never opens a lift, and a closure is never ignored.
   claim if report is :wait(_) and current is not some(:open(_)) { result is none }
   claim if report is :state(:closed) { (result else current) == some(State.closed) }

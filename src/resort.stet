@@ -1,6 +1,6 @@
 // The current state of every lift, and the signs that follow it.
-import ./batches { Batch, Update, says_closed }
-import ./lifts { Lift, Report }
+import ./batches { Batch, Update, all_precede, is_latest_of, says_closed }
+import ./lifts { Lift, Report, state_after }
 import ./signs { Sign }
 
 pub type Resort {
@@ -10,9 +10,9 @@ pub type Resort {
   pub readonly feed: FeedProgress = FeedProgress {},
 }
   claim @feed.lines >= 0 and every _, update in @picture { 0 <= update.line <= @feed.lines }
-  claim every sign in @signs {
-    every lift: Lift { sign.is_no_newer_than(lift, @picture.get(lift)?.line else 0) }
-  }
+  claim every sign in @signs { is_latest_of(@picture, sign.heard) }
+  claim every method { @signs.size == old @signs.size }
+  claim every method except [hear] { identical(@picture, old @picture) }
 
 pub data FeedProgress {
   lines: Int = 0,
@@ -30,6 +30,17 @@ pub fn Resort.new(sign_count: Size, now: MonotonicTime) -> Resort {
 
 // Takes in the reports of the feed's next line.
 pub fn Resort.hear(edit self, reports: Map<Lift, Report>, now: MonotonicTime) {
+  // The picture has what the line reported, and leaves the other lifts as they were.
+  claim @feed.lines == old @feed.lines + 1
+  claim every lift: Lift {
+    @picture.get(lift)?.state == state_after((old @picture).get(lift)?.state, reports.get(lift))
+  }
+
+  // Every sign hears just what the line changed, all together and with the line's number.
+  claim every id in 0..@signs.size {
+    has_heard(@signs[id].heard, (old @signs)[id].heard, @picture, old @picture, @feed.lines)
+  }
+
   // When a lift closes, every sign is owed that closure.
   claim every lift, report in reports {
     if report is :state(:closed) and not says_closed(old @picture, lift) {
@@ -41,14 +52,51 @@ pub fn Resort.hear(edit self, reports: Map<Lift, Report>, now: MonotonicTime) {
   @feed.last_line_at = now
   changes = changes_in(reports, @picture, @feed.lines, now)
   if changes.is_empty() { return }
-  for lift, update in changes { @picture[lift] = update }
-  for edit sign in @signs { sign.hear(changes) }
+  paint(edit @picture, changes)
+  tell(edit @signs, changes)
+}
+
+fn paint(edit picture: Batch, changes: Batch) {
+  claim every lift: Lift {
+    picture.get(lift) == (changes.get(lift) else (old picture).get(lift))
+  }
+
+  for lift, update in changes { picture[lift] = update }
+}
+
+fn tell(edit signs: [Sign], changes: Batch) {
+  proved require every sign in signs { all_precede(sign.heard, changes) }
+  claim every id in 0..signs.size { signs[id].has_heard(changes, (old signs)[id]) }
+
+  for edit sign in signs { sign.hear(changes) }
+}
+
+// The history has gained the difference between the two pictures, if there is one.
+spec fn has_heard(
+  history: [Batch],
+  earlier: [Batch],
+  picture: Batch,
+  before: Batch,
+  line: Int,
+) -> Bool {
+  if identical(picture, before) { return identical(history, earlier) }
+  history.size == earlier.size + 1
+    and identical(history[..earlier.size], earlier)
+    and every lift: Lift {
+      if picture.get(lift)?.state == before.get(lift)?.state {
+        not history[earlier.size].has(lift) and picture.get(lift) == before.get(lift)
+      } else {
+        history[earlier.size].get(lift) == picture.get(lift) and picture.get(lift)?.line == line
+      }
+    }
 }
 
 fn changes_in(reports: Map<Lift, Report>, picture: Batch, line: Int, now: MonotonicTime) -> Batch {
   claim every _, update in result { update.line == line }
-  claim every lift, report in reports {
-    if report is :state(:closed) and not says_closed(picture, lift) { says_closed(result, lift) }
+  claim every lift, update in result { update.state != picture.get(lift)?.state }
+  claim every lift: Lift {
+    (result.get(lift)?.state else picture.get(lift)?.state)
+      == state_after(picture.get(lift)?.state, reports.get(lift))
   }
 
   var changes = Map<Lift, Update>()

@@ -1,7 +1,10 @@
 // What one sign has acknowledged, and what it's still owed.
 import ./backlog { Backlog }
-import ./batches { Batch, Display, Update, says_any_closed, says_closed }
-import ./lifts { Lift }
+import ./batches {
+  Batch, Display, Update, all_precede, any_says, is_from, is_latest_of, is_no_newer,
+  says_any_closed, says_closed,
+}
+import ./lifts { Lift, State }
 
 // A driver that's down holds the time since which its sign has been behind. One that's `starting`
 // is ready for its first message, which has closures and is already in `in_flight`.
@@ -15,26 +18,29 @@ pub type Sign {
   in_flight: Batch = Map(),
   backlog: Backlog = Backlog.new(),
   pub readonly failures: Int = 0,
+  // The changes of each line of the feed that had any.
+  pub readonly heard: ProofOnly<List<Batch>> = proof_only([]),
   // Every message that the sign has been sent, through any of its drivers.
   pub readonly sent: ProofOnly<List<Batch>> = proof_only([]),
 }
+  claim every method except [hear] { identical(@heard, old @heard) }
   claim if @driver is :ready { @in_flight.is_empty() }
+  claim if @driver is :starting { says_any_closed(@in_flight) }
   // So each driver begins with a blank display.
-  claim if @driver is :down(_) { @display.is_empty() }
-  claim every message in @sent {
-    every lift, update in message {
-      every line: Int {
-        if @holds(lift, line) { line >= update.line }
-      }
-    }
+  claim if @driver is :down(_) | :starting { @display.is_empty() }
+  // All that it's sent, or may yet be, is a state that the feed gave on the line that it names.
+  claim every message in @sent { is_from(message, @heard) }
+  claim is_from(@in_flight, @heard)
+  claim every lift: Lift, line: Int, state: State {
+    if @backlog.holds(lift, line, state) { any_says(@heard, lift, line, state) }
   }
+  claim every message in @sent {
+    is_no_newer(message, @in_flight) and @backlog.follows(message)
+  }
+  claim @backlog.follows(@in_flight)
   // A sign is never sent an older state after a newer one.
   claim every later in 0..@sent.size {
-    every earlier in 0..later {
-      every lift, update in @sent[later] {
-        if @sent[earlier].has(lift) { @sent[earlier][lift].line <= update.line }
-      }
-    }
+    every earlier in 0..later { is_no_newer(@sent[earlier], @sent[later]) }
   }
 
 pub table Condition | words: Str {
@@ -44,21 +50,6 @@ pub table Condition | words: Str {
   up_to_date        | "up to date"
 }
 
-// An update of this lift from this line may yet be sent, or sent again.
-spec fn Sign.holds(self, lift: Lift, line: Int) -> Bool {
-  @in_flight.get(lift)?.line == line or @backlog.holds(lift, line)
-}
-
-// Nothing about this lift that the sign has been sent, or may yet be, is from a later line.
-pub spec fn Sign.is_no_newer_than(self, lift: Lift, limit: Int) -> Bool {
-  (every line: Int {
-    if @holds(lift, line) { line <= limit }
-  })
-    and every message in @sent {
-      if message.has(lift) { message[lift].line <= limit }
-    }
-}
-
 // The lift has closed, and the sign has yet to acknowledge that.
 pub spec fn Sign.is_owed_closure(self, lift: Lift) -> Bool {
   says_closed(@in_flight, lift) or @backlog.owes_closure(lift)
@@ -66,16 +57,22 @@ pub spec fn Sign.is_owed_closure(self, lift: Lift) -> Bool {
 
 pub fn Sign.new(now: MonotonicTime) -> Sign { Sign { driver: :down(now) } }
 
+// The sign is the earlier one, with these changes queued.
+pub spec fn Sign.has_heard(self, changes: Batch, earlier: Sign) -> Bool {
+  identical(@heard, earlier.heard + [changes])
+    and identical(@display, earlier.display)
+    and every lift: Lift {
+      if says_closed(changes, lift) or earlier.is_owed_closure(lift) { @is_owed_closure(lift) }
+    }
+}
+
 // Queues changes that belong together.
 pub fn Sign.hear(edit self, changes: Batch) {
-  proved require every lift, update in changes { @is_no_newer_than(lift, update.line) }
-  claim every lift: Lift {
-    if says_closed(changes, lift) or (old self).is_owed_closure(lift) { @is_owed_closure(lift) }
-  }
-
-  claim @display == old @display
+  proved require all_precede(@heard, changes)
+  claim @has_heard(changes, old self)
 
   @backlog.add(changes)
+  @heard = proof_only(@heard + [changes])
 }
 
 pub fn Sign.has_backlog(self) -> Bool { @driver is :starting or not @backlog.is_empty() }
@@ -89,7 +86,8 @@ pub fn Sign.send(edit self) -> Batch? {
   claim every lift: Lift {
     if (old self).is_owed_closure(lift) {
       @is_owed_closure(lift)
-        and (old @driver is not :ready or (result is some(message) and says_any_closed(message)))
+        and (old @driver is :down(_) | :busy
+          or (result is some(message) and says_any_closed(message)))
     }
   }
 
@@ -143,7 +141,7 @@ pub fn Sign.driver_stopped(edit self, now: MonotonicTime) {
 // The current picture takes the place of all that was waiting, except for the closures. If none of
 // those is over, it all makes one message.
 pub fn Sign.driver_started(edit self, picture: Batch) {
-  proved require every lift, update in picture { @is_no_newer_than(lift, update.line) }
+  proved require is_latest_of(picture, @heard)
   claim every lift: Lift {
     if (old self).is_owed_closure(lift) { @is_owed_closure(lift) }
   }
@@ -154,9 +152,15 @@ pub fn Sign.driver_started(edit self, picture: Batch) {
   current = batches.awaited_since(picture, since)
   var closures = @owed_closures()
   batches.merge(edit closures, batches.closures(current))
+  prove closures.is_empty() or says_closed(closures, closures.keys()[0])
+  prove is_from(current, @heard) and is_from(closures, @heard) and is_no_newer(closures, current)
+  prove every message in @sent { is_no_newer(message, current) }
+  prove every message in @sent { is_no_newer(message, closures) }
 
   if not closures.is_empty() and closures.all((lift, _) => batches.closes(current, lift)) {
+    spec first = closures.keys()[0]
     batches.merge(edit closures, current)
+    prove says_closed(closures, first)
     @backlog = Backlog.new()
   } else {
     // The picture's closures have gone by the time that it's sent, so they don't make it urgent.
@@ -169,7 +173,8 @@ pub fn Sign.driver_started(edit self, picture: Batch) {
 
 // The closures that the sign hasn't acknowledged, even of lifts that have reopened.
 pub fn Sign.owed_closures(self) -> Batch {
-  claim every lift, update in result { @holds(lift, update.line) }
+  claim is_from(result, @heard), every _, update in result { update.state is :closed }
+  claim every message in @sent { is_no_newer(message, result) }
   claim every lift: Lift {
     if @is_owed_closure(lift) { says_closed(result, lift) }
   }

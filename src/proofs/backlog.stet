@@ -1,0 +1,55 @@
+// Why joining updates to an urgent message keeps the backlog's rules.
+part of backlog
+
+// What `urgent_position` promises of the position that it chooses.
+spec fn can_join(urgent: [Batch], position: Int, tied: Batch, is_closing: Bool) -> Bool {
+  0 <= position <= urgent.size
+    and (is_closing or position < urgent.size)
+    and (every i in position + 1..urgent.size {
+      every lift, _ in tied { not urgent[i].has(lift) }
+    })
+    and every lift, _ in tied {
+      if position < urgent.size
+          and says_closed(urgent[position], lift)
+          and not says_closed(tied, lift) {
+        is_closing and any i in 0..position { says_closed(urgent[i], lift) }
+      }
+    }
+}
+
+spec fn is_joined(after: [Batch], before: [Batch], position: Int, tied: Batch) -> Bool {
+  0 <= position <= before.size
+    and after.size == max(before.size, position + 1)
+    and (every i in 0..before.size { i == position or identical(after[i], before[i]) })
+    and every lift: Lift {
+      if tied.has(lift) {
+        after[position].has(lift) and agrees(after[position][lift], tied[lift])
+      } else if position < before.size {
+        after[position].get(lift) == before[position].get(lift)
+      } else {
+        not after[position].has(lift)
+      }
+    }
+}
+
+proof fn join_keeps_closures(
+  after: [Batch],
+  before: [Batch],
+  position: Int,
+  tied: Batch,
+  is_closing: Bool,
+) {
+  require can_join(before, position, tied, is_closing), is_joined(after, before, position, tied)
+  require not is_closing or says_any_closed(tied)
+  require every message in before { says_any_closed(message) }
+  claim every message in after { says_any_closed(message) }
+  claim every lift: Lift {
+    if says_closed(tied, lift) or any_closes(before, lift) { any_closes(after, lift) }
+  }
+
+  prove every lift: Lift {
+    if says_closed(tied, lift) or (not is_closing and says_closed(before[position], lift)) {
+      says_closed(after[position], lift)
+    }
+  }
+}
