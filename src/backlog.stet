@@ -25,6 +25,19 @@ spec fn any_closes(messages: [Batch], lift: Lift) -> Bool {
   any i in 0..messages.size { says_closed(messages[i], lift) }
 }
 
+spec fn last_state_in(messages: [Batch], lift: Lift) -> State? {
+  last = try messages.find_last_where(message => message.has(lift))
+  messages[last].get(lift)?.state
+}
+
+// The state that the lift is left in, once all of this has been sent.
+pub spec fn Backlog.last_state(self, lift: Lift) -> State? {
+  @routine.get(lift)?.state else last_state_in(@urgent, lift)
+}
+
+// It takes no more messages than this to send it all.
+pub spec fn Backlog.size(self) -> Int { @urgent.size + @routine.size() }
+
 // An update that gives this lift this state, as of this line, is waiting.
 pub spec fn Backlog.holds(self, lift: Lift, line: Int, state: State) -> Bool {
   (@routine.get(lift) is some(update) and update.line == line and update.state == state)
@@ -48,6 +61,8 @@ pub fn Backlog.of_routine(updates: Batch) -> Backlog {
     result.holds(lift, line, state) == says(updates, lift, line, state)
   }
 
+  claim every lift: Lift { result.last_state(lift) == updates.get(lift)?.state }
+
   var routine = Routine.new()
   _ = routine.add(updates)
   Backlog { routine }
@@ -62,16 +77,21 @@ pub fn Backlog.updates(self) -> List<(Lift, Update)> {
 
 // A waiting closure of each lift that has one.
 pub fn Backlog.closures(self) -> Batch {
-  claim every lift: Lift {
-    if @owes_closure(lift) { result.has(lift) }
-  }
+  claim every lift: Lift { @owes_closure(lift) == result.has(lift) }
 
   claim every lift, update in result {
     update.state is :closed and @holds(lift, update.line, update.state)
   }
 
   var found = Map<Lift, Update>()
-  for message in @urgent { batches.merge(edit found, batches.closures(message)) }
+  for done, message in @urgent {
+    invariant every lift: Lift {
+      found.has(lift) == any i in 0..done { says_closed(@urgent[i], lift) }
+    }
+
+    batches.merge(edit found, batches.closures(message))
+  }
+
   found
 }
 
@@ -85,6 +105,10 @@ pub fn Backlog.add(edit self, changes: Batch) {
     if @holds(lift, line, state) {
       (old self).holds(lift, line, state) or says(changes, lift, line, state)
     }
+  }
+
+  claim every lift: Lift {
+    @last_state(lift) == (changes.get(lift)?.state else (old self).last_state(lift))
   }
 
   // A new closure is kept, and no old one is merged away.
@@ -108,6 +132,7 @@ pub fn Backlog.add(edit self, changes: Batch) {
   position = urgent_position(@urgent, tied, is_closing) else return
   join(edit @urgent, position, tied)
   proof join_keeps_closures(@urgent, old @urgent, position, tied, is_closing)
+  proof join_keeps_last_states(@urgent, old @urgent, position, tied, is_closing)
   @routine.remove(group)
 }
 
@@ -179,6 +204,18 @@ pub fn Backlog.take_next(edit self, display: Display) -> Batch? {
         and says_any_closed(message)
         and (says_closed(message, lift) or @owes_closure(lift))
     }
+  }
+
+  // The sign will end up showing what it would have before.
+  claim every lift: Lift {
+    (@last_state(lift) else result?.get(lift)?.state else display.get(lift))
+      == ((old self).last_state(lift) else display.get(lift))
+  }
+
+  claim if result is none {
+    every lift: Lift { @last_state(lift) is none }
+  } else {
+    @size() < (old self).size()
   }
 
   if @urgent.is_empty() { @routine.take_next(display) } else { @urgent.remove(0) }

@@ -11,6 +11,10 @@ pub type Resort {
 }
   claim @feed.lines >= 0 and every _, update in @picture { 0 <= update.line <= @feed.lines }
   claim every sign in @signs { is_latest_of(@picture, sign.heard) }
+  // A sign's display, its message in flight and its backlog together make up the picture.
+  claim every sign in @signs {
+    sign.is_down() or every lift: Lift { sign.shows_at_last(lift) == @picture.get(lift)?.state }
+  }
   claim every method { @signs.size == old @signs.size }
   claim every method except [hear] { identical(@picture, old @picture) }
 
@@ -118,9 +122,29 @@ pub fn Resort.reject_line(edit self, now: MonotonicTime) -> Int {
 
 pub fn Resort.end_feed(edit self) { @feed.has_ended = true }
 
-pub fn Resort.send(edit self, sign: SignId) -> Batch? { @signs[sign].send() }
+pub fn Resort.send(edit self, sign: SignId) -> Batch? {
+  require sign < @signs.size
 
-pub fn Resort.acknowledge(edit self, sign: SignId) { @signs[sign].acknowledge() }
+  // Rule 6: a ready driver is sent a message until its sign shows the truth. No message adds to
+  // what's left, and each acknowledgment takes from it.
+  claim if result is not none {
+    @signs[sign].is_busy() and @signs[sign].messages_left() <= (old @signs)[sign].messages_left()
+  } else if (old @signs)[sign].is_ready() {
+    @signs[sign].condition(@picture) is :up_to_date
+      and every lift: Lift { @signs[sign].display.get(lift) == @picture.get(lift)?.state }
+  }
+
+  @signs[sign].send()
+}
+
+pub fn Resort.acknowledge(edit self, sign: SignId) {
+  require sign < @signs.size
+  claim if (old @signs)[sign].is_busy() {
+    @signs[sign].is_ready() and @signs[sign].messages_left() < (old @signs)[sign].messages_left()
+  }
+
+  @signs[sign].acknowledge()
+}
 
 pub fn Resort.driver_started(edit self, sign: SignId) { @signs[sign].driver_started(@picture) }
 
@@ -128,7 +152,16 @@ pub fn Resort.driver_stopped(edit self, sign: SignId, now: MonotonicTime) {
   @signs[sign].driver_stopped(now)
 }
 
-pub fn Resort.has_backlog(self, sign: SignId) -> Bool { @signs[sign].has_backlog() }
+pub fn Resort.has_backlog(self, sign: SignId) -> Bool {
+  require sign < @signs.size
+
+  // The sign's keeper sleeps for as long as this is false.
+  claim if not result and @signs[sign].is_ready() {
+    @signs[sign].condition(@picture) is :up_to_date
+  }
+
+  @signs[sign].has_backlog()
+}
 
 pub fn Resort.progress(self) -> FeedProgress { @feed }
 

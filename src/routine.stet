@@ -26,6 +26,8 @@ pub spec fn Routine.is_in(self, lift: Lift, group: Group) -> Bool {
   @waiting.has(lift) and @waiting[lift].group == group
 }
 
+pub spec fn Routine.size(self) -> Int { @waiting.size }
+
 pub fn Routine.new() -> Routine { Routine {} }
 
 pub fn Routine.is_empty(self) -> Bool { @waiting.is_empty() }
@@ -90,6 +92,8 @@ pub fn Routine.remove(edit self, group: Group) {
     @get(lift) == if (old self).is_in(lift, group) { none } else { (old self).get(lift) }
   }
 
+  claim if any lift: Lift { (old self).is_in(lift, group) } { @size() < (old self).size() }
+
   @waiting.retain((_, waiting) => waiting.group != group)
 }
 
@@ -110,6 +114,8 @@ pub fn Routine.take_next(edit self, display: Display) -> Batch? {
   claim if result is none {
     every lift: Lift { not @has(lift) }
   }
+
+  claim if result is not none { @size() < (old self).size() }
 
   differences = @waiting.filter_map((lift, waiting) => {
     (shown, state) = (display.get(lift), waiting.update.state)

@@ -50,6 +50,29 @@ pub table Condition | words: Str {
   up_to_date        | "up to date"
 }
 
+pub spec fn Sign.is_down(self) -> Bool { @driver is :down(_) }
+
+pub spec fn Sign.is_ready(self) -> Bool { @driver is :starting | :ready }
+
+pub spec fn Sign.is_busy(self) -> Bool { @driver is :busy }
+
+// What the sign shows for the lift once it has acknowledged the message in flight.
+pub spec fn Sign.shows_next(self, lift: Lift) -> State? {
+  @in_flight.get(lift)?.state else @display.get(lift)
+}
+
+// What it shows once it has acknowledged the backlog too.
+pub spec fn Sign.shows_at_last(self, lift: Lift) -> State? {
+  @backlog.last_state(lift) else @shows_next(lift)
+}
+
+// That takes no more acknowledgments than this.
+pub spec fn Sign.messages_left(self) -> Int {
+  claim result >= 0
+
+  @backlog.size() + if @driver is :ready { 0 } else { 1 }
+}
+
 // The lift has closed, and the sign has yet to acknowledge that.
 pub spec fn Sign.is_owed_closure(self, lift: Lift) -> Bool {
   says_closed(@in_flight, lift) or @backlog.owes_closure(lift)
@@ -59,7 +82,11 @@ pub fn Sign.new(now: MonotonicTime) -> Sign { Sign { driver: :down(now) } }
 
 // The sign is the earlier one, with these changes queued.
 pub spec fn Sign.has_heard(self, changes: Batch, earlier: Sign) -> Bool {
-  identical(@heard, earlier.heard + [changes])
+  @driver == earlier.driver
+    and identical(@heard, earlier.heard + [changes])
+    and (every lift: Lift {
+      @shows_at_last(lift) == (changes.get(lift)?.state else earlier.shows_at_last(lift))
+    })
     and identical(@display, earlier.display)
     and every lift: Lift {
       if says_closed(changes, lift) or earlier.is_owed_closure(lift) { @is_owed_closure(lift) }
@@ -81,6 +108,19 @@ pub fn Sign.has_backlog(self) -> Bool { @driver is :starting or not @backlog.is_
 pub fn Sign.send(edit self) -> Batch? {
   claim @display == old @display
   claim if result is some(message) { @in_flight == message and @sent == old @sent + [message] }
+
+  claim every lift: Lift { @shows_at_last(lift) == (old self).shows_at_last(lift) }
+  claim @is_down() == (old self).is_down()
+  claim if result is not none {
+    (old self).is_ready() and @is_busy() and @messages_left() <= (old self).messages_left()
+  }
+
+  // A ready driver is left idle only if the sign already shows all that it has to.
+  claim if result is none and (old self).is_ready() {
+    @driver is :ready and every lift: Lift {
+      @display.get(lift) == @shows_at_last(lift) and not @is_owed_closure(lift)
+    }
+  }
 
   // While a closure is owed, a ready driver is sent a closure.
   claim every lift: Lift {
@@ -108,9 +148,13 @@ pub fn Sign.acknowledge(edit self) {
     @driver == old @driver and @display == old @display and @in_flight == old @in_flight
   }
 
-  claim every lift, state in @display {
-    (old @display).get(lift) == state or (old @in_flight).get(lift)?.state == state
+  claim if old @driver is :busy {
+    @driver is :ready
+      and @messages_left() < (old self).messages_left()
+      and every lift: Lift { @display.get(lift) == (old self).shows_next(lift) }
   }
+
+  claim every lift: Lift { @shows_at_last(lift) == (old self).shows_at_last(lift) }
 
   // A closure stops being owed only when the sign shows it.
   claim every lift: Lift {
@@ -148,6 +192,12 @@ pub fn Sign.driver_started(edit self, picture: Batch) {
 
   claim @display == old @display
 
+  claim if (old self).is_down() {
+    @is_ready() and every lift: Lift { @shows_at_last(lift) == picture.get(lift)?.state }
+  } else {
+    identical(self, old self)
+  }
+
   :down(since) = @driver else return
   current = batches.awaited_since(picture, since)
   var closures = @owed_closures()
@@ -175,9 +225,7 @@ pub fn Sign.driver_started(edit self, picture: Batch) {
 pub fn Sign.owed_closures(self) -> Batch {
   claim is_from(result, @heard), every _, update in result { update.state is :closed }
   claim every message in @sent { is_no_newer(message, result) }
-  claim every lift: Lift {
-    if @is_owed_closure(lift) { says_closed(result, lift) }
-  }
+  claim every lift: Lift { @is_owed_closure(lift) == result.has(lift) }
 
   var owed = batches.closures(@in_flight)
   batches.merge(edit owed, @backlog.closures())
@@ -203,11 +251,10 @@ pub fn Sign.behind_since(self) -> MonotonicTime? {
 }
 
 pub fn Sign.condition(self, picture: Batch) -> Condition {
-  claim if result is :up_to_date {
-    @driver is :ready
+  claim (result is :up_to_date)
+    == (@driver is :ready
       and (every lift, update in picture { @display.get(lift) == update.state })
-      and every lift: Lift { not @is_owed_closure(lift) }
-  }
+      and every lift: Lift { not @is_owed_closure(lift) })
 
   if @driver is :down(_) { return :down }
   if picture.any((lift, _) => not @display.has(lift)) { return :loading }

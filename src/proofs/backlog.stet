@@ -53,3 +53,16 @@ proof fn join_keeps_closures(
     }
   }
 }
+
+proof fn join_keeps_last_states(
+  after: [Batch],
+  before: [Batch],
+  position: Int,
+  tied: Batch,
+  is_closing: Bool,
+) {
+  require can_join(before, position, tied, is_closing), is_joined(after, before, position, tied)
+  claim every lift: Lift {
+    last_state_in(after, lift) == (tied.get(lift)?.state else last_state_in(before, lift))
+  }
+}
