@@ -11,7 +11,7 @@ import ./routine { Routine }
 // `urgent` has the messages with closures, which go first and in order. Nearly always there's at
 // most one. A second is needed when a closure belongs with the reopening of a lift that the first
 // closes, as in "a closed" and then "a open; b closed".
-pub type Backlog { urgent: List<Batch> = [], routine: Routine = Routine.new() }
+pub type Backlog { pub readonly urgent: List<Batch> = [], routine: Routine = Routine.new() }
   claim every message in @urgent { says_any_closed(message) }
   // A lift's updates are queued in the order of their lines.
   claim is_in_order(@urgent)
@@ -28,6 +28,15 @@ spec fn any_closes(messages: [Batch], lift: Lift) -> Bool {
 spec fn last_state_in(messages: [Batch], lift: Lift) -> State? {
   last = try messages.find_last_where(message => message.has(lift))
   messages[last].get(lift)?.state
+}
+
+spec fn closes_within(messages: [Batch], count: Int, lift: Lift) -> Bool {
+  any i in 0..messages.size { i < count and says_closed(messages[i], lift) }
+}
+
+// One of the next `count` messages closes the lift.
+pub spec fn Backlog.closes_within(self, count: Int, lift: Lift) -> Bool {
+  closes_within(@urgent, count, lift)
 }
 
 // The state that the lift is left in, once all of this has been sent.
@@ -111,9 +120,20 @@ pub fn Backlog.add(edit self, changes: Batch) {
     @last_state(lift) == (changes.get(lift)?.state else (old self).last_state(lift))
   }
 
-  // A new closure is kept, and no old one is merged away.
+  // A new closure is kept, and no old one is merged away or put back.
   claim every lift: Lift {
     if says_closed(changes, lift) or (old self).owes_closure(lift) { @owes_closure(lift) }
+  }
+
+  claim every lift: Lift, count: Int {
+    if (old self).closes_within(count, lift) { @closes_within(count, lift) }
+  }
+
+  // Changes with no closure add no message, and no lift to one that's ahead of a closure.
+  claim if not says_any_closed(changes) {
+    @urgent.size == old @urgent.size and every i in 0..@urgent.size - 1 {
+      every lift, _ in @urgent[i] { (old @urgent)[i].has(lift) }
+    }
   }
 
   prove all_precede(@urgent, changes) by {
@@ -153,6 +173,9 @@ fn join(edit urgent: List<Batch>, position: Size, tied: Batch) {
 fn urgent_position(urgent: [Batch], tied: Batch, is_closing: Bool) -> Size? {
   claim if is_closing { result is not none }
   claim if result is some(position) { can_join(urgent, position, tied, is_closing) }
+  claim if result is some(position) and not is_closing and position < urgent.size - 1 {
+    every lift, _ in tied { urgent[position].has(lift) }
+  }
 
   // Joining a message before this one would send a lift's states out of order.
   last = urgent.find_last_where(message => overlaps(tied, message)) else {
@@ -195,6 +218,20 @@ pub fn Backlog.take_next(edit self, display: Display) -> Batch? {
   claim every lift: Lift, line: Int, state: State {
     if result is some(message) and message.has(lift) and @holds(lift, line, state) {
       line > message[lift].line
+    }
+  }
+
+  claim if (old @urgent).is_empty() {
+    @urgent.is_empty()
+  } else {
+    result is some(message)
+      and identical(message, (old @urgent)[0])
+      and identical(@urgent, (old @urgent)[1..])
+  }
+
+  claim every lift: Lift, count: Int {
+    if (old self).closes_within(count, lift) {
+      result is some(message) and (says_closed(message, lift) or @closes_within(count - 1, lift))
     }
   }
 

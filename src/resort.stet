@@ -15,7 +15,17 @@ pub type Resort {
   claim every sign in @signs {
     sign.is_down() or every lift: Lift { sign.shows_at_last(lift) == @picture.get(lift)?.state }
   }
-  claim every method { @signs.size == old @signs.size }
+  // No update, restart or anything else cancels a closure, or makes it wait for one more message.
+  claim every method {
+    @signs.size == old @signs.size
+      and every id in 0..@signs.size { @signs[id].keeps_closures_of((old @signs)[id]) }
+  }
+  claim every method except [send] {
+    every id in 0..@signs.size { identical(@signs[id].sent, (old @signs)[id].sent) }
+  }
+  claim every method except [acknowledge, driver_stopped] {
+    every id in 0..@signs.size { identical(@signs[id].display, (old @signs)[id].display) }
+  }
   claim every method except [hear] { identical(@picture, old @picture) }
 
 pub data FeedProgress {
@@ -27,6 +37,13 @@ pub data FeedProgress {
 
 // A sign's position in the list.
 pub type SignId = Size
+
+// Rule 7, as far as it concerns this state.
+spec fn Resort.differs_only_in(self, sign: SignId, earlier: Resort) -> Bool {
+  @feed == earlier.feed
+    and @signs.size == earlier.signs.size
+    and every id in 0..@signs.size { id == sign or identical(@signs[id], earlier.signs[id]) }
+}
 
 pub fn Resort.new(sign_count: Size, now: MonotonicTime) -> Resort {
   Resort { signs: List.filled(sign_count, Sign.new(now)) }
@@ -48,7 +65,7 @@ pub fn Resort.hear(edit self, reports: Map<Lift, Report>, now: MonotonicTime) {
   // When a lift closes, every sign is owed that closure.
   claim every lift, report in reports {
     if report is :state(:closed) and not says_closed(old @picture, lift) {
-      every sign in @signs { sign.is_owed_closure(lift) }
+      every sign in @signs { sign.is_owed_closure(lift) and sign.has_unsent_closure(lift) }
     }
   }
 
@@ -124,6 +141,11 @@ pub fn Resort.end_feed(edit self) { @feed.has_ended = true }
 
 pub fn Resort.send(edit self, sign: SignId) -> Batch? {
   require sign < @signs.size
+  claim @differs_only_in(sign, old self)
+  claim identical(
+    @signs[sign].sent,
+    (old @signs)[sign].sent + if result is some(message) { [message] } else { [] },
+  )
 
   // Rule 6: a ready driver is sent a message until its sign shows the truth. No message adds to
   // what's left, and each acknowledgment takes from it.
@@ -139,6 +161,7 @@ pub fn Resort.send(edit self, sign: SignId) -> Batch? {
 
 pub fn Resort.acknowledge(edit self, sign: SignId) {
   require sign < @signs.size
+  claim @differs_only_in(sign, old self)
   claim if (old @signs)[sign].is_busy() {
     @signs[sign].is_ready() and @signs[sign].messages_left() < (old @signs)[sign].messages_left()
   }
@@ -146,9 +169,20 @@ pub fn Resort.acknowledge(edit self, sign: SignId) {
   @signs[sign].acknowledge()
 }
 
-pub fn Resort.driver_started(edit self, sign: SignId) { @signs[sign].driver_started(@picture) }
+pub fn Resort.driver_started(edit self, sign: SignId) {
+  require sign < @signs.size
+  claim @differs_only_in(sign, old self)
+  claim if (old @signs)[sign].is_down() {
+    @signs[sign].is_ready() and @signs[sign].display.is_empty()
+  }
+
+  @signs[sign].driver_started(@picture)
+}
 
 pub fn Resort.driver_stopped(edit self, sign: SignId, now: MonotonicTime) {
+  require sign < @signs.size
+  claim @differs_only_in(sign, old self), @signs[sign].is_down()
+
   @signs[sign].driver_stopped(now)
 }
 

@@ -24,6 +24,9 @@ pub type Sign {
   pub readonly sent: ProofOnly<List<Batch>> = proof_only([]),
 }
   claim every method except [hear] { identical(@heard, old @heard) }
+  claim every method except [send] { identical(@sent, old @sent) }
+  claim every method except [acknowledge, driver_stopped] { identical(@display, old @display) }
+  claim every method { @keeps_closures_of(old self) }
   claim if @driver is :ready { @in_flight.is_empty() }
   claim if @driver is :starting { says_any_closed(@in_flight) }
   // So each driver begins with a blank display.
@@ -78,6 +81,43 @@ pub spec fn Sign.is_owed_closure(self, lift: Lift) -> Bool {
   says_closed(@in_flight, lift) or @backlog.owes_closure(lift)
 }
 
+// One of the next `count` messages that the sign is sent will close the lift.
+pub spec fn Sign.sends_closure_within(self, count: Int, lift: Lift) -> Bool {
+  match @driver {
+    :down(_) => count >= 1 and @is_owed_closure(lift)
+    :starting =>
+      (count >= 1 and says_closed(@in_flight, lift)) or @backlog.closes_within(count - 1, lift)
+    :ready | :busy => @backlog.closes_within(count, lift)
+  }
+}
+
+// The lift has closed, and the present or next driver has yet to be sent that.
+pub spec fn Sign.has_unsent_closure(self, lift: Lift) -> Bool {
+  if @driver is :busy { @backlog.owes_closure(lift) } else { @is_owed_closure(lift) }
+}
+
+// What may become of the earlier sign's closures in one step.
+pub spec fn Sign.keeps_closures_of(self, earlier: Sign) -> Bool {
+  // Each is owed until the driver has acknowledged a message that has it.
+  (every lift: Lift {
+    if earlier.is_owed_closure(lift) and not @is_owed_closure(lift) {
+      earlier.is_busy()
+        and says_closed(earlier.in_flight, lift)
+        and @display.get(lift) is some(:closed)
+    }
+  })
+    // None is put back, and each message that's sent has it or brings it one nearer.
+    and every lift: Lift, count: Int {
+      if earlier.sends_closure_within(count, lift) {
+        if @sent.size == earlier.sent.size {
+          @sends_closure_within(count, lift)
+        } else {
+          says_closed(@in_flight, lift) or @sends_closure_within(count - 1, lift)
+        }
+      }
+    }
+}
+
 pub fn Sign.new(now: MonotonicTime) -> Sign { Sign { driver: :down(now) } }
 
 // The sign is the earlier one, with these changes queued.
@@ -88,8 +128,10 @@ pub spec fn Sign.has_heard(self, changes: Batch, earlier: Sign) -> Bool {
       @shows_at_last(lift) == (changes.get(lift)?.state else earlier.shows_at_last(lift))
     })
     and identical(@display, earlier.display)
+    and identical(@sent, earlier.sent)
+    and @keeps_closures_of(earlier)
     and every lift: Lift {
-      if says_closed(changes, lift) or earlier.is_owed_closure(lift) { @is_owed_closure(lift) }
+      if says_closed(changes, lift) { @is_owed_closure(lift) and @has_unsent_closure(lift) }
     }
 }
 
@@ -106,8 +148,11 @@ pub fn Sign.has_backlog(self) -> Bool { @driver is :starting or not @backlog.is_
 
 // Returns the message to send now, if the driver is ready and there's anything to say.
 pub fn Sign.send(edit self) -> Batch? {
-  claim @display == old @display
-  claim if result is some(message) { @in_flight == message and @sent == old @sent + [message] }
+  claim if result is some(message) {
+    identical(@in_flight, message) and identical(@sent, old @sent + [message])
+  } else {
+    identical(@sent, old @sent)
+  }
 
   claim every lift: Lift { @shows_at_last(lift) == (old self).shows_at_last(lift) }
   claim @is_down() == (old self).is_down()
@@ -156,14 +201,6 @@ pub fn Sign.acknowledge(edit self) {
 
   claim every lift: Lift { @shows_at_last(lift) == (old self).shows_at_last(lift) }
 
-  // A closure stops being owed only when the sign shows it.
-  claim every lift: Lift {
-    if (old self).is_owed_closure(lift) {
-      @is_owed_closure(lift)
-        or (says_closed(old @in_flight, lift) and @display.get(lift) is some(:closed))
-    }
-  }
-
   if @driver is not :busy { return }
   for lift, update in @in_flight { @display[lift] = update.state }
   @in_flight.clear()
@@ -173,9 +210,6 @@ pub fn Sign.acknowledge(edit self) {
 // Nobody knows what the sign shows from now on.
 pub fn Sign.driver_stopped(edit self, now: MonotonicTime) {
   claim @driver is :down(_)
-  claim every lift: Lift {
-    if (old self).is_owed_closure(lift) { @is_owed_closure(lift) }
-  }
 
   @driver = :down(@behind_since() else now)
   @display.clear()
@@ -186,12 +220,6 @@ pub fn Sign.driver_stopped(edit self, now: MonotonicTime) {
 // those is over, it all makes one message.
 pub fn Sign.driver_started(edit self, picture: Batch) {
   proved require is_latest_of(picture, @heard)
-  claim every lift: Lift {
-    if (old self).is_owed_closure(lift) { @is_owed_closure(lift) }
-  }
-
-  claim @display == old @display
-
   claim if (old self).is_down() {
     @is_ready() and every lift: Lift { @shows_at_last(lift) == picture.get(lift)?.state }
   } else {

@@ -47,6 +47,10 @@ proof fn join_keeps_closures(
     if says_closed(tied, lift) or any_closes(before, lift) { any_closes(after, lift) }
   }
 
+  claim every lift: Lift, count: Int {
+    if closes_within(before, count, lift) { closes_within(after, count, lift) }
+  }
+
   prove every lift: Lift {
     if says_closed(tied, lift) or (not is_closing and says_closed(before[position], lift)) {
       says_closed(after[position], lift)
