@@ -13,6 +13,7 @@ import ./routine { Routine }
 // closes, as in "a closed" and then "a open; b closed".
 pub type Backlog { pub readonly urgent: List<Batch> = [], routine: Routine = Routine.new() }
   claim every message in @urgent { says_any_closed(message) }
+  claim is_each_needed(@urgent)
   // A lift's updates are queued in the order of their lines.
   claim is_in_order(@urgent)
   claim every lift: Lift, i: Int {
@@ -20,6 +21,25 @@ pub type Backlog { pub readonly urgent: List<Batch> = [], routine: Routine = Rou
       @urgent[i][lift].line < update.line
     }
   }
+
+// A message goes ahead of another only to give a lift's first closure, which a later one overtakes.
+spec fn is_each_needed(messages: [Batch]) -> Bool {
+  every i in 0..messages.size - 1 {
+    any lift: Lift { holds_back(messages, i, lift) }
+  }
+}
+
+spec fn holds_back(messages: [Batch], i: Int, lift: Lift) -> Bool {
+  0 <= i < messages.size
+    and says_closed(messages[i], lift)
+    and (every earlier in 0..i { not says_closed(messages[earlier], lift) })
+    and any later in i + 1..messages.size { messages[later].has(lift) }
+}
+
+// The lift has closed and then changed again, and both are waiting.
+pub spec fn Backlog.has_overtaken_closure(self, lift: Lift) -> Bool {
+  any i in 0..@urgent.size { holds_back(@urgent, i, lift) }
+}
 
 spec fn any_closes(messages: [Batch], lift: Lift) -> Bool {
   any i in 0..messages.size { says_closed(messages[i], lift) }
@@ -129,6 +149,13 @@ pub fn Backlog.add(edit self, changes: Batch) {
     if (old self).closes_within(count, lift) { @closes_within(count, lift) }
   }
 
+  // Each message has one of these closures, or else all that it had.
+  claim every i in 0..@urgent.size {
+    (any lift: Lift {
+      says_closed(changes, lift) and says(@urgent[i], lift, changes[lift].line, :closed)
+    }) or (i < old @urgent.size and batches.keeps_closures(@urgent[i], (old @urgent)[i]))
+  }
+
   // Changes with no closure add no message, and no lift to one that's ahead of a closure.
   claim if not says_any_closed(changes) {
     @urgent.size == old @urgent.size and every i in 0..@urgent.size - 1 {
@@ -152,6 +179,7 @@ pub fn Backlog.add(edit self, changes: Batch) {
   position = urgent_position(@urgent, tied, is_closing) else return
   join(edit @urgent, position, tied)
   proof join_keeps_closures(@urgent, old @urgent, position, tied, is_closing)
+  proof join_keeps_each_needed(@urgent, old @urgent, position, tied, is_closing)
   proof join_keeps_last_states(@urgent, old @urgent, position, tied, is_closing)
   @routine.remove(group)
 }
@@ -255,5 +283,7 @@ pub fn Backlog.take_next(edit self, display: Display) -> Batch? {
     @size() < (old self).size()
   }
 
-  if @urgent.is_empty() { @routine.take_next(display) } else { @urgent.remove(0) }
+  if @urgent.is_empty() { return @routine.take_next(display) }
+  proof rest_is_needed(@urgent)
+  @urgent.remove(0)
 }

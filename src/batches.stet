@@ -75,6 +75,24 @@ pub spec fn says_any_closed(batch: Batch) -> Bool {
   any lift: Lift { says_closed(batch, lift) }
 }
 
+// The batch has a closure from a later line than all that the earlier ones say of that lift.
+pub spec fn has_new_closure(batch: Batch, earlier: [Batch]) -> Bool {
+  any lift: Lift {
+    says_closed(batch, lift) and every i in 0..earlier.size {
+      if earlier[i].has(lift) { earlier[i][lift].line < batch[lift].line }
+    }
+  }
+}
+
+// The newer batch has each of the older one's closures, or a later closure of the same lift.
+pub spec fn keeps_closures(newer: Batch, older: Batch) -> Bool {
+  every lift: Lift {
+    if says_closed(older, lift) {
+      says_closed(newer, lift) and newer[lift].line >= older[lift].line
+    }
+  }
+}
+
 pub spec fn agrees(a: Update, b: Update) -> Bool { a.state == b.state and a.line == b.line }
 
 pub fn closes(batch: Batch, lift: Lift) -> Bool { batch.get(lift)?.state is some(:closed) }

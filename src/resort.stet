@@ -1,5 +1,7 @@
 // The current state of every lift, and the signs that follow it.
-import ./batches { Batch, Update, all_precede, is_latest_of, says_closed }
+import ./batches {
+  Batch, Update, all_precede, has_new_closure, is_latest_of, says_any_closed, says_closed,
+}
 import ./lifts { Lift, Report, state_after }
 import ./signs { Sign }
 
@@ -146,6 +148,16 @@ pub fn Resort.send(edit self, sign: SignId) -> Batch? {
     @signs[sign].sent,
     (old @signs)[sign].sent + if result is some(message) { [message] } else { [] },
   )
+
+  // Rule 2: while a closure is owed, a ready driver is sent a closure, and not just an old one
+  // again.
+  claim every lift: Lift {
+    if (old @signs)[sign].is_ready() and (old @signs)[sign].is_owed_closure(lift) {
+      result is some(message)
+        and says_any_closed(message)
+        and ((old @signs)[sign].is_starting() or has_new_closure(message, (old @signs)[sign].sent))
+    }
+  }
 
   // Rule 6: a ready driver is sent a message until its sign shows the truth. No message adds to
   // what's left, and each acknowledgment takes from it.

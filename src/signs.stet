@@ -1,8 +1,10 @@
 // What one sign has acknowledged, and what it's still owed.
+part proofs/signs
+
 import ./backlog { Backlog }
 import ./batches {
-  Batch, Display, Update, all_precede, any_says, is_from, is_latest_of, is_no_newer,
-  says_any_closed, says_closed,
+  Batch, Display, Update, all_precede, any_says, has_new_closure, is_from, is_latest_of,
+  is_no_newer, says, says_any_closed, says_closed,
 }
 import ./lifts { Lift, State }
 
@@ -41,6 +43,8 @@ pub type Sign {
     is_no_newer(message, @in_flight) and @backlog.follows(message)
   }
   claim @backlog.follows(@in_flight)
+  // No urgent message merely repeats a closure.
+  claim every message in @backlog.urgent { has_new_closure(message, @sent + [@in_flight]) }
   // A sign is never sent an older state after a newer one.
   claim every later in 0..@sent.size {
     every earlier in 0..later { is_no_newer(@sent[earlier], @sent[later]) }
@@ -56,6 +60,8 @@ pub table Condition | words: Str {
 pub spec fn Sign.is_down(self) -> Bool { @driver is :down(_) }
 
 pub spec fn Sign.is_ready(self) -> Bool { @driver is :starting | :ready }
+
+pub spec fn Sign.is_starting(self) -> Bool { @driver is :starting }
 
 pub spec fn Sign.is_busy(self) -> Bool { @driver is :busy }
 
@@ -96,6 +102,11 @@ pub spec fn Sign.has_unsent_closure(self, lift: Lift) -> Bool {
   if @driver is :busy { @backlog.owes_closure(lift) } else { @is_owed_closure(lift) }
 }
 
+// The lift has closed and changed again, and the sign has been sent neither.
+pub spec fn Sign.has_overtaken_closure(self, lift: Lift) -> Bool {
+  @backlog.has_overtaken_closure(lift)
+}
+
 // What may become of the earlier sign's closures in one step.
 pub spec fn Sign.keeps_closures_of(self, earlier: Sign) -> Bool {
   // Each is owed until the driver has acknowledged a message that has it.
@@ -116,6 +127,34 @@ pub spec fn Sign.keeps_closures_of(self, earlier: Sign) -> Bool {
         }
       }
     }
+}
+
+// A closure waits for one message at most for each other lift whose closure has been overtaken. If
+// there's none, it's in the next message. A new driver's first message was fixed as it started.
+pub proof fn Sign.closure_waits_at_most(self, lift: Lift, picture: Batch) {
+  require is_latest_of(picture, @heard), @has_unsent_closure(lift)
+  claim @sends_closure_within(
+    (if @is_starting() { 2 } else { 1 })
+      + picture.keys().count(other => other != lift and @has_overtaken_closure(other)),
+    lift,
+  )
+
+  others = picture.keys().filter(other => other != lift and @has_overtaken_closure(other))
+  prove every i in 0..@backlog.urgent.size {
+    every other, update in @backlog.urgent[i] {
+      @backlog.holds(other, update.line, update.state) and picture.has(other)
+    }
+  }
+
+  prove every other: Lift {
+    if @has_overtaken_closure(other) { picture.has(other) }
+  }
+
+  prove every other: Lift {
+    if picture.has(other) { picture.keys().has(other) }
+  }
+
+  if @backlog.owes_closure(lift) { @backlog.closure_waits_at_most(lift, others) }
 }
 
 pub fn Sign.new(now: MonotonicTime) -> Sign { Sign { driver: :down(now) } }
@@ -140,7 +179,9 @@ pub fn Sign.hear(edit self, changes: Batch) {
   proved require all_precede(@heard, changes)
   claim @has_heard(changes, old self)
 
+  proof precedes_changes(@sent + [@in_flight], @heard, changes)
   @backlog.add(changes)
+  proof closures_stay_new(@backlog.urgent, old @backlog.urgent, changes, @sent + [@in_flight])
   @heard = proof_only(@heard + [changes])
 }
 
@@ -167,12 +208,15 @@ pub fn Sign.send(edit self) -> Batch? {
     }
   }
 
-  // While a closure is owed, a ready driver is sent a closure.
+  // While a closure is owed, a ready driver is sent a closure. Unless that's the driver's first
+  // message, it's a closure that the sign has never been sent.
   claim every lift: Lift {
     if (old self).is_owed_closure(lift) {
       @is_owed_closure(lift)
         and (old @driver is :down(_) | :busy
-          or (result is some(message) and says_any_closed(message)))
+          or (result is some(message)
+            and says_any_closed(message)
+            and (old @driver is :starting or has_new_closure(message, old @sent))))
     }
   }
 

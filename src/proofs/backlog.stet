@@ -5,6 +5,11 @@ part of backlog
 spec fn can_join(urgent: [Batch], position: Int, tied: Batch, is_closing: Bool) -> Bool {
   0 <= position <= urgent.size
     and (is_closing or position < urgent.size)
+    and (position < urgent.size or position == 0 or any lift: Lift {
+      tied.has(lift)
+        and says_closed(urgent[position - 1], lift)
+        and every i in 0..position - 1 { not says_closed(urgent[i], lift) }
+    })
     and (every i in position + 1..urgent.size {
       every lift, _ in tied { not urgent[i].has(lift) }
     })
@@ -69,4 +74,52 @@ proof fn join_keeps_last_states(
   claim every lift: Lift {
     last_state_in(after, lift) == (tied.get(lift)?.state else last_state_in(before, lift))
   }
+}
+
+proof fn join_keeps_each_needed(
+  after: [Batch],
+  before: [Batch],
+  position: Int,
+  tied: Batch,
+  is_closing: Bool,
+) {
+  require can_join(before, position, tied, is_closing), is_joined(after, before, position, tied)
+  require is_each_needed(before)
+  claim is_each_needed(after)
+
+  prove every lift: Lift, i: Int {
+    if holds_back(before, i, lift) { holds_back(after, i, lift) }
+  }
+}
+
+proof fn rest_is_needed(messages: [Batch]) {
+  require is_each_needed(messages), messages.size > 0
+  claim is_each_needed(messages[1..])
+
+  prove every i in 0..messages.size - 1 {
+    every lift: Lift {
+      if holds_back(messages, i + 1, lift) { holds_back(messages[1..], i, lift) }
+    }
+  }
+}
+
+// The lift for whose sake a message goes ahead of the next.
+spec fn reason_for(messages: [Batch], i: Int) -> Lift {
+  if not (0 <= i < messages.size) { return "" }
+  messages[i].keys().first_where(lift => holds_back(messages, i, lift)) else ""
+}
+
+// Each message ahead of a closure is there for a different lift.
+pub proof fn Backlog.closure_waits_at_most(self, lift: Lift, others: [Lift]) {
+  require @owes_closure(lift)
+  require every other: Lift {
+    if other != lift and @has_overtaken_closure(other) { others.has(other) }
+  }
+
+  claim @closes_within(others.size + 1, lift)
+
+  first = @urgent.find_where(message => says_closed(message, lift)) else return
+  prove every i in 0..first { holds_back(@urgent, i, reason_for(@urgent, i)) }
+  prove every i in 0..first { others.has(reason_for(@urgent, i)) }
+  pigeonhole(range_list(0, first), i => reason_for(@urgent, i), others)
 }
