@@ -2,8 +2,8 @@
 part proofs/backlog
 
 import ./batches {
-  Batch, Display, Update, agrees, all_precede, any_says, closes, has_closure, is_in_order, overlaps,
-  says, says_any_closed, says_closed,
+  Batch, Display, Update, agrees, all_precede, any_says, closes, covers_all, covers_none,
+  has_closure, is_in_order, overlaps, says, says_any_closed, says_closed,
 }
 import ./lifts { Lift, State }
 import ./routine { Routine }
@@ -59,6 +59,69 @@ pub spec fn Backlog.closes_within(self, count: Int, lift: Lift) -> Bool {
   closes_within(@urgent, count, lift)
 }
 
+spec fn is_first_to_cover(messages: [Batch], i: Int, changes: Batch) -> Bool {
+  0 <= i < messages.size
+    and covers_all(messages[i], changes)
+    and every earlier in 0..i { covers_none(messages[earlier], changes) }
+}
+
+// The first message to have any of these changes, or something later, will have them all.
+pub spec fn Backlog.holds_together(self, changes: Batch) -> Bool {
+  (any i in 0..@urgent.size { is_first_to_cover(@urgent, i, changes) })
+    or (@routine.holds_together(changes)
+      and every i in 0..@urgent.size { covers_none(@urgent[i], changes) })
+}
+
+// Each message has one of the changes' closures, or else all that it had before.
+pub spec fn renews_closures(after: [Batch], before: [Batch], changes: Batch) -> Bool {
+  every i in 0..after.size {
+    (any lift: Lift {
+      says_closed(changes, lift) and says(after[i], lift, changes[lift].line, :closed)
+    }) or (i < before.size and batches.keeps_closures(after[i], before[i]))
+  }
+}
+
+// All that's waiting was waiting in the earlier backlog, or is one of the changes.
+pub spec fn Backlog.comes_from(self, earlier: Backlog, changes: Batch) -> Bool {
+  every lift: Lift, line: Int, state: State {
+    if @holds(lift, line, state) {
+      earlier.holds(lift, line, state) or says(changes, lift, line, state)
+    }
+  }
+}
+
+// This and the message are parts of the earlier backlog, and of each lift the message has the
+// oldest.
+pub spec fn Backlog.is_left_after(self, message: Batch, earlier: Backlog) -> Bool {
+  (every lift, update in message { earlier.holds(lift, update.line, update.state) })
+    and every lift: Lift, line: Int, state: State {
+      if @holds(lift, line, state) {
+        earlier.holds(lift, line, state) and (not message.has(lift) or message[lift].line < line)
+      }
+    }
+}
+
+// Changes that were waiting together have all gone in the message, have all stayed, or have all
+// been dropped because the display has them.
+pub spec fn Backlog.has_kept_together(
+  self,
+  changes: Batch,
+  message: Batch,
+  earlier: Backlog,
+  display: Display,
+) -> Bool {
+  covers_all(message, changes)
+    or (covers_none(message, changes) and @holds_together(changes))
+    or (@urgent.is_empty() and every lift, change in changes {
+      not message.has(lift)
+        and not @routine.has(lift)
+        and earlier.routine.get(lift) is some(update)
+        and update.line >= change.line
+        and display.get(lift) == update.state
+        and earlier.holds(lift, update.line, update.state)
+    })
+}
+
 // The state that the lift is left in, once all of this has been sent.
 pub spec fn Backlog.last_state(self, lift: Lift) -> State? {
   @routine.get(lift)?.state else last_state_in(@urgent, lift)
@@ -91,6 +154,10 @@ pub fn Backlog.of_routine(updates: Batch) -> Backlog {
   }
 
   claim every lift: Lift { result.last_state(lift) == updates.get(lift)?.state }
+
+  claim every changes: Batch {
+    if covers_all(updates, changes) { result.holds_together(changes) }
+  }
 
   var routine = Routine.new()
   _ = routine.add(updates)
@@ -130,14 +197,14 @@ pub fn Backlog.add(edit self, changes: Batch) {
     if @holds(lift, line, state) and changes.has(lift) { line < changes[lift].line }
   }
 
-  claim every lift: Lift, line: Int, state: State {
-    if @holds(lift, line, state) {
-      (old self).holds(lift, line, state) or says(changes, lift, line, state)
-    }
-  }
-
+  claim @comes_from(old self, changes)
   claim every lift: Lift {
     @last_state(lift) == (changes.get(lift)?.state else (old self).last_state(lift))
+  }
+
+  claim @holds_together(changes)
+  claim every earlier: Batch {
+    if (old self).holds_together(earlier) { @holds_together(earlier) }
   }
 
   // A new closure is kept, and no old one is merged away or put back.
@@ -149,12 +216,7 @@ pub fn Backlog.add(edit self, changes: Batch) {
     if (old self).closes_within(count, lift) { @closes_within(count, lift) }
   }
 
-  // Each message has one of these closures, or else all that it had.
-  claim every i in 0..@urgent.size {
-    (any lift: Lift {
-      says_closed(changes, lift) and says(@urgent[i], lift, changes[lift].line, :closed)
-    }) or (i < old @urgent.size and batches.keeps_closures(@urgent[i], (old @urgent)[i]))
-  }
+  claim renews_closures(@urgent, old @urgent, changes)
 
   // Changes with no closure add no message, and no lift to one that's ahead of a closure.
   claim if not says_any_closed(changes) {
@@ -163,25 +225,34 @@ pub fn Backlog.add(edit self, changes: Batch) {
     }
   }
 
-  prove all_precede(@urgent, changes) by {
-    prove every lift: Lift, i: Int {
-      if 0 <= i < @urgent.size and @urgent[i].has(lift) {
-        @holds(lift, @urgent[i][lift].line, @urgent[i][lift].state)
-      }
-    }
+  proof changes_are_newest(self, changes)
+  group = @routine.add(changes)
+  spec grouped = @routine
+  prove every earlier: Batch {
+    if (old @routine).holds_together(earlier) { grouped.holds_together(earlier) }
   }
 
-  group = @routine.add(changes)
+  prove grouped.holds_together(changes)
+
   is_closing = has_closure(changes)
   if not is_closing and not @urgent.any(message => overlaps(changes, message)) { return }
 
   tied = @routine.members(group)
   position = urgent_position(@urgent, tied, is_closing) else return
   join(edit @urgent, position, tied)
+  @routine.remove(group)
+
   proof join_keeps_closures(@urgent, old @urgent, position, tied, is_closing)
+  proof join_renews_closures(@urgent, old @urgent, position, tied, changes)
   proof join_keeps_each_needed(@urgent, old @urgent, position, tied, is_closing)
   proof join_keeps_last_states(@urgent, old @urgent, position, tied, is_closing)
-  @routine.remove(group)
+  proof join_keeps_together(@urgent, old @urgent, position, tied, is_closing)
+  prove every earlier: Batch {
+    if grouped.holds_together(earlier) {
+      covers_all(tied, earlier)
+        or (@routine.holds_together(earlier) and every lift, _ in earlier { not tied.has(lift) })
+    }
+  }
 }
 
 // Adds updates to the urgent message at this position, which may be a new one at the end.
@@ -234,21 +305,7 @@ fn reopens(newer: Batch, older: Batch, lift: Lift) -> Bool {
 // Removes and returns the next message for a sign with this display. Returns none, and is then
 // empty, if nothing that's waiting would make a difference.
 pub fn Backlog.take_next(edit self, display: Display) -> Batch? {
-  claim every lift: Lift, line: Int, state: State {
-    if @holds(lift, line, state) { (old self).holds(lift, line, state) }
-  }
-
-  claim if result is some(message) {
-    every lift, update in message { (old self).holds(lift, update.line, update.state) }
-  }
-
-  // Only newer updates of the message's lifts are left behind.
-  claim every lift: Lift, line: Int, state: State {
-    if result is some(message) and message.has(lift) and @holds(lift, line, state) {
-      line > message[lift].line
-    }
-  }
-
+  claim @is_left_after(result else Map(), old self)
   claim if (old @urgent).is_empty() {
     @urgent.is_empty()
   } else {
@@ -271,6 +328,12 @@ pub fn Backlog.take_next(edit self, display: Display) -> Batch? {
     }
   }
 
+  claim every changes: Batch {
+    if (old self).holds_together(changes) {
+      @has_kept_together(changes, result else Map(), old self, display)
+    }
+  }
+
   // The sign will end up showing what it would have before.
   claim every lift: Lift {
     (@last_state(lift) else result?.get(lift)?.state else display.get(lift))
@@ -285,5 +348,6 @@ pub fn Backlog.take_next(edit self, display: Display) -> Batch? {
 
   if @urgent.is_empty() { return @routine.take_next(display) }
   proof rest_is_needed(@urgent)
+  proof rest_is_together(@urgent)
   @urgent.remove(0)
 }

@@ -75,6 +75,10 @@ pub spec fn says_any_closed(batch: Batch) -> Bool {
   any lift: Lift { says_closed(batch, lift) }
 }
 
+pub spec fn has_only_closures(batch: Batch) -> Bool {
+  every _, update in batch { update.state is :closed }
+}
+
 // The batch has a closure from a later line than all that the earlier ones say of that lift.
 pub spec fn has_new_closure(batch: Batch, earlier: [Batch]) -> Bool {
   any lift: Lift {
@@ -91,6 +95,15 @@ pub spec fn keeps_closures(newer: Batch, older: Batch) -> Bool {
       says_closed(newer, lift) and newer[lift].line >= older[lift].line
     }
   }
+}
+
+// The batch has every one of the changes, or a later update of the same lift.
+pub spec fn covers_all(batch: Batch, changes: Batch) -> Bool {
+  every lift, change in changes { batch.has(lift) and batch[lift].line >= change.line }
+}
+
+pub spec fn covers_none(batch: Batch, changes: Batch) -> Bool {
+  every lift, change in changes { not batch.has(lift) or batch[lift].line < change.line }
 }
 
 pub spec fn agrees(a: Update, b: Update) -> Bool { a.state == b.state and a.line == b.line }

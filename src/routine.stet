@@ -26,6 +26,18 @@ pub spec fn Routine.is_in(self, lift: Lift, group: Group) -> Bool {
   @waiting.has(lift) and @waiting[lift].group == group
 }
 
+pub spec fn Routine.ties(self, a: Lift, b: Lift) -> Bool {
+  @waiting.has(a) and @waiting.has(b) and @waiting[a].group == @waiting[b].group
+}
+
+// One group has every one of the changes, or a later update of the same lift.
+pub spec fn Routine.holds_together(self, changes: Batch) -> Bool {
+  (every lift, change in changes { @get(lift) is some(update) and update.line >= change.line })
+    and every a: Lift, b: Lift {
+      if changes.has(a) and changes.has(b) { @ties(a, b) }
+    }
+}
+
 pub spec fn Routine.size(self) -> Int { @waiting.size }
 
 pub fn Routine.new() -> Routine { Routine {} }
@@ -47,6 +59,10 @@ pub fn Routine.add(edit self, batch: Batch) -> Group {
     }
   }
 
+  claim every a: Lift, b: Lift {
+    if (old self).ties(a, b) { @ties(a, b) }
+  }
+
   group = @join_groups_of(batch)
   for lift, update in batch {
     @waiting[lift] = Waiting { update: update.replacing(@waiting.get(lift)?.update), group }
@@ -58,16 +74,27 @@ pub fn Routine.add(edit self, batch: Batch) -> Group {
 fn Routine.join_groups_of(edit self, batch: Batch) -> Group {
   claim every lift: Lift { @get(lift) == (old self).get(lift) }
 
+  claim every a: Lift, b: Lift {
+    if (old self).ties(a, b) { @ties(a, b) }
+  }
+
+  claim every lift, _ in batch { not @has(lift) or @is_in(lift, result) }
+
   groups = batch.filter_map((lift, _) => @waiting.get(lift)?.group)
   joined = groups.first() else {
     @last_group += 1
     return @last_group
   }
 
+  prove every lift, _ in batch { not @has(lift) or groups.has(@waiting[lift].group) }
   if groups.any(group => group != joined) {
     absorbed = Set.of(groups)
     for _, edit waiting in @waiting {
       if absorbed.has(waiting.group) { waiting.group = joined }
+    }
+
+    prove every lift, was in old @waiting {
+      @is_in(lift, if absorbed.has(was.group) { joined } else { was.group })
     }
   }
 
@@ -94,6 +121,10 @@ pub fn Routine.remove(edit self, group: Group) {
 
   claim if any lift: Lift { (old self).is_in(lift, group) } { @size() < (old self).size() }
 
+  claim every a: Lift, b: Lift {
+    if (old self).ties(a, b) and @has(a) { @ties(a, b) }
+  }
+
   @waiting.retain((_, waiting) => waiting.group != group)
 }
 
@@ -116,6 +147,13 @@ pub fn Routine.take_next(edit self, display: Display) -> Batch? {
   }
 
   claim if result is not none { @size() < (old self).size() }
+
+  // The same becomes of all that are in one group.
+  claim every a: Lift, b: Lift {
+    if (old self).ties(a, b) {
+      (not @has(a) or @ties(a, b)) and if result is some(batch) { batch.has(a) == batch.has(b) }
+    }
+  }
 
   differences = @waiting.filter_map((lift, waiting) => {
     (shown, state) = (display.get(lift), waiting.update.state)

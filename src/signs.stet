@@ -3,8 +3,8 @@ part proofs/signs
 
 import ./backlog { Backlog }
 import ./batches {
-  Batch, Display, Update, all_precede, any_says, has_new_closure, is_from, is_latest_of,
-  is_no_newer, says, says_any_closed, says_closed,
+  Batch, Display, Update, all_precede, any_says, covers_all, covers_none, has_new_closure,
+  has_only_closures, is_from, is_latest_of, is_no_newer, says, says_any_closed, says_closed,
 }
 import ./lifts { Lift, State }
 
@@ -43,6 +43,11 @@ pub type Sign {
     is_no_newer(message, @in_flight) and @backlog.follows(message)
   }
   claim @backlog.follows(@in_flight)
+  // A line's changes are waiting together, or have all been dealt with.
+  claim @is_down() or every changes in @heard {
+    @backlog.holds_together(changes) or @has_caught_up_with(changes)
+  }
+  claim if @driver is :starting { has_only_closures(@in_flight) or @splits_no_line(@in_flight) }
   // No urgent message merely repeats a closure.
   claim every message in @backlog.urgent { has_new_closure(message, @sent + [@in_flight]) }
   // A sign is never sent an older state after a newer one.
@@ -73,6 +78,39 @@ pub spec fn Sign.shows_next(self, lift: Lift) -> State? {
 // What it shows once it has acknowledged the backlog too.
 pub spec fn Sign.shows_at_last(self, lift: Lift) -> State? {
   @backlog.last_state(lift) else @shows_next(lift)
+}
+
+// Once the message in flight is acknowledged, the sign shows each of these lifts in a state that it
+// had at this change or later. Nothing from before the change is still waiting.
+pub spec fn Sign.has_caught_up_with(self, changes: Batch) -> Bool {
+  is_caught_up(changes, @heard, @backlog, @in_flight, @display)
+}
+
+spec fn is_caught_up(
+  changes: Batch,
+  heard: [Batch],
+  waiting: Backlog,
+  in_flight: Batch,
+  display: Display,
+) -> Bool {
+  opaque
+  waiting.follows(changes) and every lift, change in changes {
+    had_state_since(heard, lift, change.line, in_flight.get(lift)?.state else display.get(lift))
+  }
+}
+
+spec fn had_state_since(history: [Batch], lift: Lift, line: Int, state: State?) -> Bool {
+  any i in 0..history.size {
+    history[i].has(lift) and history[i][lift].line >= line and history[i][lift].state == state
+  }
+}
+
+// Rule 4: if the message has one of a line's changes, or something later about that lift, then the
+// sign catches up with the whole line.
+pub spec fn Sign.splits_no_line(self, message: Batch) -> Bool {
+  every changes in @heard {
+    covers_none(message, changes) or @has_caught_up_with(changes)
+  }
 }
 
 // That takes no more acknowledgments than this.
@@ -182,6 +220,7 @@ pub fn Sign.hear(edit self, changes: Batch) {
   proof precedes_changes(@sent + [@in_flight], @heard, changes)
   @backlog.add(changes)
   proof closures_stay_new(@backlog.urgent, old @backlog.urgent, changes, @sent + [@in_flight])
+  proof hearing_keeps_caught_up(@heard, @backlog, old @backlog, @in_flight, @display, changes)
   @heard = proof_only(@heard + [changes])
 }
 
@@ -199,6 +238,10 @@ pub fn Sign.send(edit self) -> Batch? {
   claim @is_down() == (old self).is_down()
   claim if result is not none {
     (old self).is_ready() and @is_busy() and @messages_left() <= (old self).messages_left()
+  }
+
+  claim if result is some(message) {
+    @splits_no_line(message) or ((old self).is_starting() and has_only_closures(message))
   }
 
   // A ready driver is left idle only if the sign already shows all that it has to.
@@ -223,7 +266,11 @@ pub fn Sign.send(edit self) -> Batch? {
   match @driver {
     :down(_) | :busy => return none
     :starting => {}
-    :ready => @in_flight = try @backlog.take_next(@display)
+    :ready => {
+      next = @backlog.take_next(@display)
+      proof sending_splits_no_line(@heard, @backlog, old @backlog, next else Map(), @display)
+      @in_flight = try next
+    }
   }
 
   @driver = :busy
@@ -272,30 +319,50 @@ pub fn Sign.driver_started(edit self, picture: Batch) {
 
   :down(since) = @driver else return
   current = batches.awaited_since(picture, since)
-  var closures = @owed_closures()
-  batches.merge(edit closures, batches.closures(current))
-  prove closures.is_empty() or says_closed(closures, closures.keys()[0])
-  prove is_from(current, @heard) and is_from(closures, @heard) and is_no_newer(closures, current)
-  prove every message in @sent { is_no_newer(message, current) }
-  prove every message in @sent { is_no_newer(message, closures) }
+  prove is_latest_of(current, @heard)
+  var first = @closures_for_new_driver(current)
 
-  if not closures.is_empty() and closures.all((lift, _) => batches.closes(current, lift)) {
-    spec first = closures.keys()[0]
-    batches.merge(edit closures, current)
-    prove says_closed(closures, first)
+  if not first.is_empty() and first.all((lift, _) => batches.closes(current, lift)) {
+    spec closures = first
+    batches.merge(edit first, current)
     @backlog = Backlog.new()
+    prove batches.keeps_closures(first, closures) and says_any_closed(first)
+    prove every lift: Lift { first.has(lift) == current.has(lift) }
+    prove is_latest_of(first, @heard)
+    proof picture_is_caught_up(@heard, first, @backlog, @display)
   } else {
     // The picture's closures have gone by the time that it's sent, so they don't make it urgent.
     @backlog = Backlog.of_routine(current)
+    prove every changes in @heard { covers_all(current, changes) }
   }
 
-  @driver = if closures.is_empty() { :ready } else { :starting }
-  @in_flight = closures
+  @driver = if first.is_empty() { :ready } else { :starting }
+  @in_flight = first
+}
+
+// The closures that the sign is owed, and those in the picture.
+fn Sign.closures_for_new_driver(self, picture: Batch) -> Batch {
+  proved require is_latest_of(picture, @heard)
+  claim every lift: Lift {
+    result.has(lift) == (@is_owed_closure(lift) or says_closed(picture, lift))
+  }
+
+  claim has_only_closures(result), result.is_empty() or says_any_closed(result)
+  claim is_from(result, @heard),
+    every lift, update in result { picture.has(lift) and update.line <= picture[lift].line }
+  claim every message in @sent {
+    is_no_newer(message, result) and is_no_newer(message, picture)
+  }
+
+  var closures = @owed_closures()
+  batches.merge(edit closures, batches.closures(picture))
+  prove closures.is_empty() or says_closed(closures, closures.keys()[0])
+  closures
 }
 
 // The closures that the sign hasn't acknowledged, even of lifts that have reopened.
 pub fn Sign.owed_closures(self) -> Batch {
-  claim is_from(result, @heard), every _, update in result { update.state is :closed }
+  claim is_from(result, @heard), has_only_closures(result)
   claim every message in @sent { is_no_newer(message, result) }
   claim every lift: Lift { @is_owed_closure(lift) == result.has(lift) }
 

@@ -123,3 +123,75 @@ pub proof fn Backlog.closure_waits_at_most(self, lift: Lift, others: [Lift]) {
   prove every i in 0..first { others.has(reason_for(@urgent, i)) }
   pigeonhole(range_list(0, first), i => reason_for(@urgent, i), others)
 }
+
+proof fn join_keeps_together(
+  after: [Batch],
+  before: [Batch],
+  position: Int,
+  tied: Batch,
+  is_closing: Bool,
+) {
+  require can_join(before, position, tied, is_closing), is_joined(after, before, position, tied)
+  require all_precede(before, tied)
+  claim every changes: Batch, i: Int {
+    if is_first_to_cover(before, i, changes) { is_first_to_cover(after, i, changes) }
+  }
+
+  claim every changes: Batch {
+    if every i in 0..before.size { covers_none(before[i], changes) } {
+      (not covers_all(tied, changes) or is_first_to_cover(after, position, changes))
+        and if every lift, _ in changes { not tied.has(lift) } {
+          every i in 0..after.size { covers_none(after[i], changes) }
+        }
+    }
+  }
+}
+
+proof fn rest_is_together(messages: [Batch]) {
+  require messages.size > 0
+  claim every changes: Batch, i: Int {
+    if i > 0 and is_first_to_cover(messages, i, changes) {
+      is_first_to_cover(messages[1..], i - 1, changes)
+    }
+  }
+}
+
+proof fn changes_are_newest(backlog: Backlog, changes: Batch) {
+  require every lift: Lift, line: Int, state: State {
+    if backlog.holds(lift, line, state) and changes.has(lift) { line < changes[lift].line }
+  }
+
+  claim all_precede(backlog.urgent, changes),
+    every message in backlog.urgent { covers_none(message, changes) }
+  claim every lift, update in changes {
+    if backlog.routine.get(lift) is some(was) { was.line < update.line }
+  }
+
+  prove every message in backlog.urgent {
+    every lift, was in message { backlog.holds(lift, was.line, was.state) }
+  }
+
+  prove every lift: Lift {
+    if backlog.routine.get(lift) is some(was) { backlog.holds(lift, was.line, was.state) }
+  }
+}
+
+proof fn join_renews_closures(
+  after: [Batch],
+  before: [Batch],
+  position: Int,
+  tied: Batch,
+  changes: Batch,
+) {
+  require can_join(before, position, tied, says_any_closed(changes)),
+    is_joined(after, before, position, tied)
+  require all_precede(before, tied),
+    every lift, change in changes { says(tied, lift, change.line, change.state) }
+  claim renews_closures(after, before, changes)
+
+  prove every lift: Lift {
+    if says_closed(changes, lift) { says(after[position], lift, changes[lift].line, :closed) }
+  }
+
+  prove says_any_closed(changes) or batches.keeps_closures(after[position], before[position])
+}

@@ -8,11 +8,94 @@ proof fn precedes_changes(messages: [Batch], heard: [Batch], changes: Batch) {
 
 proof fn closures_stay_new(after: [Batch], before: [Batch], changes: Batch, sent: [Batch]) {
   require all_precede(sent, changes), every message in before { has_new_closure(message, sent) }
-  require every i in 0..after.size {
-    (any lift: Lift {
-      says_closed(changes, lift) and says(after[i], lift, changes[lift].line, :closed)
-    }) or (i < before.size and batches.keeps_closures(after[i], before[i]))
+  require backlog.renews_closures(after, before, changes)
+  claim every message in after { has_new_closure(message, sent) }
+}
+
+proof fn hearing_keeps_caught_up(
+  heard: [Batch],
+  after: Backlog,
+  before: Backlog,
+  in_flight: Batch,
+  display: Display,
+  changes: Batch,
+) {
+  require all_precede(heard, changes), after.comes_from(before, changes)
+  claim every earlier in heard {
+    if is_caught_up(earlier, heard, before, in_flight, display) {
+      is_caught_up(earlier, heard + [changes], after, in_flight, display)
+    }
   }
 
-  claim every message in after { has_new_closure(message, sent) }
+  prove every i in 0..heard.size { identical((heard + [changes])[i], heard[i]) }
+  prove every lift: Lift, line: Int, state: State? {
+    if had_state_since(heard, lift, line, state) {
+      had_state_since(heard + [changes], lift, line, state)
+    }
+  }
+}
+
+proof fn sending_splits_no_line(
+  heard: [Batch],
+  after: Backlog,
+  before: Backlog,
+  message: Batch,
+  display: Display,
+) {
+  require after.is_left_after(message, before)
+  require every lift: Lift, line: Int, state: State {
+    if before.holds(lift, line, state) { any_says(heard, lift, line, state) }
+  }
+
+  require every changes in heard {
+    after.has_kept_together(changes, message, before, display)
+      or is_caught_up(changes, heard, before, Map(), display)
+  }
+
+  claim every changes in heard {
+    (after.holds_together(changes) and covers_none(message, changes))
+      or is_caught_up(changes, heard, after, message, display)
+  } by {
+    sending_keeps_line_whole(changes, heard, after, before, message, display)
+  }
+}
+
+proof fn sending_keeps_line_whole(
+  changes: Batch,
+  heard: [Batch],
+  after: Backlog,
+  before: Backlog,
+  message: Batch,
+  display: Display,
+) {
+  require after.is_left_after(message, before)
+  require every lift: Lift, line: Int, state: State {
+    if before.holds(lift, line, state) { any_says(heard, lift, line, state) }
+  }
+
+  require after.has_kept_together(changes, message, before, display)
+    or is_caught_up(changes, heard, before, Map(), display)
+  claim (after.holds_together(changes) and covers_none(message, changes))
+    or is_caught_up(changes, heard, after, message, display)
+
+  prove is_from(message, heard)
+
+  if is_caught_up(changes, heard, before, Map(), display) {
+    prove is_no_newer(changes, message)
+    prove is_caught_up(changes, heard, after, message, display)
+  } else if covers_all(message, changes) {
+    prove is_caught_up(changes, heard, after, message, display)
+  } else if not (after.holds_together(changes) and covers_none(message, changes)) {
+    prove every lift, change in changes {
+      had_state_since(heard, lift, change.line, display.get(lift))
+    }
+
+    prove is_caught_up(changes, heard, after, message, display)
+  }
+}
+
+proof fn picture_is_caught_up(heard: [Batch], picture: Batch, waiting: Backlog, display: Display) {
+  require is_latest_of(picture, heard),
+    every lift: Lift, line: Int, state: State { not waiting.holds(lift, line, state) }
+  claim every changes in heard { is_caught_up(changes, heard, waiting, picture, display) }
 }
