@@ -40,6 +40,9 @@ fn run_driver(
   log_pipe: net.ConnId,
   edit retries: Backoff,
 ) -> LogLine? {
+  // What a failed driver acknowledged is forgotten before the next one starts.
+  claim if result is not none { Live.driver_stopped(id, _) called }
+
   var running = Driver.start(sign, log_pipe) catch failure {
     Live.driver_stopped(id, Clock.monotonic())
     return "{failure}"
@@ -62,6 +65,21 @@ fn run_driver(
 // Each message is chosen at the moment that the driver is ready for it, so none grows stale in a
 // pipe.
 fn serve(id: SignId, edit running: Driver, edit retries: Backoff) {
+  // The driver is given just what was chosen for its sign, and only its answer counts for that.
+  claim before Live.driver_started(sign) { sign == id and Driver.wait_until_ready returned _ }
+  claim before Driver.deliver(_, message) {
+    last Live.send(sign) returned some(chosen) and sign == id and identical(chosen, message)
+  }
+
+  claim before Live.acknowledge(sign) {
+    sign == id
+      and Driver.deliver never failed
+      and Driver.deliver.calls.size == Live.acknowledge.calls.size + 1
+  }
+
+  // It only finishes with nothing left to send.
+  claim if succeeds { last Live.send(id) returned none }
+
   running.wait_until_ready()
   Live.driver_started(id)
   loop {

@@ -14,6 +14,9 @@ import ./live { Live }
 import ./log { Queued }
 import ./resort { Resort }
 
+// The claims on `serve` say when a message counts as acknowledged.
+claim never uses Live.acknowledge except [keeper.serve]
+
 // Feeds lift status to sign drivers of very different speeds.
 data Options {
   socket: cli.File?,  // the socket for status requests (default: slowsigns.sock)
