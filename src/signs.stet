@@ -188,10 +188,6 @@ pub proof fn Sign.closure_waits_at_most(self, lift: Lift, picture: Batch) {
     if @has_overtaken_closure(other) { picture.has(other) }
   }
 
-  prove every other: Lift {
-    if picture.has(other) { picture.keys().has(other) }
-  }
-
   if @backlog.owes_closure(lift) { @backlog.closure_waits_at_most(lift, others) }
 }
 
@@ -319,7 +315,7 @@ pub fn Sign.driver_started(edit self, picture: Batch) {
 
   :down(since) = @driver else return
   current = batches.awaited_since(picture, since)
-  prove is_latest_of(current, @heard)
+  prove is_latest_of(current, @heard)  // Only the times differ.
   var first = @closures_for_new_driver(current)
 
   if not first.is_empty() and first.all((lift, _) => batches.closes(current, lift)) {
@@ -328,7 +324,7 @@ pub fn Sign.driver_started(edit self, picture: Batch) {
     @backlog = Backlog.new()
     prove batches.keeps_closures(first, closures) and says_any_closed(first)
     prove every lift: Lift { first.has(lift) == current.has(lift) }
-    prove is_latest_of(first, @heard)
+    prove is_latest_of(first, @heard)  // It's now the whole picture.
     proof picture_is_caught_up(@heard, first, @backlog, @display)
   } else {
     // The picture's closures have gone by the time that it's sent, so they don't make it urgent.

@@ -55,12 +55,6 @@ proof fn join_keeps_closures(
   claim every lift: Lift, count: Int {
     if closes_within(before, count, lift) { closes_within(after, count, lift) }
   }
-
-  prove every lift: Lift {
-    if says_closed(tied, lift) or (not is_closing and says_closed(before[position], lift)) {
-      says_closed(after[position], lift)
-    }
-  }
 }
 
 proof fn join_keeps_last_states(
@@ -86,21 +80,11 @@ proof fn join_keeps_each_needed(
   require can_join(before, position, tied, is_closing), is_joined(after, before, position, tied)
   require is_each_needed(before)
   claim is_each_needed(after)
-
-  prove every lift: Lift, i: Int {
-    if holds_back(before, i, lift) { holds_back(after, i, lift) }
-  }
 }
 
 proof fn rest_is_needed(messages: [Batch]) {
   require is_each_needed(messages), messages.size > 0
   claim is_each_needed(messages[1..])
-
-  prove every i in 0..messages.size - 1 {
-    every lift: Lift {
-      if holds_back(messages, i + 1, lift) { holds_back(messages[1..], i, lift) }
-    }
-  }
 }
 
 // The lift for whose sake a message goes ahead of the next.
@@ -120,7 +104,6 @@ pub proof fn Backlog.closure_waits_at_most(self, lift: Lift, others: [Lift]) {
 
   first = @urgent.find_where(message => says_closed(message, lift)) else return
   prove every i in 0..first { holds_back(@urgent, i, reason_for(@urgent, i)) }
-  prove every i in 0..first { others.has(reason_for(@urgent, i)) }
   pigeonhole(range_list(0, first), i => reason_for(@urgent, i), others)
 }
 
@@ -188,10 +171,4 @@ proof fn join_renews_closures(
   require all_precede(before, tied),
     every lift, change in changes { says(tied, lift, change.line, change.state) }
   claim renews_closures(after, before, changes)
-
-  prove every lift: Lift {
-    if says_closed(changes, lift) { says(after[position], lift, changes[lift].line, :closed) }
-  }
-
-  prove says_any_closed(changes) or batches.keeps_closures(after[position], before[position])
 }

@@ -26,13 +26,6 @@ proof fn hearing_keeps_caught_up(
       is_caught_up(earlier, heard + [changes], after, in_flight, display)
     }
   }
-
-  prove every i in 0..heard.size { identical((heard + [changes])[i], heard[i]) }
-  prove every lift: Lift, line: Int, state: State? {
-    if had_state_since(heard, lift, line, state) {
-      had_state_since(heard + [changes], lift, line, state)
-    }
-  }
 }
 
 proof fn sending_splits_no_line(
