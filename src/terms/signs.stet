@@ -1,0 +1,122 @@
+// The words that claims about a sign use.
+part of signs
+
+pub spec fn Sign.is_down(self) -> Bool { @driver is :down(_) }
+
+pub spec fn Sign.is_ready(self) -> Bool { @driver is :starting | :ready }
+
+pub spec fn Sign.is_starting(self) -> Bool { @driver is :starting }
+
+pub spec fn Sign.is_busy(self) -> Bool { @driver is :busy }
+
+// What the sign shows for the lift once it has acknowledged the message in flight.
+pub spec fn Sign.shows_next(self, lift: Lift) -> State? {
+  @in_flight.get(lift)?.state else @display.get(lift)
+}
+
+// What it shows once it has acknowledged the backlog too.
+pub spec fn Sign.shows_at_last(self, lift: Lift) -> State? {
+  @backlog.last_state(lift) else @shows_next(lift)
+}
+
+// It takes no more acknowledgments than this to get there.
+pub spec fn Sign.messages_left(self) -> Int {
+  claim result >= 0
+
+  @backlog.size() + if @driver is :ready { 0 } else { 1 }
+}
+
+// Rule 4: if the message has one of a line's changes, or something later about that lift, then the
+// sign catches up with the whole line.
+pub spec fn Sign.splits_no_line(self, message: Batch) -> Bool {
+  every changes in @heard {
+    covers_none(message, changes) or @has_caught_up_with(changes)
+  }
+}
+
+// Once the message in flight is acknowledged, the sign shows each of these lifts in a state that it
+// had at this change or later. Nothing from before the change is still waiting.
+pub spec fn Sign.has_caught_up_with(self, changes: Batch) -> Bool {
+  is_caught_up(changes, @heard, @backlog, @in_flight, @display)
+}
+
+spec fn is_caught_up(
+  changes: Batch,
+  heard: [Batch],
+  waiting: Backlog,
+  in_flight: Batch,
+  display: Display,
+) -> Bool {
+  opaque
+  waiting.follows(changes) and every lift, change in changes {
+    had_state_since(heard, lift, change.line, in_flight.get(lift)?.state else display.get(lift))
+  }
+}
+
+spec fn had_state_since(history: [Batch], lift: Lift, line: Int, state: State?) -> Bool {
+  any i in 0..history.size {
+    history[i].has(lift) and history[i][lift].line >= line and history[i][lift].state == state
+  }
+}
+
+// The lift has closed, and the sign has yet to acknowledge that.
+pub spec fn Sign.is_owed_closure(self, lift: Lift) -> Bool {
+  says_closed(@in_flight, lift) or @backlog.owes_closure(lift)
+}
+
+// The lift has closed, and the present or next driver has yet to be sent that.
+pub spec fn Sign.has_unsent_closure(self, lift: Lift) -> Bool {
+  if @driver is :busy { @backlog.owes_closure(lift) } else { @is_owed_closure(lift) }
+}
+
+// The lift has closed and changed again, and the sign has been sent neither.
+pub spec fn Sign.has_overtaken_closure(self, lift: Lift) -> Bool {
+  @backlog.has_overtaken_closure(lift)
+}
+
+// One of the next `count` messages that the sign is sent will close the lift.
+pub spec fn Sign.sends_closure_within(self, count: Int, lift: Lift) -> Bool {
+  match @driver {
+    :down(_) => count >= 1 and @is_owed_closure(lift)
+    :starting =>
+      (count >= 1 and says_closed(@in_flight, lift)) or @backlog.closes_within(count - 1, lift)
+    :ready | :busy => @backlog.closes_within(count, lift)
+  }
+}
+
+// What may become of the earlier sign's closures in one step.
+pub spec fn Sign.keeps_closures_of(self, earlier: Sign) -> Bool {
+  // Each is owed until the driver has acknowledged a message that has it.
+  (every lift: Lift {
+    if earlier.is_owed_closure(lift) and not @is_owed_closure(lift) {
+      earlier.is_busy()
+        and says_closed(earlier.in_flight, lift)
+        and @display.get(lift) is some(:closed)
+    }
+  })
+    // None is put back, and each message that's sent has it or brings it one nearer.
+    and every lift: Lift, count: Int {
+      if earlier.sends_closure_within(count, lift) {
+        if @sent.size == earlier.sent.size {
+          @sends_closure_within(count, lift)
+        } else {
+          says_closed(@in_flight, lift) or @sends_closure_within(count - 1, lift)
+        }
+      }
+    }
+}
+
+// The sign is the earlier one, with these changes queued.
+pub spec fn Sign.has_heard(self, changes: Batch, earlier: Sign) -> Bool {
+  @driver == earlier.driver
+    and identical(@heard, earlier.heard + [changes])
+    and (every lift: Lift {
+      @shows_at_last(lift) == (changes.get(lift)?.state else earlier.shows_at_last(lift))
+    })
+    and identical(@display, earlier.display)
+    and identical(@sent, earlier.sent)
+    and @keeps_closures_of(earlier)
+    and every lift: Lift {
+      if says_closed(changes, lift) { @is_owed_closure(lift) and @has_unsent_closure(lift) }
+    }
+}
