@@ -52,6 +52,7 @@
 - A feed that goes silent changes no sign. The status says how old its latest line is.
 - The log and the drivers' standard error reach the program's through a queue of 1 MiB. While that
   is full, more is dropped, and a line then says how much. At the exit, the reader gets one second
-  to take the rest.
+  to take the rest. If the system won't let standard error be opened a second time, writes to it
+  can still block.
 - A second copy on the same socket refuses to start. Anyone who may write to the socket's file can
   read the status.

@@ -43,8 +43,11 @@ together,** and reach a sign in one message.
 | `LIFT hold` | It has stopped for a moment |
 | `LIFT closed` | It's closed |
 
-All waiting closures go first, in one message. After them come holds, then openings, and then
-waiting times, one lift or group to a message. Of equals, the one that has waited longest goes first.
+Closures go first, with whatever belongs with them, and normally all in one message. The exception
+is a closure that's tied to the reopening of a lift whose own closure is still unsent. So after
+`a closed` and `a open; b closed`, a sign is told of `a` first and of `b` in the next message. After
+the closures come holds, then openings, and then waiting times, one lift or group to a message. Of
+equals, the one that has waited longest goes first.
 
 ## Signs and their drivers
 
@@ -66,20 +69,42 @@ When the feed ends, the signs catch up and the program exits with 0. It exits wi
 ignored, the feed couldn't be read or a sign never caught up, and with 2 if it couldn't start.
 
 ## How far it's checked
-**Proved,** of the code that decides what each sign is sent:
-- When a lift closes, every sign is owed that closure until its driver acknowledges a message that
-  says the lift is closed. No later update, and no restart of the driver, cancels that.
-- While a sign is owed a closure, a ready driver is sent a message, and that message has a closure.
-- A sign is never sent a lift's state from an earlier line of the feed than one that it was already
-  sent, even across restarts of its driver.
-- A sign counts as up to date only if it's owed no closure, and its present driver has acknowledged
-  the current state of every lift.
+**Proved,** of the code that decides what each sign is sent, for any order of lines, messages,
+acknowledgments and restarts:
+- **What a sign is told is true, and in order.** The program's picture of the lifts follows each
+  report as the table above says. A message only has states that the feed gave, and never one from
+  an earlier line than the sign was already sent for that lift, even across restarts of its driver.
+- **A closure is never lost.** When a lift closes, every sign is owed that until its driver
+  acknowledges a message that says the lift is closed. No later update, and no restart, cancels it.
+- **A closure goes first.** While one is owed, a ready driver is sent a message with a closure. Unless
+  it's that driver's first message, it has a closure that the sign was never sent before.
+- **A closure's wait is bounded.** Apart from the message in flight and a new driver's first, at
+  most one message goes ahead of it for each other lift that has closed and changed again without
+  the sign being told. With no such lift, it's next. No later line or restart puts it back. This
+  counts messages, and not seconds or their length.
+- **Changes on one line stay together.** If a message has one of them, or a later state of that
+  lift, then once it's acknowledged the sign shows each lift that the line changed as of that line or
+  later. The exception is a new driver's first message, if that has closures only.
+- **Signs catch up.** What a running sign shows, its message in flight and its backlog always add up
+  to the current picture, all of which a new driver is owed. While the feed is quiet each
+  acknowledgment leaves less to send, and a ready driver is left idle only if its sign is up to date.
+- **Up to date means just that:** the sign is owed no closure, has no message in flight, and its
+  present driver has acknowledged the current state of every lift.
+- A message, an acknowledgment or a restart for one sign changes nothing about another.
+
+Of the task that looks after a sign, it's proved that it hands its driver the message that was chosen,
+counts that as acknowledged only if the exchange succeeded, and marks the sign as down when its
+driver fails. The proofs begin with a line's parsed reports, and end where a message is handed over.
+None relies on a check at run time.
 
 **Only tested:**
-- That changes which belong together stay together, that signs catch up once the feed is quiet, and
-  that the backlog stays small. Random histories are judged against the feed's whole record.
-- The order of holds, openings and waiting times.
-- Reading the feed and the config, writing messages, reading acknowledgments, and the status report.
+- Reading the feed and the config, writing a message's text, reading acknowledgments, and the status
+  report's text and times.
+- The order of holds, openings and waiting times, and that the backlog stays small. Random histories
+  are judged against the feed's whole record, by these rules and by the proved ones.
+- That the tasks get their turns, so that a sign which can be sent something is, and that nothing
+  slow holds up the feed or another sign. test/hostile.py tries an endless line, a feed that never
+  pauses, a log that nobody reads, a driver that floods it, and status callers that stall.
 - Everything about processes, time limits and signals, on a simulated machine and with real ones.
   test/flood.py sends half a million lines about 102 lifts to 20 signs, which took about a second and
   6 MB when it was written.
@@ -93,4 +118,5 @@ NOTES.md has the open questions, and the finer rules.
 | batches, routine, backlog | Merging updates, and choosing a sign's next message |
 | signs, resort, status | What each sign has acknowledged, the true picture, and the report |
 | intake, keeper, control, live | The tasks for the feed, each sign and the socket, and what they share |
-| driver, main | A driver's process, and the command line |
+| driver, log, main | A driver's process, the way to standard error, and the command line |
+| terms/, proofs/ | The words that claims use, and the lemmas behind them |
