@@ -170,6 +170,7 @@ pub fn Sign.acknowledge(edit self) {
 
   if @driver is not :busy { return }
   for lift, update in @in_flight { @display[lift] = update.state }
+  proof showing_keeps_caught_up(@heard, @backlog, @in_flight, old @display, @display)
   @in_flight.clear()
   @driver = :ready
 }

@@ -92,3 +92,21 @@ proof fn picture_is_caught_up(heard: [Batch], picture: Batch, waiting: Backlog, 
     every lift: Lift, line: Int, state: State { not waiting.holds(lift, line, state) }
   claim every changes in heard { is_caught_up(changes, heard, waiting, picture, display) }
 }
+
+proof fn showing_keeps_caught_up(
+  heard: [Batch],
+  waiting: Backlog,
+  message: Batch,
+  before: Display,
+  after: Display,
+) {
+  require every lift: Lift {
+    after.get(lift) == (message.get(lift)?.state else before.get(lift))
+  }
+
+  claim every changes: Batch, nothing: Batch {
+    if nothing.is_empty() and is_caught_up(changes, heard, waiting, message, before) {
+      is_caught_up(changes, heard, waiting, nothing, after)
+    }
+  }
+}
