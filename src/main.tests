@@ -91,6 +91,14 @@ test "a bad line is reported and skipped as a whole" with scenarios {
   })
 }
 
+test "a lift whose name comes with a byte-order mark can be closed in mid-line" with scenarios {
+  with_signs(["base 10"], () => {
+    process = start_relay()
+    say(process, ["\u{feff}a open 5", "b open; \u{feff}a closed"])
+    expect Received.of("base") == ["1 a open 5", "2 a closed; b open"]
+  })
+}
+
 test "a line of over 1 MiB is skipped to its end, and one of 1 MiB is read" with scenarios {
   with_signs(["base 10"], () => {
     longest = "a closed".pad_end((1 << 20) - 1)
