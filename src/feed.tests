@@ -12,6 +12,29 @@ test "a byte-order mark isn't part of a name" {
   expect parse_line("\u{feff}a closed\n").keys() == ["a"]
 }
 
+// Pieces of names, and of the space around them.
+table Piece       | spelling: Str {
+  letter          | "a"
+  accented        | "ö"
+  space           | " "
+  tab             | "\t"
+  byte_order_mark | "\u{feff}"
+  no_break_space  | "\u{a0}"
+  joiner          | "\u{200d}"
+}
+
+// The lifts that a line names, or none if it's refused.
+fn lifts_in(line: Str) -> List<Lift>? {
+  parse_line("{line}\n").keys() catch _ { none }
+}
+
+test "a report names the same lift wherever it is on its line" (pieces: List<Piece>) {
+  report = "{pieces.map(piece => piece.spelling).join("")} closed"
+  alone = lifts_in(report)
+  expect lifts_in("{report}; z hold") == alone.map(names => names + ["z"])
+  expect lifts_in("z hold;{each("", " ")}{report}") == alone.map(names => ["z"] + names)
+}
+
 test "a state reads back from its words" (state: State) {
   expect parse_line("a {state.words()}\n").values() == [:state(state)]
 }
