@@ -34,6 +34,7 @@
 - A line of over 1 MiB, counting its ending, is a mistake too. The number of lifts has no limit.
 - A lift's name is any one word, and case matters. A lift exists from its first state on, and every
   sign is sent every lift.
+- A byte-order mark is ignored, wherever it is in the feed.
 - A waiting time for a lift that isn't open is dropped. A bare `open` keeps the waiting time of a
   lift that's already open, and otherwise leaves it without one.
 - A report that changes nothing isn't sent, and doesn't tie its lift to the rest of its line.

@@ -33,7 +33,8 @@ pub fn parse_line(line: [u8]) -> Map<Lift, Report> {
   var reports = Map<Lift, Report>()
 
   // A byte-order mark would become part of a name, and so pass one lift off as another.
-  for part in text.trim_prefix("\u{feff}").split(';') {
+  unmarked = text.replace("\u{feff}", "")
+  for part in unmarked.split(';') {
     words = part.words().list()
     lift = words.first() else continue
     if not is_name(lift) { fail Problem.bad_name }
