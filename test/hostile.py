@@ -3,6 +3,7 @@
 import contextlib
 import json
 import os
+import resource
 import select
 import signal
 import socket
@@ -102,6 +103,28 @@ def a_closed_log_stops_nothing():
         assert relay.wait(20) == 1 and received() == ["a closed"]
 
 
+def the_log_goes_on_once_its_file_has_room():
+    with tempfile.TemporaryFile(dir=TOP) as log, running([RECORDER], stderr=log) as relay:
+        def logged():
+            return os.pread(log.fileno(), 1 << 16, 0)
+
+        # A limit on the file's size stands in for a full disk.
+        say(relay, "a closed\n")
+        wait_for(received)
+        unlimited = resource.prlimit(relay.pid, resource.RLIMIT_FSIZE)
+        resource.prlimit(relay.pid, resource.RLIMIT_FSIZE, (4, unlimited[1]))
+        say(relay, "bad line\n")
+        wait_for(lambda: logged() == b"feed" and "1 ignored" in status())
+
+        resource.prlimit(relay.pid, resource.RLIMIT_FSIZE, unlimited)
+        say(relay, "bad line\n")
+        relay.stdin.close()
+        assert relay.wait(20) == 1
+        lines = logged().decode().splitlines()
+    assert len(lines) == 3 and lines[1].startswith("log: some lines were lost"), lines
+    assert lines[2].startswith("feed: line 3 was ignored"), lines
+
+
 def a_log_that_is_read_loses_nothing():
     with tempfile.TemporaryFile("w+", dir=TOP) as log:
         print("earlier", file=log, flush=True)
@@ -147,6 +170,7 @@ an_unread_log_stops_nothing(*os.pipe())
 an_unread_log_stops_nothing(*(end.detach() for end in socket.socketpair()))
 an_unread_log_does_not_stop_the_exit()
 a_closed_log_stops_nothing()
+the_log_goes_on_once_its_file_has_room()
 a_log_that_is_read_loses_nothing()
 a_feed_that_never_pauses_starves_nobody()
 status_callers_that_never_read_hold_up_nobody()
