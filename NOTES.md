@@ -55,5 +55,7 @@
   is full, more is dropped, and a line then says how much. At the exit, the reader gets one second
   to take the rest. If the system won't let standard error be opened a second time, writes to it
   can still block.
+- What can't be written to standard error, as on a full disk, is lost. The log goes on as soon as a
+  later write works, and begins with a line that says so.
 - A second copy on the same socket refuses to start. Anyone who may write to the socket's file can
   read the status.

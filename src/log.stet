@@ -117,13 +117,19 @@ fn write_out() {
   }
 }
 
-// If a write fails, there's nowhere to say so, and the queue just stays full.
+// This begins a new line, since the write that failed may have stopped in the middle of one.
+const gap_notice = "\nlog: some lines were lost here, as they couldn't be written\n"
+
+// A write may fail and the next one work, as when a full disk has room again.
 fn write_with(write: fn([u8]) -> Bool) {
+  var has_gap = false
   loop {
     _ = queue_changed.wait_until(forever, () => {
       not Queued.is_empty() or Queued.stage_reached() is :complete
     })
 
-    if Queued.is_empty() or not write(Queued.take_all()) { return }
+    if Queued.is_empty() { return }
+    notice = if has_gap { gap_notice } else { "" }
+    has_gap = not write(concat([notice, Queued.take_all()]))
   }
 }
