@@ -40,8 +40,12 @@ fn run_driver(
   log_pipe: net.ConnId,
   edit retries: Backoff,
 ) -> LogLine? {
-  // What a failed driver acknowledged is forgotten before the next one starts.
+  // Every failure is reported, and what that driver acknowledged is forgotten before the next one
+  // starts. That doesn't wait until it has been stopped, which can take seconds.
+  claim if result is none { Driver.start never failed and serve never failed }
   claim if result is not none { Live.driver_stopped(id, _) called }
+  claim before Driver.dismiss(_) { serve never failed or Live.driver_stopped(id, _) called }
+  claim before Driver.stop(_) { serve never failed or Live.driver_stopped(id, _) called }
 
   var running = Driver.start(sign, log_pipe) catch failure {
     Live.driver_stopped(id, Clock.monotonic())
@@ -75,6 +79,15 @@ fn serve(id: SignId, edit running: Driver, edit retries: Backoff) {
     sign == id
       and Driver.deliver never failed
       and Driver.deliver.calls.size == Live.acknowledge.calls.size + 1
+  }
+
+  // It doesn't carry on with a driver that has failed, even an idle one.
+  claim before Live.send(_) {
+    Driver.deliver never failed and Driver.watch never returned some(_)
+  }
+
+  claim if succeeds {
+    Driver.deliver never failed and Driver.watch never returned some(_)
   }
 
   // It only finishes with nothing left to send.
