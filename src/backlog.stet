@@ -211,6 +211,11 @@ pub fn Backlog.take_next(edit self, display: Display) -> Batch? {
     }
   }
 
+  // Nothing later is waiting for the lifts of a message that has no closure.
+  claim if result is some(message) and not says_any_closed(message) {
+    every lift, _ in message { @last_state(lift) is none }
+  }
+
   // The sign will end up showing what it would have before.
   claim every lift: Lift {
     (@last_state(lift) else result?.get(lift)?.state else display.get(lift))

@@ -160,6 +160,11 @@ pub fn Resort.send(edit self, sign: SignId) -> Batch? {
     }
   }
 
+  // Only a message with a closure may have a state that has been overtaken.
+  claim if result is some(message) and not says_any_closed(message) {
+    every lift, update in message { @picture.get(lift)?.state == update.state }
+  }
+
   // Rule 4, and its one exception.
   claim if result is some(message) {
     @signs[sign].splits_no_line(message)

@@ -120,6 +120,10 @@ pub fn Sign.send(edit self) -> Batch? {
     @splits_no_line(message) or ((old self).is_starting() and has_only_closures(message))
   }
 
+  claim if result is some(message) and not says_any_closed(message) {
+    every lift, update in message { @shows_at_last(lift) == update.state }
+  }
+
   // A ready driver is left idle only if the sign already shows all that it has to.
   claim if result is none and (old self).is_ready() {
     @driver is :ready and every lift: Lift {
