@@ -3,20 +3,38 @@
 ## Open questions about the spec
 1. **May two unsent closures of one lift go as one?** Here they do. If a lift closes, reopens and
    closes again before a sign is ready, the sign is told "closed" once. Sending each would let a
-   faulty switch put a slow sign hours behind.
+   faulty switch put a slow sign hours behind. Even so, a lift that closes anew during every message
+   takes all of a sign's messages, and another lift's hold or opening waits until that stops. The
+   alternatives are to let those ride with a closure, or to skip one that the sign already shows.
 2. **Which changes belong together?** Here, those that the feed writes on one line.
 3. **What if a waiting time belongs together with a closure?** It travels in the closure's message.
    All waiting closures share that message, so it overtakes none of them, with one exception: a
    closure that is tied to a change in a lift whose own closure is still unsent has to wait until
    that has gone. In a chain such as `a closed`, `a open; b closed`, `b open; c closed`, each link
    costs one message. While a closure waits like that, a line with no closure may freshen the
-   messages ahead of it, but adds no lift to them.
+   messages ahead of it, but adds no lift to them. **Here the spec's two aims conflict, and staying
+   together wins.** After `a closed; b wait 9` and `a open; b closed`, a sign is first told
+   `a closed; b open 9`, though b is closed by then. The alternative is to split such lines, and send
+   `a closed; b closed` and then `a open`.
 4. **Is a restarted driver told of a closure that is already over?** Yes, if the sign never
    acknowledged it. Its first message then holds closures only, without the changes that came with
    them, since those may be hours old. The whole current picture follows, and doesn't hold up a
    newer closure. This is the one exception to rule 4.
 5. **Is a hold a closure?** No. It is a short stop, so one that is over before a sign is ready is
    never sent.
+6. **Should a closure on a line with a mistake count?** Here it doesn't. After `a closed; b wait -1`
+   the signs still show a as open, and are up to date. Only the log and the count of ignored lines
+   tell. The alternative is to take the line's closures and ignore the rest.
+7. **Should the config list the lifts?** Here it doesn't. So `Gondola closed`, or a name with an
+   invisible character, makes a new lift and leaves `gondola` open. And after the program restarts,
+   a sign is up to date with none of its lifts known, and their waiting times are dropped, until the
+   feed gives their states again. With a list, the status could show both.
+8. **May the whole picture be split?** Here it's one message. A driver whose time grows with the
+   number of lifts, and passes `timeout_seconds`, is restarted forever and never catches up.
+9. **Will it run as another user on a terminal, as after `su`?** If it may not open that terminal
+   itself, and the terminal stops being read, the log blocks and holds up every sign and the status.
+   This breaks the aim that nothing slow holds up a sign. Sending standard error to a file or a pipe
+   avoids it. The alternative is a helper process that writes the log.
 
 ## Rules that must always hold
 1. When a lift closes, every sign is told, even if the lift reopens before the sign is ready.
@@ -39,10 +57,12 @@
   lift that's already open, and otherwise leaves it without one.
 - A report that changes nothing isn't sent, and doesn't tie its lift to the rest of its line.
 - Changes that cancel out before a sign is ready aren't sent, unless one is a closure.
-- The order of importance is strict, so a sign that can't keep up with closures, holds and openings
-  gets no waiting times until it can.
+- The order of importance is strict. A sign that can't keep up with one kind of change gets none of a
+  less important kind until it can, except those that belong with a more important one.
 - A message lists its closures first, and may repeat a state that the sign already shows.
 - The whole picture for a new driver is one message, so `timeout_seconds` has to allow for that.
+- Until a new driver has the whole picture, BEHIND counts at least from when the last one failed, or
+  from when the program started.
 - A failed driver is started again within half a second. While it keeps failing the pause grows, up
   to 10 seconds.
 - After the feed has ended, a sign is given up on at its driver's third failure.
@@ -53,8 +73,7 @@
 - A feed that goes silent changes no sign. The status says how old its latest line is.
 - The log and the drivers' standard error reach the program's through a queue of 1 MiB. While that
   is full, more is dropped, and a line then says how much. At the exit, the reader gets one second
-  to take the rest. If the system won't let standard error be opened a second time, writes to it
-  can still block.
+  to take the rest. Writes to a terminal can still block, as question 9 says.
 - What can't be written to standard error, as on a full disk, is lost. The log goes on as soon as a
   later write works, and begins with a line that says so.
 - A second copy on the same socket refuses to start. Anyone who may write to the socket's file can

@@ -71,17 +71,21 @@ ignored, the feed couldn't be read or a sign never caught up, and with 2 if it c
 ## How far it's checked
 **Proved,** of the code that decides what each sign is sent, for any order of lines, messages,
 acknowledgments and restarts:
-- **What a sign is told is true, and in order.** The program's picture of the lifts follows each
+- **A sign is told what the feed said, in order.** The program's picture of the lifts follows each
   report as the table above says. A message only has states that the feed gave, and never one from
   an earlier line than the sign was already sent for that lift, even across restarts of its driver.
+- **Stale updates are replaced.** A message with no closure has only current states. One with a
+  closure may have older ones, even `open` for a lift whose own closure is in a later message.
 - **A closure is never lost.** When a lift closes, every sign is owed that until its driver
   acknowledges a message that says the lift is closed. No later update, and no restart, cancels it.
 - **A closure goes first.** While one is owed, a ready driver is sent a message with a closure. Unless
-  it's that driver's first message, it has a closure that the sign was never sent before.
+  it's that driver's first message, it has a closure that the sign was never sent before. Waiting
+  times that belong with that closure go too, and so can go ahead of a closure in a later message.
 - **A closure's wait is bounded.** Apart from the message in flight and a new driver's first, at
   most one message goes ahead of it for each other lift that has closed and changed again without
   the sign being told. With no such lift, it's next. No later line or restart puts it back. This
-  counts messages, and not seconds or their length.
+  counts messages, and not seconds or their length. If a lift has two unsent closures, the count for
+  the second starts once the first has been sent.
 - **Changes on one line stay together.** If a message has one of them, or a later state of that
   lift, then once it's acknowledged the sign shows each lift that the line changed as of that line or
   later. The exception is a new driver's first message, if that has closures only.
@@ -93,13 +97,13 @@ acknowledgments and restarts:
 - A message, an acknowledgment or a restart for one sign changes nothing about another.
 
 Of the task that looks after a sign, it's proved that it hands its driver the message that was chosen,
-counts that as acknowledged only if the exchange succeeded, and marks the sign as down when its
-driver fails. The proofs begin with a line's parsed reports, and end where a message is handed over.
-None relies on a check at run time.
+and counts that as acknowledged only if the exchange succeeded. Once a driver is seen to fail, it's
+sent nothing more, and its sign is marked as down before the driver is stopped. The proofs begin with
+a line's parsed reports, and end where a message is handed over. None relies on a check at run time.
 
 **Only tested:**
-- Reading the feed and the config, writing a message's text, reading acknowledgments, and the status
-  report's text and times.
+- Reading the feed and the config, writing a message's text, reading acknowledgments, noticing that a
+  driver has failed, the exit code, the log, and the status report's text and times.
 - The order of holds, openings and waiting times, and that the backlog stays small. Random histories
   are judged against the feed's whole record, by these rules and by the proved ones.
 - That the tasks get their turns, so that a sign which can be sent something is, and that nothing
