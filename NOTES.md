@@ -1,12 +1,6 @@
 # Notes
 
 ## Open questions about the spec
-1. **May two unsent closures of one lift go as one?** Here they do. If a lift closes, reopens and
-   closes again before a sign is ready, the sign is told "closed" once. Sending each would let a
-   faulty switch put a slow sign hours behind. Even so, a lift that closes anew during every message
-   takes all of a sign's messages, and another lift's hold or opening waits until that stops. The
-   alternatives are to let those ride with a closure, or to skip one that the sign already shows.
-2. **Which changes belong together?** Here, those that the feed writes on one line.
 3. **What if a waiting time belongs together with a closure?** It travels in the closure's message.
    All waiting closures share that message, so it overtakes none of them, with one exception: a
    closure that is tied to a change in a lift whose own closure is still unsent has to wait until
@@ -16,21 +10,9 @@
    together wins.** After `a closed; b wait 9` and `a open; b closed`, a sign is first told
    `a closed; b open 9`, though b is closed by then. The alternative is to split such lines, and send
    `a closed; b closed` and then `a open`.
-4. **Is a restarted driver told of a closure that is already over?** Yes, if the sign never
-   acknowledged it. Its first message then holds closures only, without the changes that came with
-   them, since those may be hours old. The whole current picture follows, and doesn't hold up a
-   newer closure. This is the one exception to rule 4.
-5. **Is a hold a closure?** No. It is a short stop, so one that is over before a sign is ready is
-   never sent.
 6. **Should a closure on a line with a mistake count?** Here it doesn't. After `a closed; b wait -1`
    the signs still show a as open, and are up to date. Only the log and the count of ignored lines
    tell. The alternative is to take the line's closures and ignore the rest.
-7. **Should the config list the lifts?** Here it doesn't. So `Gondola closed`, or a name with an
-   invisible character, makes a new lift and leaves `gondola` open. And after the program restarts,
-   a sign is up to date with none of its lifts known, and their waiting times are dropped, until the
-   feed gives their states again. With a list, the status could show both.
-8. **May the whole picture be split?** Here it's one message. A driver whose time grows with the
-   number of lifts, and passes `timeout_seconds`, is restarted forever and never catches up.
 9. **Will it run as another user on a terminal, as after `su`?** If it may not open that terminal
    itself, and the terminal stops being read, the log blocks and holds up every sign and the status.
    This breaks the aim that nothing slow holds up a sign. Sending standard error to a file or a pipe
@@ -47,6 +29,16 @@
 7. A slow, stuck or dead driver holds up neither the feed nor another sign.
 
 ## Other rules
+- Changes belong together if the feed writes them on one line.
+- Two unsent closures of one lift go as one. If a lift closes, reopens and closes again before a sign
+  is ready, the sign is told "closed" once. A lift that closes anew during every message takes all of
+  a sign's messages, and another lift's hold or opening waits until that stops.
+- A hold isn't a closure. One that is over before a sign is ready is never sent.
+- A restarted driver is told of a closure that is already over, if the sign never acknowledged it.
+  Its first message then holds closures only, without the changes that came with them, which is an
+  exception to rule 4. The whole current picture follows, and doesn't hold up a newer closure.
+- The config doesn't list the lifts. So `Gondola closed`, or a name with an invisible character, makes
+  a new lift and leaves `gondola` open.
 - A line with any mistake is ignored as a whole, and is logged and counted. Naming a lift twice is a
   mistake, and so is a last line with no line ending, which may have been cut short.
 - A line of over 1 MiB, counting its ending, is a mistake too. The number of lifts has no limit.
@@ -60,7 +52,8 @@
 - The order of importance is strict. A sign that can't keep up with one kind of change gets none of a
   less important kind until it can, except those that belong with a more important one.
 - A message lists its closures first, and may repeat a state that the sign already shows.
-- The whole picture for a new driver is one message, so `timeout_seconds` has to allow for that.
+- The whole picture for a new driver is one message, so `timeout_seconds` has to allow for that. A
+  driver that always takes longer is restarted forever, and never catches up.
 - Until a new driver has the whole picture, BEHIND counts at least from when the last one failed, or
   from when the program started.
 - A failed driver is started again within half a second. While it keeps failing the pause grows, up
@@ -70,6 +63,7 @@
   first gets the end of its input and 2 seconds to exit by itself.
 - SIGTERM, SIGINT and SIGHUP stop the drivers at once, without sending what's waiting.
 - Nothing is saved. When the program itself starts again, the feed has to report every lift again.
+  Until it does, a sign is up to date with none of its lifts known, and waiting times are dropped.
 - A feed that goes silent changes no sign. The status says how old its latest line is.
 - The log and the drivers' standard error reach the program's through a queue of 1 MiB. While that
   is full, more is dropped, and a line then says how much. At the exit, the reader gets one second
