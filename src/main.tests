@@ -81,6 +81,40 @@ test "a quick sign gets everything, while a slow one gets what matters" with sce
   })
 }
 
+// Gives a sign a first message that keeps it busy while the rest of the feed arrives.
+fn start_busy_relay() -> HostProcess {
+  process = start_relay()
+  say(process, ["a open 5; b open 5; c open 5"])
+  process
+}
+
+// The messages after that one, with the lifts in alphabetical order.
+fn later_messages(sign: Str) -> List<Text> {
+  Received.of(sign)[1..]
+    .map(line => (line.cut(' ').1 else "").split_text("; ").list().sorted().join("; "))
+}
+
+test "closures go ahead of a reopening, and the rest of its group follows" with scenarios {
+  (lines, expected) = each(
+    ("a closed; b wait 9\na open; b closed", "a closed; b closed, a open; b closed"),
+    (
+      "a closed\na open; b closed\nb open; c closed",
+      "a closed; b closed; c closed, a open; b open; c closed",
+    ),
+    ("a closed\na open; b closed; c wait 20", "a closed; b closed, a open; b closed; c open 20"),
+    ("a closed; c wait 9\na open; c wait 20", "a closed, a open; c open 20"),
+    ("a closed; c wait 9\na open", "a closed; c open 9, a open"),
+  )
+
+  with_signs(["slow 5000"], () => {
+    process = start_busy_relay()
+    say(process, [lines])
+    process.close_input()
+    expect process.wait_for_exit(1m) == 0
+    expect later_messages("slow").join(", ") == expected
+  })
+}
+
 test "a bad line is reported and skipped as a whole" with scenarios {
   with_signs(["base 10"], () => {
     result = run_command("run signs.json", input: "a open 5\n\na hold; b shut\nb closed\na wait 1")
