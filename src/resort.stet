@@ -150,19 +150,21 @@ pub fn Resort.send(edit self, sign: SignId) -> Batch? {
     (old @signs)[sign].sent + if result is some(message) { [message] } else { [] },
   )
 
-  // Rule 2: while a closure is owed, a ready driver is sent a closure, and not just an old one
-  // again.
+  // Rule 2: a ready driver is sent every closure that it's owed, and not just old ones again.
   claim every lift: Lift {
     if (old @signs)[sign].is_ready() and (old @signs)[sign].is_owed_closure(lift) {
       result is some(message)
-        and says_any_closed(message)
+        and says_closed(message, lift)
         and ((old @signs)[sign].is_starting() or has_new_closure(message, (old @signs)[sign].sent))
     }
   }
 
-  // Only a message with a closure may have a state that has been overtaken.
-  claim if result is some(message) and not says_any_closed(message) {
-    every lift, update in message { @picture.get(lift)?.state == update.state }
+  // Rule 8: apart from the closures that are owed, a message only has current states.
+  claim if result is some(message) {
+    every lift, update in message {
+      @picture.get(lift)?.state == update.state
+        or (update.state is :closed and (old @signs)[sign].is_owed_closure(lift))
+    }
   }
 
   // Rule 4, and its one exception.

@@ -91,14 +91,15 @@ fn Observer.judge(self, sign: Watched, message: Batch) {
   })
 
   expect sign.untold.is_empty() or has_new_closure
+  expect sign.untold.all(lift => batches.closes(message, lift))
 
   var after = sign.display
   for lift, update in message {
     expect @history[update.line].get(lift) == update.state
     expect update.line >= (sign.newest_sent.get(lift) else 0)  // Rule 3
 
-    // Only a closure's message may hold something that has been overtaken.
-    expect closures > 0 or @truth().get(lift) == update.state
+    // Rule 8: only a closure may have been overtaken.
+    expect update.state is :closed or @truth().get(lift) == update.state
     after[lift] = update.state
   }
 
