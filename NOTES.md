@@ -1,15 +1,6 @@
 # Notes
 
 ## Open questions about the spec
-3. **What if a waiting time belongs together with a closure?** It travels in the closure's message.
-   All waiting closures share that message, so it overtakes none of them, with one exception: a
-   closure that is tied to a change in a lift whose own closure is still unsent has to wait until
-   that has gone. In a chain such as `a closed`, `a open; b closed`, `b open; c closed`, each link
-   costs one message. While a closure waits like that, a line with no closure may freshen the
-   messages ahead of it, but adds no lift to them. **Here the spec's two aims conflict, and staying
-   together wins.** After `a closed; b wait 9` and `a open; b closed`, a sign is first told
-   `a closed; b open 9`, though b is closed by then. The alternative is to split such lines, and send
-   `a closed; b closed` and then `a open`.
 6. **Should a closure on a line with a mistake count?** Here it doesn't. After `a closed; b wait -1`
    the signs still show a as open, and are up to date. Only the log and the count of ignored lines
    tell. The alternative is to take the line's closures and ignore the rest.
@@ -20,23 +11,30 @@
 
 ## Rules that must always hold
 1. When a lift closes, every sign is told, even if the lift reopens before the sign is ready.
-2. No sign spends a message on anything else while a closure is waiting for it.
+2. While a sign is owed any closures, its next message has them all.
 3. A sign never goes back to an older state of a lift than one that it was already sent.
-4. Changes that belong together reach a sign together, or are overtaken together.
+4. Changes that belong together reach a sign together, or are overtaken together, except that a
+   closure goes ahead of a reopening or a hold that it's tied to.
 5. A sign counts as up to date only if its present driver has acknowledged the current state of
    every lift.
 6. Once the feed goes quiet, every working sign ends up showing the truth.
 7. A slow, stuck or dead driver holds up neither the feed nor another sign.
+8. A sign is never told that a lift is open or on hold unless that's the lift's state when the
+   message is chosen.
 
 ## Other rules
-- Changes belong together if the feed writes them on one line.
+- Changes belong together if the feed writes them on one line. What belonged with an update is
+  tied to whatever replaces it, so groups can grow. A reopening or a hold doesn't replace a closure.
+- A lift's reopening or hold waits until its closure has gone, and so does all that's tied to it,
+  apart from closures. A lift whose closure went ahead stays tied to the rest, so their message
+  repeats that closure, or has the lift's later state.
 - Two unsent closures of one lift go as one. If a lift closes, reopens and closes again before a sign
   is ready, the sign is told "closed" once. A lift that closes anew during every message takes all of
   a sign's messages, and another lift's hold or opening waits until that stops.
 - A hold isn't a closure. One that is over before a sign is ready is never sent.
 - A restarted driver is told of a closure that is already over, if the sign never acknowledged it.
-  Its first message then holds closures only, without the changes that came with them, which is an
-  exception to rule 4. The whole current picture follows, and doesn't hold up a newer closure.
+  Its first message then holds closures only, without the changes that came with them, as if the
+  whole picture were tied to that reopening. The picture follows, and doesn't hold up a newer closure.
 - The config doesn't list the lifts. So `Gondola closed`, or a name with an invisible character, makes
   a new lift and leaves `gondola` open.
 - A line with any mistake is ignored as a whole, and is logged and counted. Naming a lift twice is a

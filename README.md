@@ -43,9 +43,10 @@ together,** and reach a sign in one message.
 | `LIFT hold` | It has stopped for a moment |
 | `LIFT closed` | It's closed |
 
-Closures go first, with whatever belongs with them, and normally all in one message. The exception
-is a closure that's tied to the reopening of a lift whose own closure is still unsent. So after
-`a closed` and `a open; b closed`, a sign is told of `a` first and of `b` in the next message. After
+Closures go first, all in one message, with whatever belongs with them. But a lift's reopening or
+hold can't go until its closure has gone, and nor can the changes that are tied to it. Any closures
+among those go ahead, and the rest follow together. So after `a closed` and
+`a open; b closed; c wait 20`, a sign is told that a and b are closed, and then of a and c. After
 the closures come holds, then openings, and then waiting times, one lift or group to a message. Of
 equals, the one that has waited longest goes first.
 

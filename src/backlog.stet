@@ -1,74 +1,83 @@
 // All that a sign has yet to be sent, and the order in which it goes.
-part terms/backlog, proofs/backlog
+part terms/backlog
 
 import ./batches {
-  Batch, Display, Update, agrees, all_precede, any_says, closes, covers_all, covers_none,
-  has_closure, is_in_order, overlaps, says, says_any_closed, says_closed,
+  Batch, Display, Update, covers_all, covers_none, has_only_closures, says, says_closed,
 }
+import ./groups { Group, Groups }
 import ./lifts { Lift, State }
-import ./routine { Routine }
 
-// `urgent` has the messages with closures, which go first and in order. Nearly always there's at
-// most one. Another is needed when a closure belongs with the reopening of a lift that the last
-// closes, as in "a closed" and then "a open; b closed".
-pub type Backlog { pub readonly urgent: List<Batch> = [], routine: Routine = Routine.new() }
-  claim every message in @urgent { says_any_closed(message) }
-  claim is_each_needed(@urgent)
-  // A lift's updates are queued in the order of their lines.
-  claim is_in_order(@urgent)
-  claim every lift: Lift, i: Int {
-    if 0 <= i < @urgent.size and @urgent[i].has(lift) and @routine.get(lift) is some(update) {
-      @urgent[i][lift].line < update.line
+// `closures` has each lift's unsent closure, and `routine` has the latest update of each lift that
+// has another. A group can have members in both. A lift that's in both has *reopened*, or gone on
+// hold, since it closed. That has to wait until the closure has gone, and so does its group.
+pub type Backlog {
+  closures: Groups = Groups.new(),
+  routine: Groups = Groups.new(),
+  last_group: Group = 0,
+}
+  claim every _, closure in @closures.waiting { closure.update.state is :closed }
+  claim every lift, closure in @closures.waiting {
+    if @routine.get(lift) is some(later) {
+      closure.update.line <= later.line and later.state is not :closed
     }
   }
 
 pub fn Backlog.new() -> Backlog { Backlog {} }
 
-// A backlog of updates that belong together, and that aren't urgent even if some are closures.
-pub fn Backlog.of_routine(updates: Batch) -> Backlog {
-  claim every lift: Lift, line: Int, state: State {
-    result.holds(lift, line, state) == says(updates, lift, line, state)
+// A backlog of the whole picture and of the closures that are owed, all in one group.
+pub fn Backlog.of_picture(picture: Batch, owed: Batch) -> Backlog {
+  proved require has_only_closures(owed)
+  proved require every lift, closure in owed {
+    picture.has(lift) and closure.line <= picture[lift].line
   }
 
-  claim every lift: Lift { result.last_state(lift) == updates.get(lift)?.state }
+  claim every lift: Lift, line: Int, state: State {
+    if result.holds(lift, line, state) {
+      says(picture, lift, line, state) or says(owed, lift, line, state)
+    }
+  }
+
+  claim every lift: Lift {
+    result.last_state(lift) == picture.get(lift)?.state
+      and result.owes_closure(lift) == (owed.has(lift) or says_closed(picture, lift))
+  }
 
   claim every changes: Batch {
-    if covers_all(updates, changes) { result.holds_together(changes) }
+    if covers_all(picture, changes) { result.holds_together(changes) }
   }
 
-  var routine = Routine.new()
-  _ = routine.add(updates)
-  Backlog { routine }
+  var closures = Groups.new(), routine = Groups.new()
+  for lift, update in picture {
+    if update.state is :closed {
+      closures.put(lift, update, 0)
+    } else {
+      if owed.get(lift) is some(closure) { closures.put(lift, closure, 0) }
+      routine.put(lift, update, 0)
+    }
+  }
+
+  Backlog { closures, routine }
 }
 
-pub fn Backlog.is_empty(self) -> Bool { @urgent.is_empty() and @routine.is_empty() }
+pub fn Backlog.is_empty(self) -> Bool { @closures.is_empty() and @routine.is_empty() }
 
 // Every waiting update, the oldest first for each lift.
 pub fn Backlog.updates(self) -> List<(Lift, Update)> {
-  (@urgent + [@routine.updates()]).flat_map(batch => (copy batch).into_list())
+  @closures.updates().into_list() + @routine.updates().into_list()
 }
 
-// A waiting closure of each lift that has one.
-pub fn Backlog.closures(self) -> Batch {
+pub fn Backlog.unsent_closures(self) -> Batch {
   claim every lift: Lift { @owes_closure(lift) == result.has(lift) }
 
   claim every lift, update in result {
     update.state is :closed and @holds(lift, update.line, update.state)
   }
 
-  var found = Map<Lift, Update>()
-  for done, message in @urgent {
-    invariant every lift: Lift {
-      found.has(lift) == any i in 0..done { says_closed(@urgent[i], lift) }
-    }
-
-    batches.merge(edit found, batches.closures(message))
-  }
-
-  found
+  @closures.updates()
 }
 
-// Adds changes that belong together.
+// Adds changes that belong together. Whatever belonged with the updates that they replace now
+// belongs with them.
 pub fn Backlog.add(edit self, changes: Batch) {
   proved require every lift: Lift, line: Int, state: State {
     if @holds(lift, line, state) and changes.has(lift) { line < changes[lift].line }
@@ -84,125 +93,52 @@ pub fn Backlog.add(edit self, changes: Batch) {
     if (old self).holds_together(earlier) { @holds_together(earlier) }
   }
 
-  // A new closure is kept, and no old one is merged away or put back.
+  // A new closure is kept, and no old one is merged away.
   claim every lift: Lift {
-    if says_closed(changes, lift) or (old self).owes_closure(lift) { @owes_closure(lift) }
+    @owes_closure(lift) == (says_closed(changes, lift) or (old self).owes_closure(lift))
   }
 
-  claim every lift: Lift, count: Int {
-    if (old self).closes_within(count, lift) { @closes_within(count, lift) }
-  }
-
-  claim renews_closures(@urgent, old @urgent, changes)
-
-  // Changes with no closure add no message, and no lift to one that's ahead of a closure.
-  claim if not says_any_closed(changes) {
-    @urgent.size == old @urgent.size and every i in 0..@urgent.size - 1 {
-      every lift, _ in @urgent[i] { (old @urgent)[i].has(lift) }
+  group = @join_groups_of(changes)
+  for lift, update in changes {
+    if update.state is :closed {
+      @closures.put(lift, update.replacing(@routine.get(lift)), group)
+    } else {
+      @routine.put(lift, update, group)
     }
   }
 
-  proof changes_are_newest(self, changes)
-  group = @routine.add(changes)
-  spec grouped = @routine
-  prove every earlier: Batch {
-    if (old @routine).holds_together(earlier) { grouped.holds_together(earlier) }
-  }
-
-  prove grouped.holds_together(changes)
-
-  is_closing = has_closure(changes)
-  if not is_closing and not @urgent.any(message => overlaps(changes, message)) { return }
-
-  tied = @routine.members(group)
-  position = urgent_position(@urgent, tied, is_closing) else return
-  join(edit @urgent, position, tied)
-  @routine.remove(group)
-
-  proof join_keeps_closures(@urgent, old @urgent, position, tied, is_closing)
-  proof join_renews_closures(@urgent, old @urgent, position, tied, changes)
-  proof join_keeps_each_needed(@urgent, old @urgent, position, tied, is_closing)
-  proof join_keeps_last_states(@urgent, old @urgent, position, tied, is_closing)
-  proof join_keeps_together(@urgent, old @urgent, position, tied, is_closing)
-  prove every earlier: Batch {
-    if grouped.holds_together(earlier) {
-      covers_all(tied, earlier)
-        or (@routine.holds_together(earlier) and every lift, _ in earlier { not tied.has(lift) })
-    }
-  }
+  @routine.drop_closed(changes)
 }
 
-// Adds updates to the urgent message at this position, which may be a new one at the end.
-fn join(edit urgent: List<Batch>, position: Size, tied: Batch) {
-  proved require position <= urgent.size
-  claim is_joined(urgent, old urgent, position, tied)
+// Makes one group of those with an update that the changes replace, and returns it. Only another
+// closure replaces a closure.
+fn Backlog.join_groups_of(edit self, changes: Batch) -> Group {
+  replaced = changes.filter_map((lift, _) => @routine.group_of(lift))
+    + changes.filter_map((lift, update) => {
+      if update.state is :closed { @closures.group_of(lift) } else { none }
+    })
 
-  if position == urgent.size {
-    urgent.push(tied)
-  } else {
-    batches.merge(edit urgent[position], tied)
-  }
-}
-
-// Returns the position of the urgent message that these updates join, which may be a new one at the
-// end, or none if they're routine. `is_closing` says that one of them is a new closure.
-fn urgent_position(urgent: [Batch], tied: Batch, is_closing: Bool) -> Size? {
-  claim if is_closing { result is not none }
-  claim if result is some(position) { can_join(urgent, position, tied, is_closing) }
-  claim if result is some(position) and not is_closing and position < urgent.size - 1 {
-    every lift, _ in tied { urgent[position].has(lift) }
+  joined = replaced.first() else {
+    @last_group += 1
+    return @last_group
   }
 
-  // Joining a message before this one would send a lift's states out of order.
-  last = urgent.find_last_where(message => overlaps(tied, message)) else {
-    return if is_closing { 0 } else { none }
+  if replaced.any(group => group != joined) {
+    absorbed = Set.of(replaced)
+    @closures.join(absorbed, joined)
+    @routine.join(absorbed, joined)
   }
 
-  if not is_closing {
-    if tied.any((lift, _) => reopens(tied, urgent[last], lift)) { return none }
-
-    // They may freshen a message that's ahead of a closure, but not make it longer.
-    is_ahead = last < urgent.size - 1
-    return if is_ahead and tied.any((lift, _) => not urgent[last].has(lift)) { none } else { last }
-  }
-
-  // A closure may be replaced if an earlier message closes that lift too. Without this, two lifts
-  // that kept swapping would add messages forever.
-  loses_closure = tied.any((lift, _) => {
-    reopens(tied, urgent[last], lift) and not urgent[..last].any(message => closes(message, lift))
-  })
-
-  if loses_closure { last + 1 } else { last }
-}
-
-fn reopens(newer: Batch, older: Batch, lift: Lift) -> Bool {
-  closes(older, lift) and not closes(newer, lift)
+  joined
 }
 
 // Removes and returns the next message for a sign with this display. Returns none, and is then
 // empty, if nothing that's waiting would make a difference.
 pub fn Backlog.take_next(edit self, display: Display) -> Batch? {
   claim @is_left_after(result else Map(), old self)
-  claim if (old @urgent).is_empty() {
-    @urgent.is_empty()
-  } else {
-    result is some(message)
-      and identical(message, (old @urgent)[0])
-      and identical(@urgent, (old @urgent)[1..])
-  }
-
-  claim every lift: Lift, count: Int {
-    if (old self).closes_within(count, lift) {
-      result is some(message) and (says_closed(message, lift) or @closes_within(count - 1, lift))
-    }
-  }
-
   claim every lift: Lift {
-    if (old self).owes_closure(lift) {
-      result is some(message)
-        and says_any_closed(message)
-        and (says_closed(message, lift) or @owes_closure(lift))
-    }
+    not @owes_closure(lift)
+      and if (old self).owes_closure(lift) { says_closed(result else Map(), lift) }
   }
 
   claim every changes: Batch {
@@ -211,9 +147,12 @@ pub fn Backlog.take_next(edit self, display: Display) -> Batch? {
     }
   }
 
-  // Nothing later is waiting for the lifts of a message that has no closure.
-  claim if result is some(message) and not says_any_closed(message) {
-    every lift, _ in message { @last_state(lift) is none }
+  // Apart from those closures, the message only has the latest states.
+  claim if result is some(message) {
+    every lift, update in message {
+      (old self).last_state(lift) == update.state
+        or (update.state is :closed and (old self).owes_closure(lift))
+    }
   }
 
   // The sign will end up showing what it would have before.
@@ -228,8 +167,44 @@ pub fn Backlog.take_next(edit self, display: Display) -> Batch? {
     @size() < (old self).size()
   }
 
-  if @urgent.is_empty() { return @routine.take_next(display) }
-  proof rest_is_needed(@urgent)
-  proof rest_is_together(@urgent)
-  @urgent.remove(0)
+  if @closures.is_empty() { return @routine.take_next(display) }
+  @take_closures()
+}
+
+// Removes and returns every closure, with the rest of its group unless a reopening holds that back.
+fn Backlog.take_closures(edit self) -> Batch {
+  closures = replace(edit @closures, Groups.new())
+
+  // A reopened lift of each group that has one.
+  var held = Map<Group, Lift>()
+  for lift, _ in closures.waiting {
+    if @routine.group_of(lift) is some(group) { held[group] = lift }
+  }
+
+  urgent = Set.of(closures.waiting.map((_, closure) => closure.group))
+  var message = closures.updates()
+  batches.merge(
+    edit message,
+    @routine.take_groups(group => urgent.has(group) and not held.has(group)),
+  )
+
+  for lift, closure in closures.waiting {
+    if held.get(closure.group) is some(reopened) {
+      keep_tied(edit @routine, lift, closure.update, reopened)
+    }
+  }
+
+  message
+}
+
+// A closure that goes ahead of its group leaves its lift in that group, or a later state of the
+// lift could go ahead too. If there's no such state yet, the closure stays and is repeated.
+fn keep_tied(edit routine: Groups, lift: Lift, closure: Update, reopened: Lift) {
+  reopening = copy routine.waiting[reopened]
+  if routine.group_of(lift) is some(group) {
+    if group != reopening.group { routine.join(Set.of([group]), reopening.group) }
+  } else {
+    // The repeat isn't a change, so it mustn't make the sign seem further behind.
+    routine.put(lift, Update { ..closure, since: reopening.update.since }, reopening.group)
+  }
 }

@@ -2,9 +2,13 @@ import ./helpers
 
 // The messages for a blank sign that was busy while these lines arrived.
 fn messages(lines: [Str]) -> List<Text> {
-  var backlog = Backlog.new(), sent = List<Text>()
+  var backlog = Backlog.new(), sent = List<Text>(), display = Map<Lift, State>()
   for index, line in lines { backlog.add(helpers.batch(line, index + 1)) }
-  while backlog.take_next(Map()) is some(batch) { sent.push(helpers.words(batch)) }
+  while backlog.take_next(display) is some(batch) {
+    sent.push(helpers.words(batch))
+    for lift, update in batch { display[lift] = update.state }
+  }
+
   expect backlog.is_empty()
   sent
 }
@@ -36,29 +40,35 @@ test "a closure brings along what belonged with the update that it replaces" {
 }
 
 test "what belongs with a reopening waits for it" {
-  expect messages(["a closed; b open 1", "a open; b open 2"])
-    == ["a closed; b open 1", "a open; b open 2"]
+  expect messages(["a closed; b open 1", "a open; b open 2"]) == ["a closed", "a open; b open 2"]
+  expect messages(["a closed; b open 1; c hold", "d closed; e hold", "a hold; b open 2"])
+    == ["a closed; d closed; e hold", "a hold; b open 2; c hold"]
 }
 
-test "a closure that belongs with a reopening goes second, and others don't wait for it" {
+test "a closure that belongs with a reopening goes ahead of it, with the others" {
   expect messages(["d open 5", "a closed", "a open; b closed", "c closed"])
-    == ["a closed; c closed", "a open; b closed", "d open 5"]
+    == ["a closed; b closed; c closed", "d open 5", "a open; b closed"]
 }
 
-test "a later line adds no lift to a message that's ahead of a closure" {
+test "what belongs with a closure still travels with it when another group is held back" {
   lines: List<Str> = ["a closed; c open 3", "a open; b closed"]
   expect messages(lines + ["c open 9; d open 2"])
-    == ["a closed; c open 3", "a open; b closed", "c open 9; d open 2"]
-  expect messages(lines + ["c open 9"]) == ["a closed; c open 9", "a open; b closed"]
+    == ["a closed; b closed; c open 9; d open 2", "a open; b closed"]
+  expect messages(lines + ["c open 9"]) == ["a closed; b closed; c open 9", "a open; b closed"]
 }
 
-test "each link in a chain of reopenings costs a closure one message" {
+test "a group is no longer held back once its reopened lift has closed again" {
+  expect messages(["a closed", "a open; b closed; c open 9", "b open", "a closed"])
+    == ["a closed; b closed; c open 9", "b open"]
+}
+
+test "a chain of reopenings costs its closures one message" {
   expect messages(["a closed", "a open; b closed", "b open; c closed", "c open; d closed"])
-    == ["a closed", "a open; b closed", "b open; c closed", "c open; d closed"]
+    == ["a closed; b closed; c closed; d closed", "a open; b open; c open; d closed"]
 }
 
 test "two lifts that keep swapping don't pile up messages" {
   lines =
     List.filled_by(1000, n => if n % 2 == 0 { "a closed; b open" } else { "a open; b closed" })
-  expect messages(lines) == ["a closed; b open", "a open; b closed", "a open; b closed"]
+  expect messages(lines) == ["a closed; b closed", "a open; b closed"]
 }

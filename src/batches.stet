@@ -38,15 +38,6 @@ pub spec fn is_no_newer(a: Batch, b: Batch) -> Bool {
   }
 }
 
-// Each lift's updates are in the order of their lines.
-pub spec fn is_in_order(batches: [Batch]) -> Bool {
-  every lift: Lift, i: Int, j: Int {
-    if 0 <= i < j < batches.size and batches[i].has(lift) and batches[j].has(lift) {
-      batches[i][lift].line < batches[j][lift].line
-    }
-  }
-}
-
 // Each of the newer updates is from a later line than any of its lift in the batches.
 pub spec fn all_precede(batches: [Batch], newer: Batch) -> Bool {
   every i in 0..batches.size {
@@ -71,10 +62,6 @@ pub spec fn says_closed(batch: Batch, lift: Lift) -> Bool {
   batch.has(lift) and batch[lift].state == State.closed
 }
 
-pub spec fn says_any_closed(batch: Batch) -> Bool {
-  any lift: Lift { says_closed(batch, lift) }
-}
-
 pub spec fn has_only_closures(batch: Batch) -> Bool {
   every _, update in batch { update.state is :closed }
 }
@@ -84,15 +71,6 @@ pub spec fn has_new_closure(batch: Batch, earlier: [Batch]) -> Bool {
   any lift: Lift {
     says_closed(batch, lift) and every i in 0..earlier.size {
       if earlier[i].has(lift) { earlier[i][lift].line < batch[lift].line }
-    }
-  }
-}
-
-// The newer batch has each of the older one's closures, or a later closure of the same lift.
-pub spec fn keeps_closures(newer: Batch, older: Batch) -> Bool {
-  every lift: Lift {
-    if says_closed(older, lift) {
-      says_closed(newer, lift) and newer[lift].line >= older[lift].line
     }
   }
 }
@@ -110,11 +88,7 @@ pub spec fn agrees(a: Update, b: Update) -> Bool { a.state == b.state and a.line
 
 pub fn closes(batch: Batch, lift: Lift) -> Bool { batch.get(lift)?.state is some(:closed) }
 
-pub fn has_closure(batch: Batch) -> Bool { batch.any((_, update) => update.state is :closed) }
-
 pub fn closures(batch: Batch) -> Batch { batch.filter((_, update) => update.state is :closed) }
-
-pub fn overlaps(a: Batch, b: Batch) -> Bool { a.any((lift, _) => b.has(lift)) }
 
 pub fn awaited_since(take batch: Batch, since: MonotonicTime) -> Batch {
   claim every lift: Lift {

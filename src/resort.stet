@@ -1,8 +1,5 @@
 // The current state of every lift, and the signs that follow it.
-import ./batches {
-  Batch, Update, all_precede, has_new_closure, has_only_closures, is_latest_of, says_any_closed,
-  says_closed,
-}
+import ./batches { Batch, Update, all_precede, has_new_closure, is_latest_of, says_closed }
 import ./lifts { Lift, Report, state_after }
 import ./signs { Sign }
 
@@ -168,10 +165,7 @@ pub fn Resort.send(edit self, sign: SignId) -> Batch? {
   }
 
   // Rule 4, and its one exception.
-  claim if result is some(message) {
-    @signs[sign].splits_no_line(message)
-      or ((old @signs)[sign].is_starting() and has_only_closures(message))
-  }
+  claim if result is some(message) { @signs[sign].splits_no_line(message) }
 
   // Rule 6: a ready driver is sent a message until its sign shows the truth. No message adds to
   // what's left, and each acknowledgment takes from it.

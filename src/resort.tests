@@ -82,8 +82,6 @@ fn Observer.send(edit self, which: Which) {
 }
 
 fn Observer.judge(self, sign: Watched, message: Batch) {
-  closures = message.count((_, update) => update.state is :closed)
-
   // Rule 2. Repeating a closure that was sent before doesn't count, except to a new driver.
   has_new_closure = message.any((lift, update) => {
     update.state is :closed
@@ -105,10 +103,12 @@ fn Observer.judge(self, sign: Watched, message: Batch) {
 
   // Rule 4, and its one exception: if the message has caught up with a line for one lift that the
   // line changed, the sign then shows the others as they were at that line or later.
-  if sign.is_first_message and closures == message.size { return }
+  // Closures may go ahead, but only if one of them is over.
+  has_reopening = message.any((lift, update) => @truth().get(lift) != update.state)
+  binding = message.filter((_, update) => not has_reopening or update.state is not :closed)
   for line in 1..@history.size {
     changed = @history[line].filter((lift, state) => @history[line - 1].get(lift) != state).keys()
-    if changed.any(lift => (message.get(lift)?.line else 0) >= line) {
+    if changed.any(lift => (binding.get(lift)?.line else 0) >= line) {
       expect changed.all(lift => @history[line..].any(past => past.get(lift) == after.get(lift)))
     }
   }

@@ -4,13 +4,12 @@ part terms/signs, proofs/signs
 import ./backlog { Backlog }
 import ./batches {
   Batch, Display, Update, all_precede, any_says, covers_all, covers_none, has_new_closure,
-  has_only_closures, is_from, is_latest_of, is_no_newer, says, says_any_closed, says_closed,
+  has_only_closures, is_from, is_latest_of, is_no_newer, says, says_closed,
 }
 import ./lifts { Lift, State }
 
-// A driver that's down holds the time since which its sign has been behind. One that's `starting`
-// is ready for its first message, which has closures and is already in `in_flight`.
-type Driver = down(MonotonicTime) | starting | ready | busy
+// A driver that's down holds the time since which its sign has been behind.
+type Driver = down(MonotonicTime) | ready | busy
 
 pub type Sign {
   driver: Driver,
@@ -30,9 +29,8 @@ pub type Sign {
   claim every method except [acknowledge, driver_stopped] { identical(@display, old @display) }
   claim every method { @keeps_closures_of(old self) }
   claim if @driver is :ready { @in_flight.is_empty() }
-  claim if @driver is :starting { says_any_closed(@in_flight) }
   // So each driver begins with a blank display.
-  claim if @driver is :down(_) | :starting { @display.is_empty() }
+  claim if @driver is :down(_) { @display.is_empty() }
   // All that it's sent, or may yet be, is a state that the feed gave on the line that it names.
   claim every message in @sent { is_from(message, @heard) }
   claim is_from(@in_flight, @heard)
@@ -47,9 +45,8 @@ pub type Sign {
   claim @is_down() or every changes in @heard {
     @backlog.holds_together(changes) or @has_caught_up_with(changes)
   }
-  claim if @driver is :starting { has_only_closures(@in_flight) or @splits_no_line(@in_flight) }
-  // No urgent message merely repeats a closure.
-  claim every message in @backlog.urgent { has_new_closure(message, @sent + [@in_flight]) }
+  // Only a new driver is owed a closure that the sign has been sent before.
+  claim @is_down() or @is_starting() or every message in @sent { @backlog.closes_after(message) }
   // A sign is never sent an older state after a newer one.
   claim every later in 0..@sent.size {
     every earlier in 0..later { is_no_newer(@sent[earlier], @sent[later]) }
@@ -62,30 +59,6 @@ pub table Condition | words: Str {
   up_to_date        | "up to date"
 }
 
-// A closure waits for one message at most for each other lift whose closure has been overtaken. If
-// there's none, it's in the next message. A new driver's first message was fixed as it started.
-pub proof fn Sign.closure_waits_at_most(self, lift: Lift, picture: Batch) {
-  require is_latest_of(picture, @heard), @has_unsent_closure(lift)
-  claim @sends_closure_within(
-    (if @is_starting() { 2 } else { 1 })
-      + picture.keys().count(other => other != lift and @has_overtaken_closure(other)),
-    lift,
-  )
-
-  others = picture.keys().filter(other => other != lift and @has_overtaken_closure(other))
-  prove every i in 0..@backlog.urgent.size {
-    every other, update in @backlog.urgent[i] {
-      @backlog.holds(other, update.line, update.state) and picture.has(other)
-    }
-  }
-
-  prove every other: Lift {
-    if @has_overtaken_closure(other) { picture.has(other) }
-  }
-
-  if @backlog.owes_closure(lift) { @backlog.closure_waits_at_most(lift, others) }
-}
-
 pub fn Sign.new(now: MonotonicTime) -> Sign { Sign { driver: :down(now) } }
 
 // Queues changes that belong together.
@@ -95,12 +68,11 @@ pub fn Sign.hear(edit self, changes: Batch) {
 
   proof precedes_changes(@sent + [@in_flight], @heard, changes)
   @backlog.add(changes)
-  proof closures_stay_new(@backlog.urgent, old @backlog.urgent, changes, @sent + [@in_flight])
   proof hearing_keeps_caught_up(@heard, @backlog, old @backlog, @in_flight, @display, changes)
   @heard = proof_only(@heard + [changes])
 }
 
-pub fn Sign.has_backlog(self) -> Bool { @driver is :starting or not @backlog.is_empty() }
+pub fn Sign.has_backlog(self) -> Bool { not @backlog.is_empty() }
 
 // Returns the message to send now, if the driver is ready and there's anything to say.
 pub fn Sign.send(edit self) -> Batch? {
@@ -116,12 +88,13 @@ pub fn Sign.send(edit self) -> Batch? {
     (old self).is_ready() and @is_busy() and @messages_left() <= (old self).messages_left()
   }
 
-  claim if result is some(message) {
-    @splits_no_line(message) or ((old self).is_starting() and has_only_closures(message))
-  }
+  claim if result is some(message) { @splits_no_line(message) }
 
-  claim if result is some(message) and not says_any_closed(message) {
-    every lift, update in message { @shows_at_last(lift) == update.state }
+  claim if result is some(message) {
+    every lift, update in message {
+      @shows_at_last(lift) == update.state
+        or (update.state is :closed and (old self).is_owed_closure(lift))
+    }
   }
 
   // A ready driver is left idle only if the sign already shows all that it has to.
@@ -131,28 +104,22 @@ pub fn Sign.send(edit self) -> Batch? {
     }
   }
 
-  // While a closure is owed, a ready driver is sent a closure. Unless that's the driver's first
-  // message, it's a closure that the sign has never been sent.
+  // A ready driver is sent every closure that it's owed. Unless that's the driver's first message,
+  // it has a closure that the sign has never been sent.
   claim every lift: Lift {
     if (old self).is_owed_closure(lift) {
       @is_owed_closure(lift)
         and (old @driver is :down(_) | :busy
           or (result is some(message)
-            and says_any_closed(message)
-            and (old @driver is :starting or has_new_closure(message, old @sent))))
+            and says_closed(message, lift)
+            and ((old self).is_starting() or has_new_closure(message, old @sent))))
     }
   }
 
-  match @driver {
-    :down(_) | :busy => return none
-    :starting => {}
-    :ready => {
-      next = @backlog.take_next(@display)
-      proof sending_splits_no_line(@heard, @backlog, old @backlog, next else Map(), @display)
-      @in_flight = try next
-    }
-  }
-
+  if @driver is not :ready { return none }
+  next = @backlog.take_next(@display)
+  proof sending_splits_no_line(@heard, @backlog, old @backlog, next else Map(), @display)
+  @in_flight = try next
   @driver = :busy
   @sent = proof_only(@sent + [@in_flight])
   @in_flight
@@ -189,7 +156,7 @@ pub fn Sign.driver_stopped(edit self, now: MonotonicTime) {
 }
 
 // The current picture takes the place of all that was waiting, except for the closures. If none of
-// those is over, it all makes one message.
+// those is over, it all makes one message. Otherwise they go first, by themselves.
 pub fn Sign.driver_started(edit self, picture: Batch) {
   proved require is_latest_of(picture, @heard)
   claim if (old self).is_down() {
@@ -201,44 +168,10 @@ pub fn Sign.driver_started(edit self, picture: Batch) {
   :down(since) = @driver else return
   current = batches.awaited_since(picture, since)
   prove is_latest_of(current, @heard)  // Only the times differ.
-  var first = @closures_for_new_driver(current)
-
-  if not first.is_empty() and first.all((lift, _) => batches.closes(current, lift)) {
-    spec closures = first
-    batches.merge(edit first, current)
-    @backlog = Backlog.new()
-    prove batches.keeps_closures(first, closures) and says_any_closed(first)
-    prove every lift: Lift { first.has(lift) == current.has(lift) }
-    prove is_latest_of(first, @heard)  // It's now the whole picture.
-    proof picture_is_caught_up(@heard, first, @backlog, @display)
-  } else {
-    // The picture's closures have gone by the time that it's sent, so they don't make it urgent.
-    @backlog = Backlog.of_routine(current)
-    prove every changes in @heard { covers_all(current, changes) }
-  }
-
-  @driver = if first.is_empty() { :ready } else { :starting }
-  @in_flight = first
-}
-
-// The closures that the sign is owed, and those in the picture.
-fn Sign.closures_for_new_driver(self, picture: Batch) -> Batch {
-  proved require is_latest_of(picture, @heard)
-  claim every lift: Lift {
-    result.has(lift) == (@is_owed_closure(lift) or says_closed(picture, lift))
-  }
-
-  claim has_only_closures(result), result.is_empty() or says_any_closed(result)
-  claim is_from(result, @heard),
-    every lift, update in result { picture.has(lift) and update.line <= picture[lift].line }
-  claim every message in @sent {
-    is_no_newer(message, result) and is_no_newer(message, picture)
-  }
-
-  var closures = @owed_closures()
-  batches.merge(edit closures, batches.closures(picture))
-  prove closures.is_empty() or says_closed(closures, closures.keys()[0])
-  closures
+  prove every changes in @heard { covers_all(current, changes) }
+  @backlog = Backlog.of_picture(current, @owed_closures())
+  @in_flight.clear()
+  @driver = :ready
 }
 
 // The closures that the sign hasn't acknowledged, even of lifts that have reopened.
@@ -248,7 +181,7 @@ pub fn Sign.owed_closures(self) -> Batch {
   claim every lift: Lift { @is_owed_closure(lift) == result.has(lift) }
 
   var owed = batches.closures(@in_flight)
-  batches.merge(edit owed, @backlog.closures())
+  batches.merge(edit owed, @backlog.unsent_closures())
   owed
 }
 

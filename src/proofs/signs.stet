@@ -6,12 +6,6 @@ proof fn precedes_changes(messages: [Batch], heard: [Batch], changes: Batch) {
   claim all_precede(messages, changes)
 }
 
-proof fn closures_stay_new(after: [Batch], before: [Batch], changes: Batch, sent: [Batch]) {
-  require all_precede(sent, changes), every message in before { has_new_closure(message, sent) }
-  require backlog.renews_closures(after, before, changes)
-  claim every message in after { has_new_closure(message, sent) }
-}
-
 proof fn hearing_keeps_caught_up(
   heard: [Batch],
   after: Backlog,
@@ -47,6 +41,7 @@ proof fn sending_splits_no_line(
 
   claim every changes in heard {
     (after.holds_together(changes) and covers_none(message, changes))
+      or after.waits_for_reopening(changes, message)
       or is_caught_up(changes, heard, after, message, display)
   } by {
     sending_keeps_line_whole(changes, heard, after, before, message, display)
@@ -69,6 +64,7 @@ proof fn sending_keeps_line_whole(
   require after.has_kept_together(changes, message, before, display)
     or is_caught_up(changes, heard, before, Map(), display)
   claim (after.holds_together(changes) and covers_none(message, changes))
+    or after.waits_for_reopening(changes, message)
     or is_caught_up(changes, heard, after, message, display)
 
   prove is_from(message, heard)
@@ -78,19 +74,14 @@ proof fn sending_keeps_line_whole(
     prove is_caught_up(changes, heard, after, message, display)
   } else if covers_all(message, changes) {
     prove is_caught_up(changes, heard, after, message, display)
-  } else if not (after.holds_together(changes) and covers_none(message, changes)) {
+  } else if not (after.holds_together(changes) and covers_none(message, changes))
+      and not after.waits_for_reopening(changes, message) {
     prove every lift, change in changes {
       had_state_since(heard, lift, change.line, display.get(lift))
     }
 
     prove is_caught_up(changes, heard, after, message, display)
   }
-}
-
-proof fn picture_is_caught_up(heard: [Batch], picture: Batch, waiting: Backlog, display: Display) {
-  require is_latest_of(picture, heard),
-    every lift: Lift, line: Int, state: State { not waiting.holds(lift, line, state) }
-  claim every changes in heard { is_caught_up(changes, heard, waiting, picture, display) }
 }
 
 proof fn showing_keeps_caught_up(

@@ -3,9 +3,10 @@ part of signs
 
 pub spec fn Sign.is_down(self) -> Bool { @driver is :down(_) }
 
-pub spec fn Sign.is_ready(self) -> Bool { @driver is :starting | :ready }
+pub spec fn Sign.is_ready(self) -> Bool { @driver is :ready }
 
-pub spec fn Sign.is_starting(self) -> Bool { @driver is :starting }
+// The driver is ready for its first message.
+pub spec fn Sign.is_starting(self) -> Bool { @driver is :ready and @display.is_empty() }
 
 pub spec fn Sign.is_busy(self) -> Bool { @driver is :busy }
 
@@ -27,10 +28,12 @@ pub spec fn Sign.messages_left(self) -> Int {
 }
 
 // Rule 4: if the message has one of a line's changes, or something later about that lift, then the
-// sign catches up with the whole line.
+// sign catches up with the whole line. Only closures may go ahead, and only of a reopening.
 pub spec fn Sign.splits_no_line(self, message: Batch) -> Bool {
   every changes in @heard {
-    covers_none(message, changes) or @has_caught_up_with(changes)
+    covers_none(message, changes)
+      or @has_caught_up_with(changes)
+      or @backlog.waits_for_reopening(changes, message)
   }
 }
 
@@ -69,21 +72,6 @@ pub spec fn Sign.has_unsent_closure(self, lift: Lift) -> Bool {
   if @driver is :busy { @backlog.owes_closure(lift) } else { @is_owed_closure(lift) }
 }
 
-// The lift has closed and changed again, and the sign has been sent neither.
-pub spec fn Sign.has_overtaken_closure(self, lift: Lift) -> Bool {
-  @backlog.has_overtaken_closure(lift)
-}
-
-// One of the next `count` messages that the sign is sent will close the lift.
-pub spec fn Sign.sends_closure_within(self, count: Int, lift: Lift) -> Bool {
-  match @driver {
-    :down(_) => count >= 1 and @is_owed_closure(lift)
-    :starting =>
-      (count >= 1 and says_closed(@in_flight, lift)) or @backlog.closes_within(count - 1, lift)
-    :ready | :busy => @backlog.closes_within(count, lift)
-  }
-}
-
 // What may become of the earlier sign's closures in one step.
 pub spec fn Sign.keeps_closures_of(self, earlier: Sign) -> Bool {
   // Each is owed until the driver has acknowledged a message that has it.
@@ -94,13 +82,13 @@ pub spec fn Sign.keeps_closures_of(self, earlier: Sign) -> Bool {
         and @display.get(lift) is some(:closed)
     }
   })
-    // None is put back, and each message that's sent has it or brings it one nearer.
-    and every lift: Lift, count: Int {
-      if earlier.sends_closure_within(count, lift) {
+    // One that's unsent stays so only until the next message, which has it.
+    and every lift: Lift {
+      if earlier.has_unsent_closure(lift) {
         if @sent.size == earlier.sent.size {
-          @sends_closure_within(count, lift)
+          @has_unsent_closure(lift)
         } else {
-          says_closed(@in_flight, lift) or @sends_closure_within(count - 1, lift)
+          says_closed(@in_flight, lift)
         }
       }
     }

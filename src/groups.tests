@@ -1,24 +1,26 @@
+import ./backlog { Backlog }
 import ./helpers
 
-fn routine_of(lines: [Str]) -> Routine {
-  var routine = Routine.new()
-  for index, line in lines { _ = routine.add(helpers.batch(line, index + 1)) }
-  routine
+// Groups are made and joined by a backlog.
+fn backlog_of(lines: [Str]) -> Backlog {
+  var backlog = Backlog.new()
+  for index, line in lines { backlog.add(helpers.batch(line, index + 1)) }
+  backlog
 }
 
 // The messages for a sign that shows `shown`, and was busy while these lines arrived.
 fn messages(shown: Str, lines: [Str]) -> List<Text> {
-  var routine = routine_of(lines), sent = List<Text>()
-  while routine.take_next(helpers.display(shown)) is some(batch) { sent.push(helpers.words(batch)) }
-  expect routine.is_empty()
+  var backlog = backlog_of(lines), sent = List<Text>()
+  while backlog.take_next(helpers.display(shown)) is some(batch) { sent.push(helpers.words(batch)) }
+  expect backlog.is_empty()
   sent
 }
 
 test "an overtaken update is replaced, and keeps its turn and its age" {
   lines: [Str] = ["a open 1", "b open 2", "a open 3"]
   expect messages("a open; b open", lines) == ["a open 3", "b open 2"]
-  expect routine_of(lines).updates()["a"]
-    == Update { state: :open(3), line: 3, since: helpers.at(1) }
+  expect backlog_of(lines).updates()[0]
+    == ("a", Update { state: :open(3), line: 3, since: helpers.at(1) })
 }
 
 test "a hold goes before an opening, and that before a waiting time" {

@@ -1,0 +1,123 @@
+// Waiting updates. There's at most one for each lift, in a group with the others that it has to be
+// sent with.
+import ./batches { Batch, Display, Update, agrees }
+import ./lifts { Lift, State }
+
+// The lifts are in the order in which they began to wait.
+pub type Groups { pub readonly waiting: Map<Lift, Waiting> = Map() }
+
+pub type Group = Int
+pub data Waiting { update: Update, group: Group }
+
+// The kinds of difference between a sign and the truth, the most important first.
+type Difference = stopped | started | waiting_time
+
+table difference(shown: State?, state: State) -> Difference {
+  _              | :hold or :closed => :stopped
+  some(:open(_)) | _                => :waiting_time
+  _              | _                => :started
+}
+
+pub fn Groups.new() -> Groups { Groups {} }
+
+pub fn Groups.has(self, lift: Lift) -> Bool { @waiting.has(lift) }
+
+pub fn Groups.get(self, lift: Lift) -> Update? { @waiting.get(lift)?.update }
+
+pub fn Groups.group_of(self, lift: Lift) -> Group? { @waiting.get(lift)?.group }
+
+pub spec fn Groups.ties(self, a: Lift, b: Lift) -> Bool { @has(a) and @group_of(a) == @group_of(b) }
+
+pub spec fn Groups.size(self) -> Int { @waiting.size }
+
+pub fn Groups.is_empty(self) -> Bool { @waiting.is_empty() }
+
+pub fn Groups.updates(self) -> Batch {
+  claim every lift: Lift { result.get(lift) == @get(lift) }
+
+  var batch = Map<Lift, Update>()
+  for lift, waiting in @waiting { batch[lift] = waiting.update }
+  batch
+}
+
+// This takes the place of any older update of the lift, and keeps its turn and its age.
+pub fn Groups.put(edit self, lift: Lift, update: Update, group: Group) {
+  @waiting[lift] = Waiting { update: update.replacing(@get(lift)), group }
+}
+
+// Moves all that's in the absorbed groups to the joined one.
+pub fn Groups.join(edit self, absorbed: Set<Group>, joined: Group) {
+  claim every lift: Lift {
+    @get(lift) == (old self).get(lift)
+      and if (old self).group_of(lift) is some(was) {
+        @group_of(lift) == if absorbed.has(was) { joined } else { was }
+      }
+  }
+
+  for _, edit waiting in @waiting {
+    if absorbed.has(waiting.group) { waiting.group = joined }
+  }
+}
+
+// Drops the updates of the lifts that the changes close.
+pub fn Groups.drop_closed(edit self, changes: Batch) {
+  claim every lift: Lift {
+    @waiting.get(lift)
+      == if batches.closes(changes, lift) { none } else { (old @waiting).get(lift) }
+  }
+
+  if changes.any((lift, update) => update.state is :closed and @has(lift)) {
+    @waiting.retain((lift, _) => not batches.closes(changes, lift))
+  }
+}
+
+// Removes and returns all that's in the chosen groups.
+pub fn Groups.take_groups(edit self, chosen: fn(Group) -> Bool) -> Batch {
+  var batch = Map<Lift, Update>()
+  for lift, waiting in @waiting {
+    if chosen(waiting.group) { batch[lift] = waiting.update }
+  }
+
+  @waiting.retain((_, waiting) => not chosen(waiting.group))
+  batch
+}
+
+// Removes and returns the group with the most important difference from the display. Of equals,
+// the one that has waited longest goes first, so that a busy lift can't crowd out a quiet one.
+pub fn Groups.take_next(edit self, display: Display) -> Batch? {
+  // Each update stays, is returned, or is dropped because the display has it already.
+  claim every lift: Lift {
+    if result is some(batch) and batch.has(lift) {
+      batch.get(lift) == (old self).get(lift) and not @has(lift)
+    } else if @has(lift) {
+      @get(lift) == (old self).get(lift)
+    } else {
+      not (old self).has(lift) or (old self).get(lift)?.state == display.get(lift)
+    }
+  }
+
+  claim if result is none {
+    every lift: Lift { not @has(lift) }
+  }
+
+  claim if result is not none { @size() < (old self).size() }
+
+  // The same becomes of all that are in one group.
+  claim every a: Lift, b: Lift {
+    if (old self).ties(a, b) {
+      (not @has(a) or @ties(a, b)) and if result is some(batch) { batch.has(a) == batch.has(b) }
+    }
+  }
+
+  differences = @waiting.filter_map((lift, waiting) => {
+    (shown, state) = (display.get(lift), waiting.update.state)
+    if shown == state { none } else { (difference(shown, state), waiting.group) }
+  })
+
+  // The other groups' changes have canceled out.
+  needed = Set.of(differences.map(((_, group)) => group))
+  @waiting.retain((_, waiting) => needed.has(waiting.group))
+
+  (_, group) = try differences.min_by(((kind, _)) => Int(kind))
+  @take_groups(other => other == group)
+}
