@@ -56,3 +56,23 @@ test "a report says how far behind each sign is, and what it has wrong" {
 
     """
 }
+
+test "a lift isn't listed because a message repeats its closure" {
+  var resort = Resort.new(1, at(0))
+  for time, line in ["a closed", "a open", "b closed"] { resort.read(line, time) }
+  resort.driver_started(0)
+  expect helpers.words(resort.send(0) else Map()) == "a closed; b closed"
+  resort.acknowledge(0)
+  if each(false, true) { _ = resort.send(0) }
+
+  expect report(resort, ["base"], at(5)) == """
+    feed: 3 lines, the latest 3.0s ago
+
+    SIGN  STATE   BEHIND  WRONG  FAILURES
+    base  behind    5.0s      1         0
+
+    SIGN  LIFT  SHOWS   SHOULD SHOW
+    base  a     closed  open
+
+    """
+}
