@@ -3,6 +3,7 @@
 import random
 import ./helpers { at }
 import ./lifts { State }
+import ./status
 
 // With few lifts and states, lines often overlap and changes often cancel out.
 type Name = a | b | c | d
@@ -27,6 +28,8 @@ data Watched {
   newest_sent: Map<Lift, Int> = Map(),
   // The lifts that have closed since the sign was last sent "closed" for them.
   untold: Set<Lift> = Set(),
+  // The lifts that the message in flight took from `untold`.
+  being_told: Set<Lift> = Set(),
 }
 
 data Observer {
@@ -72,11 +75,9 @@ fn Observer.send(edit self, which: Which) {
   expect is_ready and not message.is_empty()
   @judge(@signs[which], message)
   edit sign = @signs[which]
-  for lift, update in message {
-    sign.newest_sent[lift] = update.line
-    if update.state is :closed { sign.untold.swap_remove(lift) }
-  }
+  for lift, update in message { sign.newest_sent[lift] = update.line }
 
+  sign.being_told = replace(edit sign.untold, Set())
   sign.in_flight = message
   sign.is_first_message = false
 }
@@ -119,24 +120,26 @@ fn Observer.acknowledge(edit self, which: Which) {
   edit sign = @signs[which]
   message = sign.in_flight.take() else return
   for lift, update in message { sign.display[lift] = update.state }
+  sign.being_told.clear()
 }
 
 fn Observer.stop(edit self, which: Which) {
   @resort.driver_stopped(which, at(@history.size))
   edit sign = @signs[which]
-  for lift, update in sign.in_flight.take() else Map() {
-    if update.state is :closed { sign.untold.add(lift) }
-  }
-
+  sign.in_flight = none
+  sign.untold.add_all(replace(edit sign.being_told, Set()))
   sign.display.clear()
   sign.is_running = false
 }
 
 fn Observer.start(edit self, which: Which) {
   @resort.driver_started(which)
+  closed = @truth().filter((_, state) => state is :closed).keys()
   edit sign = @signs[which]
-  if not sign.is_running { sign.is_first_message = true }
+  if sign.is_running { return }
   sign.is_running = true
+  sign.is_first_message = true
+  sign.untold.extend(closed)  // A new driver has been told of none.
 }
 
 fn Observer.play(edit self, step: Step) {
@@ -148,11 +151,21 @@ fn Observer.play(edit self, step: Step) {
     :start(which) => @start(which)
   }
 
+  // Only the rows about lifts have a lift's name as their second word.
+  report = status.report(@resort, ["0", "1"], at(@history.size))
+  rows = report.lines().map(row => row.words().list())
   for which, watched in @signs {
     sign = @resort.signs[which]
     expect sign.display == watched.display
     wrong = @truth().filter((lift, state) => watched.display.get(lift) != state)
     expect sign.wrong_lifts(@resort.picture).keys().sorted() == wrong.keys().sorted()
+
+    owed = watched.untold.union(watched.being_told)
+    expect Set.of(sign.owed_closures().keys()) == owed
+    for lift in @truth().keys() {
+      is_listed = rows.any(row => row.size > 1 and row[0] == "{which}" and row[1] == lift)
+      expect is_listed == (wrong.has(lift) or owed.has(lift))
+    }
 
     is_up_to_date = sign.condition(@resort.picture) is :up_to_date
     expect is_up_to_date == (sign.behind_since() is none)

@@ -28,6 +28,12 @@ pub type Sign {
   claim every method except [send] { identical(@sent, old @sent) }
   claim every method except [acknowledge, driver_stopped] { identical(@display, old @display) }
   claim every method { @keeps_closures_of(old self) }
+  // Only a lift's closing, or a new driver, makes a sign owed a closure.
+  claim every method except [hear, driver_started] {
+    every lift: Lift {
+      if @is_owed_closure(lift) { (old self).is_owed_closure(lift) }
+    }
+  }
   claim if @driver is :ready { @in_flight.is_empty() }
   // So each driver begins with a blank display.
   claim if @driver is :down(_) { @display.is_empty() }
