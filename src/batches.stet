@@ -88,8 +88,6 @@ pub spec fn agrees(a: Update, b: Update) -> Bool { a.state == b.state and a.line
 
 pub fn closes(batch: Batch, lift: Lift) -> Bool { batch.get(lift)?.state is some(:closed) }
 
-pub fn closures(batch: Batch) -> Batch { batch.filter((_, update) => update.state is :closed) }
-
 pub fn awaited_since(take batch: Batch, since: MonotonicTime) -> Batch {
   claim every lift: Lift {
     result.has(lift) == (old batch).has(lift)

@@ -17,6 +17,8 @@ pub type Sign {
   pub readonly display: Display = Map(),
   // The last message, until it's acknowledged. It outlasts a driver that stops before that.
   in_flight: Batch = Map(),
+  // The closures in that message that are owed. Any others just repeat what the sign shows.
+  owed_in_flight: Batch = Map(),
   backlog: Backlog = Backlog.new(),
   pub readonly failures: Int = 0,
   // The changes of each line of the feed that had any.
@@ -35,6 +37,9 @@ pub type Sign {
     }
   }
   claim if @driver is :ready { @in_flight.is_empty() }
+  claim every lift, closure in @owed_in_flight {
+    closure.state is :closed and says(@in_flight, lift, closure.line, :closed)
+  }
   // So each driver begins with a blank display.
   claim if @driver is :down(_) { @display.is_empty() }
   // All that it's sent, or may yet be, is a state that the feed gave on the line that it names.
@@ -123,6 +128,7 @@ pub fn Sign.send(edit self) -> Batch? {
   }
 
   if @driver is not :ready { return none }
+  @owed_in_flight = @backlog.unsent_closures()
   next = @backlog.take_next(@display)
   proof sending_splits_no_line(@heard, @backlog, old @backlog, next else Map(), @display)
   @in_flight = try next
@@ -149,6 +155,7 @@ pub fn Sign.acknowledge(edit self) {
   for lift, update in @in_flight { @display[lift] = update.state }
   proof showing_keeps_caught_up(@heard, @backlog, @in_flight, old @display, @display)
   @in_flight.clear()
+  @owed_in_flight.clear()
   @driver = :ready
 }
 
@@ -177,6 +184,7 @@ pub fn Sign.driver_started(edit self, picture: Batch) {
   prove every changes in @heard { covers_all(current, changes) }
   @backlog = Backlog.of_picture(current, @owed_closures())
   @in_flight.clear()
+  @owed_in_flight.clear()
   @driver = :ready
 }
 
@@ -186,7 +194,7 @@ pub fn Sign.owed_closures(self) -> Batch {
   claim every message in @sent { is_no_newer(message, result) }
   claim every lift: Lift { @is_owed_closure(lift) == result.has(lift) }
 
-  var owed = batches.closures(@in_flight)
+  var owed = @owed_in_flight
   batches.merge(edit owed, @backlog.unsent_closures())
   owed
 }

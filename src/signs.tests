@@ -84,3 +84,20 @@ test "a new closure doesn't wait behind a picture whose closures the driver alre
   sign.acknowledge()
   expect sign.deliver_all() == ["a open; b open; c closed; d open 5"]
 }
+
+test "a closure that's only repeated doesn't count as behind, or as owed to the next driver" {
+  var sign = showing(batch("a open; b open", 1))
+  sign.hear(batch("b hold", 2))
+  sign.hear(batch("a closed", 3))
+  sign.hear(batch("a open; b closed", 4))
+  _ = sign.send()
+  expect sign.behind_since() == at(2)
+  sign.acknowledge()
+  expect helpers.words(sign.send() else Map()) == "a open; b closed"
+  expect sign.behind_since() == at(4) and sign.owed_closures().is_empty()
+
+  sign.driver_stopped(at(5))
+  sign.hear(batch("a open 1; b open 2", 6))
+  sign.driver_started(batch("a open 1; b open 2", 6))
+  expect sign.deliver_all() == ["a open 1; b open 2"]
+}

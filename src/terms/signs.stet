@@ -64,7 +64,7 @@ spec fn had_state_since(history: [Batch], lift: Lift, line: Int, state: State?) 
 
 // The lift has closed, and the sign has yet to acknowledge that.
 pub spec fn Sign.is_owed_closure(self, lift: Lift) -> Bool {
-  says_closed(@in_flight, lift) or @backlog.owes_closure(lift)
+  @owed_in_flight.has(lift) or @backlog.owes_closure(lift)
 }
 
 // The lift has closed, and the present or next driver has yet to be sent that.
