@@ -125,6 +125,29 @@ test "a bad line is reported and skipped as a whole" with scenarios {
   })
 }
 
+test "a line with a mistake still gives its closures" with scenarios {
+  with_signs(["slow 5000"], () => {
+    process = start_busy_relay()
+    say(process, ["a closed; b wait -1; c wait 7", "b closed; b open", "c closed now"])
+    expect run_command("status").stdout.starts_with("feed: 4 lines (3 ignored)")
+    process.close_input()
+    expect process.wait_for_exit(1m) == 1 and later_messages("slow") == ["a closed; b closed"]
+    expect process.stderr().lines() == [
+      "feed: line 2 was ignored: a waiting time isn't a whole number of minutes. 1 closure was taken from it",
+      "feed: line 3 was ignored: it names a lift twice. 1 closure was taken from it",
+      "feed: line 4 was ignored: expected a lift and then open, open MINUTES, wait MINUTES, hold or closed",
+    ]
+  })
+}
+
+test "a line that's cut short or isn't UTF-8 still gives its closures" with scenarios {
+  rest: List<u8> = each(copy "b wai".bytes, [0xff, '\n'], [])
+  with_signs(["base 10"], () => {
+    result = run_command("run signs.json", input: concat(["a open 5\na closed; ", rest]))
+    expect result.exit_code == 1 and Received.of("base").join(" ").ends_with("a closed")
+  })
+}
+
 test "a lift whose name comes with a byte-order mark can be closed in mid-line" with scenarios {
   with_signs(["base 10"], () => {
     process = start_relay()
