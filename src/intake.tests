@@ -1,6 +1,7 @@
 import sim
 import system { FakeStdin }
 import ./helpers { at }
+import ./lifts { State }
 import ./resort { Resort }
 
 // Each line fills one read.
@@ -19,4 +20,41 @@ test "the signs get a turn after each read, even if the feed never pauses"
   )
 
   expect seen.last_items(5) == [1, 2, 3, 4, 5]
+}
+
+// What may stand between a line's semicolons. Only the first three say that a lift is closed.
+table Part    | before: Str | after: Str        | is_mistake: Bool {
+  closed      | ""          | " closed"         | false
+  spaced      | " \t"       | "  closed \r"     | false
+  marked      | "\u{feff}"  | " clo\u{feff}sed" | false
+  hold        | ""          | " hold"           | false
+  bad_minutes | ""          | " wait -1"        | true
+  extra_word  | ""          | " closed now"     | true
+  cut_short   | ""          | " close"          | true
+  two_names   | "big "      | " closed"         | true
+  bad_name    | "\u{1b}"    | " closed"         | true
+  not_utf8    | "?"         | " closed"         | true
+}
+
+type Name = a | b | c | d
+
+test "whatever else is on a line, its closures count" (parts: List<(Name, Part)>, has_ending: Bool)
+    with Live = Resort.new(1, at(0)) {
+  if parts.is_empty() { return }
+  text = parts.map(((name, part)) => "{part.before}{name.name}{part.after}").join(";")
+  line = concat([text, if has_ending { "\n" } else { "" }]).replace("?", [0xff])
+  is_sound = has_ending
+    and not parts.any(((_, part)) => part.is_mistake)
+    and Set.of(parts.map(((name, _)) => name)).size == parts.size
+
+  var expected = Map<Text, State>()
+  for (name, part) in parts {
+    if part is :closed | :spaced | :marked { expected[name.name] = :closed }
+    if part is :hold and is_sound { expected[name.name] = :hold }
+  }
+
+  with Stdin = FakeStdin { input: line } { expect read_feed() == is_sound }
+  picture = Live.snapshot().picture
+  expect Map.of_pairs(picture.map((lift, update) => (copy lift, update.state))) == expected
+  expect Live.progress().lines == 1
 }
