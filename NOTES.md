@@ -1,9 +1,6 @@
 # Notes
 
 ## Open questions about the spec
-6. **Should a closure on a line with a mistake count?** Here it doesn't. After `a closed; b wait -1`
-   the signs still show a as open, and are up to date. Only the log and the count of ignored lines
-   tell. The alternative is to take the line's closures and ignore the rest.
 9. **Will it run as another user on a terminal, as after `su`?** If it may not open that terminal
    itself, and the terminal stops being read, the log blocks and holds up every sign and the status.
    This breaks the aim that nothing slow holds up a sign. Sending standard error to a file or a pipe
@@ -37,9 +34,12 @@
   whole picture were tied to that reopening. The picture follows, and doesn't hold up a newer closure.
 - The config doesn't list the lifts. So `Gondola closed`, or a name with an invisible character, makes
   a new lift and leaves `gondola` open.
-- A line with any mistake is ignored as a whole, and is logged and counted. Naming a lift twice is a
-  mistake, and so is a last line with no line ending, which may have been cut short.
-- A line of over 1 MiB, counting its ending, is a mistake too. The number of lifts has no limit.
+- On a line with a mistake, each report that is just a valid name and `closed` counts, and the rest
+  is ignored. The line is logged and counted as ignored, and the log says how many closures were
+  taken from it. Naming a lift twice is a mistake, and so are bytes that aren't UTF-8, and a last
+  line with no line ending, which may have been cut short.
+- A line of over 1 MiB, counting its ending, is ignored as a whole, closures and all. The number of
+  lifts has no limit.
 - A lift's name is any one word, and case matters. A lift exists from its first state on, and every
   sign is sent every lift.
 - A byte-order mark is ignored, wherever it is in the feed.

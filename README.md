@@ -43,6 +43,8 @@ together,** and reach a sign in one message.
 | `LIFT hold` | It has stopped for a moment |
 | `LIFT closed` | It's closed |
 
+A line with a mistake is logged and ignored, except for its closures.
+
 Closures go first, all in one message, with whatever belongs with them. But a lift's reopening or
 hold can't go until its closure has gone, and nor can the changes that are tied to it. Any closures
 among those go ahead, and the rest follow together. So after `a closed` and

@@ -47,6 +47,19 @@ pub fn parse_line(line: [u8]) -> Map<Lift, Report> {
   reports
 }
 
+// The closures on a line that has a mistake. Each report is read as if it were a line by itself.
+pub fn closures_in(line: [u8]) -> Map<Lift, Report> {
+  var closures = Map<Lift, Report>()
+  for part in line.split(';') {
+    reports = parse_line(concat([part, "\n"])) catch _ { continue }
+    for lift, report in reports {
+      if report is :state(:closed) { closures[lift] = report }
+    }
+  }
+
+  closures
+}
+
 fn parse_report(words: [Str]) -> Report {
   match words {
     ["open"] => :state(:open(none))

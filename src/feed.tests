@@ -55,6 +55,11 @@ test "damaged lines are refused" {
   expect parse_line("a wait 1") fails :unfinished
 }
 
+test "a bad line's closures are those reports that are just a name and \"closed\"" {
+  expect closures_in("a closed; b shut; c open; a open; d closed 5; closed; e closed").keys()
+    == ["a", "e"]
+}
+
 test "any bytes are read or refused" (line: List<u8>) {
   reports = parse_line(concat([line, "\n"])) catch _ { return }
   expect reports.all((lift, _) => not lift.has(';') and not lift.has(' ') and not lift.has('\n'))

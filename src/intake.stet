@@ -3,6 +3,7 @@ import io
 import streams
 import tasks
 import ./feed
+import ./lifts { Lift, Report }
 import ./live { Live }
 
 // Reads standard input until it ends or the task is canceled. Returns true if it was all
@@ -24,13 +25,13 @@ fn read_lines() {
   var lines = streams.LineReader.new(feed.max_line_bytes)
   loop {
     has_line = lines.next(next_chunk) catch streams.LineTooLong(_) {
-      reject(:too_long)
+      reject(:too_long, Map())
       continue
     }
 
     if not has_line { return }
     reports = feed.parse_line(lines.line_with_ending()) catch problem {
-      reject(problem)
+      reject(problem, feed.closures_in(lines.line_with_ending()))
       continue
     }
 
@@ -38,9 +39,17 @@ fn read_lines() {
   }
 }
 
-fn reject(problem: feed.Problem) {
-  number = Live.reject_line(Clock.monotonic())
-  Log.line("feed: line {number} was ignored: {problem.message}")
+// Ignores all of a line but these closures.
+fn reject(problem: feed.Problem, closures: Map<Lift, Report>) {
+  Live.hear(closures, Clock.monotonic())
+  number = Live.reject_last_line()
+  taken: LogLine = match closures.size {
+    0 => ""
+    1 => ". 1 closure was taken from it"
+    else => ". {closures.size} closures were taken from it"
+  }
+
+  Log.line("feed: line {number} was ignored: {problem.message}{taken}")
   _ = tasks.yield_now()  // One read's worth of bad lines could fill the log's queue.
 }
 

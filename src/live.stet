@@ -4,7 +4,7 @@ import ./resort { Resort, SignId }
 
 pub shared port Live = Resort {
   hear,
-  reject_line,
+  reject_last_line,
   end_feed,
   send,
   acknowledge,

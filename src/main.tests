@@ -115,7 +115,7 @@ test "closures go ahead of a reopening, and the rest of its group follows" with 
   })
 }
 
-test "a bad line is reported and skipped as a whole" with scenarios {
+test "a bad line with no closure is reported and skipped" with scenarios {
   with_signs(["base 10"], () => {
     result = run_command("run signs.json", input: "a open 5\n\na hold; b shut\nb closed\na wait 1")
     expect result.exit_code == 1 and Received.of("base").join(" ").contains("b closed")

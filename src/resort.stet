@@ -129,11 +129,9 @@ fn changes_in(reports: Map<Lift, Report>, picture: Batch, line: Int, now: Monoto
   changes
 }
 
-// Counts a line that couldn't be read, and returns its number.
-pub fn Resort.reject_line(edit self, now: MonotonicTime) -> Int {
-  @feed.lines += 1
+// Counts the line that was just heard as one with a mistake, and returns its number.
+pub fn Resort.reject_last_line(edit self) -> Int {
   @feed.rejected_lines += 1
-  @feed.last_line_at = now
   @feed.lines
 }
 

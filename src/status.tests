@@ -30,7 +30,8 @@ test "a report says how far behind each sign is, and what it has wrong" {
   resort.read("ridge wait 9", 10)
   resort.read("gondola closed", 11)
   resort.read("gondola open", 12)
-  _ = resort.reject_line(at(13))
+  resort.read("", 13)
+  _ = resort.reject_last_line()
   resort.catch_up(0)
   resort.catch_up(2)
   resort.driver_stopped(2, at(17))
