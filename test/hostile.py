@@ -1,6 +1,7 @@
 #!/usr/bin/env python3
 """Gives the built program, $PROGRAM, neighbors that misbehave. None may hold up a sign."""
 import contextlib
+import ctypes
 import json
 import os
 import resource
@@ -15,13 +16,31 @@ PROGRAM = os.path.abspath(os.environ["PROGRAM"])
 RECORDER = 'echo ready; while read -r n changes; do echo "$changes" >> received; echo "ok $n"; done'
 
 
+def obey_file_modes():
+    """Root may open any file, unless it gives up CAP_DAC_OVERRIDE and CAP_DAC_READ_SEARCH."""
+    PR_CAPBSET_DROP = 24
+    if os.geteuid() == 0:
+        for capability in (1, 2):
+            ctypes.CDLL(None).prctl(PR_CAPBSET_DROP, capability, 0, 0, 0)
+
+
+def forbidden(ends):
+    """Keeps the program from opening the writer's end for itself, as after su."""
+    reader, writer = ends
+    os.fchmod(writer, 0)
+    reopen = ["sh", "-c", "exec 2> /dev/null; echo > /proc/self/fd/1"]
+    assert subprocess.call(reopen, stdout=writer, preexec_fn=obey_file_modes) != 0
+    return reader, writer
+
+
 @contextlib.contextmanager
 def running(commands, stdin=subprocess.PIPE, stderr=subprocess.DEVNULL):
     """Runs the program in a new folder, with a sign for each command."""
     os.chdir(tempfile.mkdtemp(dir=TOP))
     with open("signs.json", "w") as config:
         json.dump({"signs": [{"name": f"s{n}", "command": c} for n, c in enumerate(commands)]}, config)
-    relay = subprocess.Popen([PROGRAM, "run", "signs.json"], stdin=stdin, stderr=stderr)
+    relay = subprocess.Popen(
+        [PROGRAM, "run", "signs.json"], stdin=stdin, stderr=stderr, preexec_fn=obey_file_modes)
     try:
         yield relay
     finally:
@@ -93,6 +112,30 @@ def an_unread_log_does_not_stop_the_exit():
         say(relay, "bad line\n" * 3000 + "a closed\n")
         relay.stdin.close()
         assert relay.wait(20) == 1 and received() == ["a closed"]
+
+
+def processes_here():
+    """The other processes that are working in this folder."""
+    found = []
+    for pid in filter(str.isdigit, os.listdir("/proc")):
+        with contextlib.suppress(OSError):
+            if int(pid) != os.getpid() and os.readlink(f"/proc/{pid}/cwd") == os.getcwd():
+                found.append(int(pid))
+    return found
+
+
+def a_stalled_terminal_keeps_no_closure_from_a_sign():
+    _, writer = forbidden(os.openpty())
+    with running([RECORDER], stderr=writer) as relay:
+        say(relay, "a open\n")
+        wait_for(received)
+        start = time.monotonic()
+        say(relay, "bad line\n" * 3000 + "b closed\n")
+        wait_for(lambda: received() == ["a open", "b closed"])
+        assert time.monotonic() - start < 1
+        assert "(3,000 ignored)" in status()
+        relay.stdin.close()
+        assert relay.wait(5) == 1 and not processes_here()
 
 
 def a_closed_log_stops_nothing():
@@ -169,6 +212,7 @@ an_endless_line_is_not_kept()
 an_unread_log_stops_nothing(*os.pipe())
 an_unread_log_stops_nothing(*(end.detach() for end in socket.socketpair()))
 an_unread_log_does_not_stop_the_exit()
+a_stalled_terminal_keeps_no_closure_from_a_sign()
 a_closed_log_stops_nothing()
 the_log_goes_on_once_its_file_has_room()
 a_log_that_is_read_loses_nothing()
