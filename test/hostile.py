@@ -24,6 +24,10 @@ def obey_file_modes():
             ctypes.CDLL(None).prctl(PR_CAPBSET_DROP, capability, 0, 0, 0)
 
 
+def socket_pair():
+    return tuple(end.detach() for end in socket.socketpair())
+
+
 def forbidden(ends):
     """Keeps the program from opening the writer's end for itself, as after su."""
     reader, writer = ends
@@ -104,14 +108,30 @@ def an_unread_log_stops_nothing(reader, writer):
         while b"bytes were dropped" not in log:
             assert time.monotonic() < deadline and select.select([reader], [], [], 20)[0]
             log = log[-100:] + os.read(reader, 1 << 16)
-    assert relay.returncode == -signal.SIGTERM
+    assert relay.returncode == -signal.SIGTERM and not processes_here()
 
 
-def an_unread_log_does_not_stop_the_exit():
-    with running([RECORDER], stderr=subprocess.PIPE) as relay:
+def an_unread_log_does_not_stop_the_exit(_reader, writer):
+    with running([RECORDER], stderr=writer) as relay:
         say(relay, "bad line\n" * 3000 + "a closed\n")
         relay.stdin.close()
-        assert relay.wait(20) == 1 and received() == ["a closed"]
+        assert relay.wait(20) == 1 and received() == ["a closed"] and not processes_here()
+
+
+def read_until(reader, ending):
+    log = b""
+    while not log.rstrip().endswith(ending):
+        assert select.select([reader], [], [], 20)[0], log[-200:]
+        log += os.read(reader, 1 << 16)
+    return log
+
+
+def a_log_is_read_to_its_last_line(reader, writer):
+    with running([f"{RECORDER}; echo goodbye >&2"], stderr=writer) as relay:
+        say(relay, "bad line\n" * 3000)
+        relay.stdin.close()
+        assert len(read_until(reader, b"goodbye").splitlines()) == 3001
+        assert relay.wait(20) == 1
 
 
 def processes_here():
@@ -209,9 +229,11 @@ def status_callers_that_never_read_hold_up_nobody():
 
 TOP = os.getcwd()
 an_endless_line_is_not_kept()
-an_unread_log_stops_nothing(*os.pipe())
-an_unread_log_stops_nothing(*(end.detach() for end in socket.socketpair()))
-an_unread_log_does_not_stop_the_exit()
+for make_stream in (os.pipe, socket_pair, os.openpty):
+    for restrict in (lambda ends: ends, forbidden):
+        an_unread_log_stops_nothing(*restrict(make_stream()))
+        an_unread_log_does_not_stop_the_exit(*restrict(make_stream()))
+        a_log_is_read_to_its_last_line(*restrict(make_stream()))
 a_stalled_terminal_keeps_no_closure_from_a_sign()
 a_closed_log_stops_nothing()
 the_log_goes_on_once_its_file_has_room()
