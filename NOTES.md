@@ -1,10 +1,7 @@
 # Notes
 
 ## Open questions about the spec
-9. **Will it run as another user on a terminal, as after `su`?** If it may not open that terminal
-   itself, and the terminal stops being read, the log blocks and holds up every sign and the status.
-   This breaks the aim that nothing slow holds up a sign. Sending standard error to a file or a pipe
-   avoids it. The alternative is a helper process that writes the log.
+None.
 
 ## Rules that must always hold
 1. When a lift closes, every sign is told, even if the lift reopens before the sign is ready.
@@ -67,7 +64,9 @@
 - A feed that goes silent changes no sign. The status says how old its latest line is.
 - The log and the drivers' standard error reach the program's through a queue of 1 MiB. While that
   is full, more is dropped, and a line then says how much. At the exit, the reader gets one second
-  to take the rest. Writes to a terminal can still block, as question 9 says.
+  to take the rest.
+- If standard error is a terminal, the log reaches it through a `cat` process, which ends with the
+  program and is replaced if it fails. If `cat` can't be started, the log is lost.
 - What can't be written to standard error, as on a full disk, is lost. The log goes on as soon as a
   later write works, and begins with a line that says so.
 - A second copy on the same socket refuses to start. Anyone who may write to the socket's file can

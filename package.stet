@@ -5,7 +5,7 @@ limits src/main.stet
   may read args
   may listen on $--socket, ./slowsigns.sock
   may connect to $--socket, ./slowsigns.sock
-  may run sh -c *
-  only src/driver may use programs except Exec.pipe, Exec.standard_stream
+  may run sh -c *, cat -u *
+  only src/driver, src/copier may use programs except Exec.pipe, Exec.standard_stream
   only src/log may use Exec.pipe, Exec.standard_stream
   only src/driver may use exec.any_program

@@ -4,6 +4,7 @@ import net
 import system
 import tasks
 import unix { Stderr }
+import ./copier { Copier }
 
 const max_queued_bytes = 1 << 20
 const chunk_bytes = 1 << 16
@@ -110,6 +111,13 @@ fn collect(from_drivers: net.Conn) {
 
 fn write_out() {
   match Exec.standard_stream(:error) {
+    // Nothing says whether a write to this one would block, so every terminal gets a copier.
+    :ok(terminal) if Terminal.is_terminal(:error) => {
+      var copier = Copier.new(terminal)
+      write_with(bytes => copier.write(bytes))
+      copier.finish()
+    }
+
     :ok(standard_error) => write_with(bytes => Net.write(standard_error, bytes) is :sent)
 
     // This can block, but is better than no log at all.

@@ -44,7 +44,8 @@ def running(commands, stdin=subprocess.PIPE, stderr=subprocess.DEVNULL):
     with open("signs.json", "w") as config:
         json.dump({"signs": [{"name": f"s{n}", "command": c} for n, c in enumerate(commands)]}, config)
     relay = subprocess.Popen(
-        [PROGRAM, "run", "signs.json"], stdin=stdin, stderr=stderr, preexec_fn=obey_file_modes)
+        [PROGRAM, "run", "signs.json"], stdin=stdin, stderr=stderr,
+        preexec_fn=obey_file_modes, start_new_session=True)
     try:
         yield relay
     finally:
@@ -158,6 +159,36 @@ def a_stalled_terminal_keeps_no_closure_from_a_sign():
         assert relay.wait(5) == 1 and not processes_here()
 
 
+def a_terminals_log_outlasts_its_helper():
+    def helpers():
+        found = []
+        for pid in processes_here():
+            with contextlib.suppress(OSError), open(f"/proc/{pid}/comm") as name:
+                if name.read() == "cat\n":
+                    found.append(pid)
+        return found
+
+    reader, writer = os.openpty()
+    with running([RECORDER], stderr=writer) as relay:
+        wait_for(helpers)
+        os.kill(helpers()[0], signal.SIGKILL)
+        wait_for(lambda: not helpers())
+        say(relay, "bad line\n")
+        wait_for(lambda: "1 ignored" in status())
+        say(relay, "a closed; b\n")
+        assert b"some lines were lost" in read_until(reader, b"taken from it")
+
+
+def a_drivers_last_words_reach_a_terminal_after_ctrl_c():
+    reader, writer = os.openpty()
+    with running([f"trap 'echo goodbye >&2; exit' TERM; {RECORDER}"], stderr=writer) as relay:
+        say(relay, "a closed\n")
+        wait_for(received)
+        os.killpg(relay.pid, signal.SIGINT)
+        read_until(reader, b"goodbye")
+        assert relay.wait(20) == -signal.SIGINT and not processes_here()
+
+
 def a_closed_log_stops_nothing():
     with running([f"echo hello >&2; {RECORDER}"], stderr=subprocess.PIPE) as relay:
         relay.stderr.close()
@@ -235,6 +266,8 @@ for make_stream in (os.pipe, socket_pair, os.openpty):
         an_unread_log_does_not_stop_the_exit(*restrict(make_stream()))
         a_log_is_read_to_its_last_line(*restrict(make_stream()))
 a_stalled_terminal_keeps_no_closure_from_a_sign()
+a_terminals_log_outlasts_its_helper()
+a_drivers_last_words_reach_a_terminal_after_ctrl_c()
 a_closed_log_stops_nothing()
 the_log_goes_on_once_its_file_has_room()
 a_log_that_is_read_loses_nothing()
