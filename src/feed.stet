@@ -29,7 +29,11 @@ pub fn is_name(word: Str) -> Bool {
 // A blank line has no reports.
 pub fn parse_line(line: [u8]) -> Map<Lift, Report> {
   if not line.ends_with("\n") { fail Problem.unfinished }
-  text = line.utf8() else fail Problem.not_utf8
+  parse_reports(line)
+}
+
+fn parse_reports(bytes: [u8]) -> Map<Lift, Report> {
+  text = bytes.utf8() else fail Problem.not_utf8
   var reports = Map<Lift, Report>()
 
   // A byte-order mark would become part of a name, and so pass one lift off as another.
@@ -51,7 +55,7 @@ pub fn parse_line(line: [u8]) -> Map<Lift, Report> {
 pub fn closures_in(line: [u8]) -> Map<Lift, Report> {
   var closures = Map<Lift, Report>()
   for part in line.split(';') {
-    reports = parse_line(concat([part, "\n"])) catch _ { continue }
+    reports = parse_reports(part) catch _ { continue }
     for lift, report in reports {
       if report is :state(:closed) { closures[lift] = report }
     }
