@@ -1,8 +1,8 @@
 // All that a sign has yet to be sent, and the order in which it goes.
-part terms/backlog
+part terms/backlog, proofs/backlog
 
 import ./batches {
-  Batch, Display, Update, covers_all, covers_none, has_only_closures, says, says_closed,
+  Batch, Display, Update, agrees, covers_all, covers_none, has_only_closures, says, says_closed,
 }
 import ./groups { Group, Groups }
 import ./lifts { Lift, State }
@@ -48,6 +48,21 @@ pub fn Backlog.of_picture(picture: Batch, owed: Batch) -> Backlog {
 
   var closures = Groups.new(), routine = Groups.new()
   for lift, update in picture {
+    invariant every other: Lift {
+      if not picture.has(other) or _rest.has(other) {
+        not closures.has(other) and not routine.has(other)
+      } else if says_closed(picture, other) {
+        closures.has_in(other, picture[other], 0) and not routine.has(other)
+      } else {
+        routine.has_in(other, picture[other], 0)
+          and if owed.has(other) {
+            closures.has_in(other, owed[other], 0)
+          } else {
+            not closures.has(other)
+          }
+      }
+    }
+
     if update.state is :closed {
       closures.put(lift, update, 0)
     } else {
@@ -98,25 +113,90 @@ pub fn Backlog.add(edit self, changes: Batch) {
     @owes_closure(lift) == (says_closed(changes, lift) or (old self).owes_closure(lift))
   }
 
+  proof changes_are_newest(self, changes)
   group = @join_groups_of(changes)
-  for lift, update in changes {
-    if update.state is :closed {
-      @closures.put(lift, update.replacing(@routine.get(lift)), group)
+  spec joined = self
+  put_all(edit @closures, edit @routine, changes, group)
+  prove every lift, change in changes { @group_for(lift, change.line) == group }
+  prove every lift: Lift, line: Int {
+    if joined.group_for(lift, line) is some(was) { @group_for(lift, line) == was }
+  }
+}
+
+fn put_all(edit closures: Groups, edit routine: Groups, changes: Batch, group: Group) {
+  claim every lift: Lift {
+    if says_closed(changes, lift) {
+      closures.has_in(lift, changes[lift], group)
     } else {
-      @routine.put(lift, update, group)
+      closures.waiting.get(lift) == (old closures).waiting.get(lift)
     }
   }
 
-  @routine.drop_closed(changes)
+  claim every lift: Lift {
+    if says_closed(changes, lift) {
+      not routine.has(lift)
+    } else if changes.has(lift) {
+      routine.has_in(lift, changes[lift], group)
+    } else {
+      routine.waiting.get(lift) == (old routine).waiting.get(lift)
+    }
+  }
+
+  for lift, update in changes {
+    invariant every other: Lift {
+      if says_closed(changes, other) and not _rest.has(other) {
+        closures.has_in(other, changes[other], group)
+      } else {
+        closures.waiting.get(other) == (old closures).waiting.get(other)
+      }
+    }
+
+    invariant every other: Lift {
+      if changes.has(other) and not says_closed(changes, other) and not _rest.has(other) {
+        routine.has_in(other, changes[other], group)
+      } else {
+        routine.waiting.get(other) == (old routine).waiting.get(other)
+      }
+    }
+
+    if update.state is :closed {
+      closures.put(lift, update.replacing(routine.get(lift)), group)
+    } else {
+      routine.put(lift, update, group)
+    }
+  }
+
+  routine.drop_closed(changes)
 }
 
 // Makes one group of those with an update that the changes replace, and returns it. Only another
 // closure replaces a closure.
 fn Backlog.join_groups_of(edit self, changes: Batch) -> Group {
+  claim every lift: Lift {
+    @closures.get(lift) == (old @closures).get(lift)
+      and @routine.get(lift) == (old @routine).get(lift)
+  }
+
+  claim every earlier: Batch {
+    if (old self).holds_together(earlier) { @holds_together(earlier) }
+  }
+
+  claim every lift, change in changes {
+    (not @routine.has(lift) or @routine.group_of(lift) == result)
+      and (change.state is not :closed
+        or not @closures.has(lift)
+        or @closures.group_of(lift) == result)
+  }
+
   replaced = changes.filter_map((lift, _) => @routine.group_of(lift))
     + changes.filter_map((lift, update) => {
       if update.state is :closed { @closures.group_of(lift) } else { none }
     })
+
+  prove every lift, change in changes {
+    (@routine.group_of(lift) is not some(group) or replaced.has(group))
+      and if change.state is :closed and @closures.group_of(lift) is some(its) { replaced.has(its) }
+  }
 
   joined = replaced.first() else {
     @last_group += 1
@@ -127,6 +207,11 @@ fn Backlog.join_groups_of(edit self, changes: Batch) -> Group {
     absorbed = Set.of(replaced)
     @closures.join(absorbed, joined)
     @routine.join(absorbed, joined)
+    prove every lift: Lift, line: Int {
+      if (old self).group_for(lift, line) is some(was) {
+        @group_for(lift, line) == if absorbed.has(was) { joined } else { was }
+      }
+    }
   }
 
   joined
@@ -173,38 +258,70 @@ pub fn Backlog.take_next(edit self, display: Display) -> Batch? {
 
 // Removes and returns every closure, with the rest of its group unless a reopening holds that back.
 fn Backlog.take_closures(edit self) -> Batch {
-  closures = replace(edit @closures, Groups.new())
-
-  // A reopened lift of each group that has one.
-  var held = Map<Group, Lift>()
-  for lift, _ in closures.waiting {
-    if @routine.group_of(lift) is some(group) { held[group] = lift }
+  claim @closures.is_empty(), has_split(old self, result, @routine)
+  claim @routine.size() <= (old @routine).size() + (old @closures).size()
+  claim every changes: Batch {
+    if (old self).holds_together(changes) { @has_sent_or_kept(changes, result) }
   }
 
+  closures = replace(edit @closures, Groups.new())
+  held = held_groups(closures, @routine)
   urgent = Set.of(closures.waiting.map((_, closure) => closure.group))
+  prove every _, closure in closures.waiting { urgent.has(closure.group) }
   var message = closures.updates()
-  batches.merge(
-    edit message,
-    @routine.take_groups(group => urgent.has(group) and not held.has(group)),
-  )
-
-  for lift, closure in closures.waiting {
-    if held.get(closure.group) is some(reopened) {
-      keep_tied(edit @routine, lift, closure.update, reopened)
+  companions = @routine.take_groups(group => urgent.has(group) and not held.has(group))
+  batches.merge(edit message, companions)
+  spec rest = @routine
+  keep_tied(edit @routine, closures, held)
+  prove has_split(old self, message, @routine)
+  prove every lift: Lift, line: Int {
+    if (old self).group_for(lift, line) is some(group) {
+      has_followed_group(self, message, lift, line, urgent.has(group), held.get(group))
     }
   }
 
+  prove every a: Lift, b: Lift {
+    if (old @routine).ties(a, b) and rest.has(a) { rest.ties(a, b) and @routine.ties(a, b) }
+  }
+
+  proof groups_stay_whole(old self, self, message, urgent, held)
   message
 }
 
+// The groups that a reopening holds back, each with one of its lifts that has reopened.
+fn held_groups(closures: Groups, routine: Groups) -> Map<Group, Lift> {
+  claim every group, lift in result { closures.has(lift) and routine.group_of(lift) == group }
+  claim every lift, _ in closures.waiting {
+    if routine.group_of(lift) is some(group) { result.has(group) }
+  }
+
+  var held = Map<Group, Lift>()
+  for lift, _ in closures.waiting {
+    if routine.group_of(lift) is some(group) { held[group] = lift }
+  }
+
+  held
+}
+
 // A closure that goes ahead of its group leaves its lift in that group, or a later state of the
-// lift could go ahead too. If there's no such state yet, the closure stays and is repeated.
-fn keep_tied(edit routine: Groups, lift: Lift, closure: Update, reopened: Lift) {
-  reopening = copy routine.waiting[reopened]
-  if routine.group_of(lift) is some(group) {
-    if group != reopening.group { routine.join(Set.of([group]), reopening.group) }
-  } else {
-    // The repeat isn't a change, so it mustn't make the sign seem further behind.
-    routine.put(lift, Update { ..closure, since: reopening.update.since }, reopening.group)
+// lift could go ahead too.
+fn keep_tied(edit routine: Groups, closures: Groups, held: Map<Group, Lift>) {
+  proved require every _, reopened in held { routine.has(reopened) }
+  claim only_repeats(routine, old routine, closures)
+  claim routine.size() <= (old routine).size() + closures.size()
+  claim every lift, closure in closures.waiting {
+    if held.get(closure.group) is some(reopened) { routine.ties(lift, reopened) }
+  }
+
+  for lift, closure in closures.waiting {
+    invariant only_repeats(routine, old routine, closures)
+    invariant routine.size() + _rest.size() <= (old routine).size() + closures.size()
+    invariant every done, its in closures.waiting {
+      if not _rest.has(done) and held.get(its.group) is some(reopened) {
+        routine.ties(done, reopened)
+      }
+    }
+
+    if held.get(closure.group) is some(reopened) { routine.tie(lift, closure.update, reopened) }
   }
 }

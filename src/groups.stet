@@ -28,6 +28,11 @@ pub fn Groups.group_of(self, lift: Lift) -> Group? { @waiting.get(lift)?.group }
 
 pub spec fn Groups.ties(self, a: Lift, b: Lift) -> Bool { @has(a) and @group_of(a) == @group_of(b) }
 
+// The lift has this update, perhaps with another age, in this group.
+pub spec fn Groups.has_in(self, lift: Lift, update: Update, group: Group) -> Bool {
+  @has(lift) and agrees(@waiting[lift].update, update) and @waiting[lift].group == group
+}
+
 pub spec fn Groups.size(self) -> Int { @waiting.size }
 
 pub fn Groups.is_empty(self) -> Bool { @waiting.is_empty() }
@@ -54,8 +59,35 @@ pub fn Groups.join(edit self, absorbed: Set<Group>, joined: Group) {
       }
   }
 
+  claim @size() == (old self).size()
+
   for _, edit waiting in @waiting {
     if absorbed.has(waiting.group) { waiting.group = joined }
+  }
+}
+
+// Ties the lift to the other. If nothing is waiting for the lift, it's given the update to repeat.
+pub fn Groups.tie(edit self, lift: Lift, repeat: Update, other: Lift) {
+  proved require @has(other)
+  claim @ties(lift, other), @size() <= (old self).size() + 1
+  claim every a: Lift, b: Lift {
+    if (old self).ties(a, b) { @ties(a, b) }
+  }
+
+  claim every each: Lift {
+    if each == lift and not (old self).has(lift) {
+      agrees(@waiting[lift].update, repeat)
+    } else {
+      @get(each) == (old self).get(each)
+    }
+  }
+
+  Waiting { update, group } = copy @waiting[other]
+  if @group_of(lift) is some(own) {
+    if own != group { @join(Set.of([own]), group) }
+  } else {
+    // A repeat isn't a change, so it mustn't make the sign seem further behind.
+    @put(lift, Update { ..repeat, since: update.since }, group)
   }
 }
 
@@ -72,7 +104,18 @@ pub fn Groups.drop_closed(edit self, changes: Batch) {
 }
 
 // Removes and returns all that's in the chosen groups.
-pub fn Groups.take_groups(edit self, chosen: fn(Group) -> Bool) -> Batch {
+pub fn Groups.take_groups(edit self, chosen: pure fn(Group) -> Bool) -> Batch {
+  claim every lift: Lift {
+    if (old self).group_of(lift) is some(group) and chosen(group) {
+      result.get(lift) == (old self).get(lift) and not @has(lift)
+    } else {
+      not result.has(lift) and @waiting.get(lift) == (old @waiting).get(lift)
+    }
+  }
+
+  claim @size() <= (old self).size()
+  claim if any lift: Lift { result.has(lift) } { @size() < (old self).size() }
+
   var batch = Map<Lift, Update>()
   for lift, waiting in @waiting {
     if chosen(waiting.group) { batch[lift] = waiting.update }

@@ -87,8 +87,15 @@ pub spec fn Backlog.waits_for_reopening(self, changes: Batch, message: Batch) ->
     }
 }
 
-// Changes that were waiting together have all gone in the message, have all stayed, have let only
-// their closures go ahead, or have all been dropped because the display has them.
+// The changes have all gone in the message, have all stayed, or have let only closures go ahead.
+pub spec fn Backlog.has_sent_or_kept(self, changes: Batch, message: Batch) -> Bool {
+  covers_all(message, changes)
+    or (covers_none(message, changes) and @holds_together(changes))
+    or @waits_for_reopening(changes, message)
+}
+
+// That's true of changes that were waiting together, or they have all been dropped because the
+// display has them.
 pub spec fn Backlog.has_kept_together(
   self,
   changes: Batch,
@@ -96,9 +103,7 @@ pub spec fn Backlog.has_kept_together(
   earlier: Backlog,
   display: Display,
 ) -> Bool {
-  covers_all(message, changes)
-    or (covers_none(message, changes) and @holds_together(changes))
-    or @waits_for_reopening(changes, message)
+  @has_sent_or_kept(changes, message)
     or (@closures.is_empty() and every lift, change in changes {
       not message.has(lift)
         and not @routine.has(lift)

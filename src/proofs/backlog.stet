@@ -1,0 +1,143 @@
+// Why adding changes and taking the closures keep the backlog's rules.
+part of backlog
+
+// The message has every closure. Each other update has either gone with them or stayed, and
+// whatever else is left repeats a closure.
+spec fn has_split(before: Backlog, message: Batch, left: Groups) -> Bool {
+  every lift: Lift {
+    if before.closures.get(lift) is some(closure) {
+      message.get(lift) == closure
+        and if before.routine.has(lift) {
+          left.get(lift) == before.routine.get(lift)
+        } else {
+          left.get(lift) is not some(repeat) or agrees(repeat, closure)
+        }
+    } else if message.has(lift) {
+      before.routine.get(lift) is some(update)
+        and agrees(message[lift], update)
+        and not left.has(lift)
+    } else {
+      left.get(lift) == before.routine.get(lift)
+    }
+  }
+}
+
+// No update has changed and no tie is broken, and all that's new repeats one of the closures.
+spec fn only_repeats(after: Groups, before: Groups, closures: Groups) -> Bool {
+  (every lift: Lift {
+    if before.has(lift) {
+      after.get(lift) == before.get(lift)
+    } else if after.get(lift) is some(repeat) {
+      closures.get(lift) is some(closure) and agrees(repeat, closure)
+    }
+  })
+    and every a: Lift, b: Lift {
+      if before.ties(a, b) { after.ties(a, b) }
+    }
+}
+
+// What has become of a lift's change on this line, given whether its group had a closure, and which
+// lift held that group back.
+spec fn has_followed_group(
+  after: Backlog,
+  message: Batch,
+  lift: Lift,
+  line: Int,
+  is_urgent: Bool,
+  reopened: Lift?,
+) -> Bool {
+  is_sent = message.has(lift) and message[lift].line >= line
+  is_waiting = after.routine.get(lift) is some(update) and update.line >= line
+  if reopened is some(other) {
+    is_waiting and after.routine.ties(lift, other) and (not is_sent or says_closed(message, lift))
+  } else if is_urgent {
+    is_sent
+  } else {
+    is_waiting and not is_sent
+  }
+}
+
+proof fn groups_stay_whole(
+  before: Backlog,
+  after: Backlog,
+  message: Batch,
+  urgent: Set<Group>,
+  held: Map<Group, Lift>,
+) {
+  require after.closures.is_empty()
+  require every _, closure in before.closures.waiting { urgent.has(closure.group) }
+  require every _, reopened in held {
+    says_closed(message, reopened)
+      and after.routine.get(reopened) is some(update)
+      and update.state is not :closed
+  }
+
+  require every lift: Lift, line: Int {
+    if before.group_for(lift, line) is some(group) {
+      has_followed_group(after, message, lift, line, urgent.has(group), held.get(group))
+    }
+  }
+
+  require every a: Lift, b: Lift {
+    if before.routine.group_of(a) is some(group)
+        and not urgent.has(group)
+        and before.routine.ties(a, b) {
+      after.routine.ties(a, b)
+    }
+  }
+
+  claim every changes: Batch {
+    if before.holds_together(changes) { after.has_sent_or_kept(changes, message) }
+  } by {
+    if changes.keys().first() is some(first)
+        and before.group_for(first, changes[first].line) is some(group) {
+      prove every lift, change in changes {
+        before.group_for(lift, change.line) == group
+          and has_followed_group(
+            after,
+            message,
+            lift,
+            change.line,
+            urgent.has(group),
+            held.get(group),
+          )
+      }
+
+      if held.has(group) {
+        prove every lift, change in changes {
+          after.group_for(lift, change.line) == after.routine.group_of(held[group])
+        }
+
+        prove after.waits_for_reopening(changes, message)
+      } else if urgent.has(group) {
+        prove covers_all(message, changes)
+      } else {
+        prove every lift, change in changes {
+          before.routine.group_of(lift) == group
+            and after.group_for(lift, change.line) == after.routine.group_of(lift)
+        }
+
+        prove covers_none(message, changes) and after.holds_together(changes)
+      }
+    }
+  }
+}
+
+proof fn changes_are_newest(backlog: Backlog, changes: Batch) {
+  require every lift: Lift, line: Int, state: State {
+    if backlog.holds(lift, line, state) and changes.has(lift) { line < changes[lift].line }
+  }
+
+  claim every lift, change in changes {
+    (backlog.closures.get(lift) is not some(closure) or closure.line < change.line)
+      and (backlog.routine.get(lift) is not some(update) or update.line < change.line)
+  }
+
+  prove every lift: Lift {
+    if backlog.closures.get(lift) is some(was) { backlog.holds(lift, was.line, was.state) }
+  }
+
+  prove every lift: Lift {
+    if backlog.routine.get(lift) is some(was) { backlog.holds(lift, was.line, was.state) }
+  }
+}
