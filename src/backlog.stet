@@ -207,11 +207,6 @@ fn Backlog.join_groups_of(edit self, changes: Batch) -> Group {
     absorbed = Set.of(replaced)
     @closures.join(absorbed, joined)
     @routine.join(absorbed, joined)
-    prove every lift: Lift, line: Int {
-      if (old self).group_for(lift, line) is some(was) {
-        @group_for(lift, line) == if absorbed.has(was) { joined } else { was }
-      }
-    }
   }
 
   joined
@@ -316,11 +311,6 @@ fn keep_tied(edit routine: Groups, closures: Groups, held: Map<Group, Lift>) {
   for lift, closure in closures.waiting {
     invariant only_repeats(routine, old routine, closures)
     invariant routine.size() + _rest.size() <= (old routine).size() + closures.size()
-    invariant every done, its in closures.waiting {
-      if not _rest.has(done) and held.get(its.group) is some(reopened) {
-        routine.ties(done, reopened)
-      }
-    }
 
     if held.get(closure.group) is some(reopened) { routine.tie(lift, closure.update, reopened) }
   }

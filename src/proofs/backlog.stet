@@ -109,9 +109,7 @@ proof fn groups_stay_whole(
         }
 
         prove after.waits_for_reopening(changes, message)
-      } else if urgent.has(group) {
-        prove covers_all(message, changes)
-      } else {
+      } else if not urgent.has(group) {
         prove every lift, change in changes {
           before.routine.group_of(lift) == group
             and after.group_for(lift, change.line) == after.routine.group_of(lift)

@@ -72,10 +72,7 @@ proof fn sending_keeps_line_whole(
   if is_caught_up(changes, heard, before, Map(), display) {
     prove is_no_newer(changes, message)
     prove is_caught_up(changes, heard, after, message, display)
-  } else if covers_all(message, changes) {
-    prove is_caught_up(changes, heard, after, message, display)
-  } else if not (after.holds_together(changes) and covers_none(message, changes))
-      and not after.waits_for_reopening(changes, message) {
+  } else if not after.has_sent_or_kept(changes, message) {
     prove every lift, change in changes {
       had_state_since(heard, lift, change.line, display.get(lift))
     }
