@@ -49,8 +49,7 @@ None.
 - A message lists its closures first, and may repeat a state that the sign already shows.
 - The whole picture for a new driver is one message, so `timeout_seconds` has to allow for that. A
   driver that always takes longer is restarted forever, and never catches up.
-- The status lists a lift only if the sign shows something other than its current state, or is still
-  owed its closure. A closure that a message only repeats isn't owed.
+- A closure that a message only repeats isn't owed, so the status doesn't list its lift for that.
 - Until a new driver has the whole picture, BEHIND counts at least from when the last one failed, or
   from when the program started.
 - A failed driver is started again within half a second. While it keeps failing the pause grows, up

@@ -26,7 +26,8 @@ another terminal in the same folder, `tmp/main status` prints something like thi
     summit  ridge          open 2  open 12
 
 BEHIND is the age of the oldest change that the sign hasn't acknowledged. A sign is `driver down`
-until its driver is ready, and then `loading` until it has acknowledged every lift.
+until its driver is ready, and then `loading` until it has acknowledged every lift. A lift is listed
+if the sign shows something other than its current state, or is still owed its closure.
 
 The two commands meet at the Unix socket slowsigns.sock, or the one that `--socket PATH` names.
 
@@ -77,21 +78,17 @@ acknowledgments and restarts:
 - **A sign is told what the feed said, in order.** The program's picture of the lifts follows each
   report as the table above says. A message only has states that the feed gave, and never one from
   an earlier line than the sign was already sent for that lift, even across restarts of its driver.
-- **Stale updates are replaced.** A message with no closure has only current states. One with a
-  closure may have older ones, even `open` for a lift whose own closure is in a later message.
+- **Stale updates are replaced.** Apart from the closures that the sign is owed, a message only has
+  the states that are current when it's chosen. So it never says that a closed lift is open or on hold.
 - **A closure is never lost.** When a lift closes, every sign is owed that until its driver
   acknowledges a message that says the lift is closed. No later update, and no restart, cancels it.
-- **A closure goes first.** While one is owed, a ready driver is sent a message with a closure. Unless
-  it's that driver's first message, it has a closure that the sign was never sent before. Waiting
-  times that belong with that closure go too, and so can go ahead of a closure in a later message.
-- **A closure's wait is bounded.** Apart from the message in flight and a new driver's first, at
-  most one message goes ahead of it for each other lift that has closed and changed again without
-  the sign being told. With no such lift, it's next. No later line or restart puts it back. This
-  counts messages, and not seconds or their length. If a lift has two unsent closures, the count for
-  the second starts once the first has been sent.
+- **Closures go first, all at once.** While a sign is owed any, its next message has them all. Only a
+  line of the feed or a new driver makes one owed, so one that a message merely repeats is not.
 - **Changes on one line stay together.** If a message has one of them, or a later state of that
   lift, then once it's acknowledged the sign shows each lift that the line changed as of that line or
-  later. The exception is a new driver's first message, if that has closures only.
+  later. The exception is that closures go ahead of a group that has the reopening or hold of a lift
+  which the message closes. The rest of the line then stays together. Which lines make up a group
+  is only tested, and a new driver's whole picture is one.
 - **Signs catch up.** What a running sign shows, its message in flight and its backlog always add up
   to the current picture, all of which a new driver is owed. While the feed is quiet each
   acknowledgment leaves less to send, and a ready driver is left idle only if its sign is up to date.
@@ -105,25 +102,29 @@ sent nothing more, and its sign is marked as down before the driver is stopped. 
 a line's parsed reports, and end where a message is handed over. None relies on a check at run time.
 
 **Only tested:**
-- Reading the feed and the config, writing a message's text, reading acknowledgments, noticing that a
-  driver has failed, the exit code, the log, and the status report's text and times.
+- Reading the feed, including the closures on a line with a mistake, and reading the config.
+- Writing a message's text, reading acknowledgments, noticing that a driver has failed, the exit
+  code, the log, and the status report's list, text and times.
+- That a group holds only what's tied together, so that nothing else is kept from traveling with a
+  closure. Random lines are compared with a plain model.
 - The order of holds, openings and waiting times, and that the backlog stays small. Random histories
   are judged against the feed's whole record, by these rules and by the proved ones.
 - That the tasks get their turns, so that a sign which can be sent something is, and that nothing
   slow holds up the feed or another sign. test/hostile.py tries an endless line, a feed that never
-  pauses, a log that nobody reads, a driver that floods it, and status callers that stall.
+  pauses, a log that nobody reads (on a pipe, a socket and a terminal, with and without the right to
+  open it), a driver that floods it, and status callers that stall.
 - Everything about processes, time limits and signals, on a simulated machine and with real ones.
   test/flood.py sends half a million lines about 102 lifts to 20 signs, which took about a second and
   6 MB when it was written.
 
-NOTES.md has the open questions, and the finer rules.
+NOTES.md has the finer rules.
 
 ## The code
 | In src/ | What it has |
 |-|-|
 | lifts, feed, config | States, and the two input formats |
-| batches, routine, backlog | Merging updates, and choosing a sign's next message |
+| batches, groups, backlog | Merging updates, and choosing a sign's next message |
 | signs, resort, status | What each sign has acknowledged, the true picture, and the report |
 | intake, keeper, control, live | The tasks for the feed, each sign and the socket, and what they share |
-| driver, log, main | A driver's process, the way to standard error, and the command line |
+| driver, log, copier, main | A driver's process, the way to standard error, and the command line |
 | terms/, proofs/ | The words that claims use, and the lemmas behind them |
