@@ -4,6 +4,8 @@
 None.
 
 ## Rules that must always hold
+For a sign with a list, rules 1 to 8 are about the lifts on it. They hold however full a message is.
+
 1. When a lift closes, every sign is told, even if the lift reopens before the sign is ready.
 2. While a sign is owed any closures, its next message has them all.
 3. A sign never goes back to an older state of a lift than one that it was already sent.
@@ -15,37 +17,53 @@ None.
 7. A slow, stuck or dead driver holds up neither the feed nor another sign.
 8. A sign is never told that a lift is open or on hold unless that's the lift's state when the
    message is chosen.
+9. A sign is never sent a lift that isn't on its list, and is never up to date while one that's on
+   it has no state.
+10. Filling only adds to a message, and never takes it over `fill_to`.
 
 ## Other rules
 - Changes belong together if the feed writes them on one line. What belonged with an update is
   tied to whatever replaces it, so groups can grow. A reopening or a hold doesn't replace a closure.
+- For a sign with a list, a line is just its changes to the lifts on that list. Another lift ties
+  nothing together, and its reopening holds nothing back. Mistakes are judged on the whole line.
 - A lift's reopening or hold waits until its closure has gone, and so does all that's tied to it,
   apart from closures. A lift whose closure went ahead stays tied to the rest, so their message
   repeats that closure, or has the lift's later state.
 - Two unsent closures of one lift go as one. If a lift closes, reopens and closes again before a sign
   is ready, the sign is told "closed" once. A lift that closes anew during every message takes all of
-  a sign's messages, and another lift's hold or opening waits until that stops.
+  a sign's messages, and another lift's hold or opening waits until that stops, or fits as filling.
 - A hold isn't a closure. One that is over before a sign is ready is never sent.
 - A restarted driver is told of a closure that is already over, if the sign never acknowledged it.
   Its first message then holds closures only, without the changes that came with them, as if the
   whole picture were tied to that reopening. The picture follows, and doesn't hold up a newer closure.
-- The config doesn't list the lifts. So `Gondola closed`, or a name with an invisible character, makes
-  a new lift and leaves `gondola` open.
+- The feed may name any lift. So `Gondola closed`, or a name with an invisible character, makes a new
+  lift and leaves `gondola` open. If every sign has a list, a lift that's on none is logged once, when
+  it first gets a state, even from a line with a mistake. That doesn't count as a mistake.
+- A listed lift that has no state has a row in the status, whatever state its sign is in. It doesn't
+  count in WRONG or BEHIND, and neither delays the exit nor changes its code.
 - On a line with a mistake, each report that is just a valid name and `closed` counts, and the rest
   is ignored. The line is logged and counted as ignored, and the log says how many closures were
   taken from it. Naming a lift twice is a mistake, and so are bytes that aren't UTF-8, and a last
   line with no line ending, which may have been cut short.
 - A line of over 1 MiB, counting its ending, is ignored as a whole, closures and all. The number of
   lifts has no limit.
-- A lift's name is any one word, and case matters. A lift exists from its first state on, and every
-  sign is sent every lift.
+- A lift's name is any one word, and case matters. A lift exists from its first state on.
+- A list can't have a name that the feed could never give: one that isn't one word, has a semicolon or
+  a byte-order mark, or is too long for a line. `"lifts": null` is the same as no list.
 - A byte-order mark is ignored, wherever it is in the feed.
 - A waiting time for a lift that isn't open is dropped. A bare `open` keeps the waiting time of a
   lift that's already open, and otherwise leaves it without one.
 - A report that changes nothing isn't sent, and doesn't tie its lift to the rest of its line.
 - Changes that cancel out before a sign is ready aren't sent, unless one is a closure.
-- The order of importance is strict. A sign that can't keep up with one kind of change gets none of a
-  less important kind until it can, except those that belong with a more important one.
+- The order of importance is closures, holds, openings, far-off waits and other waits. A wait is far
+  off if it's 5 minutes or more from what the sign shows when the message is chosen, or if only one of
+  the two has a number.
+- A group has the rank and the turn of its most important change, even if another has waited longer.
+- That order is strict. A sign that can't keep up with one kind of change gets none of a less
+  important kind until it can, except those that belong with a more important one or fit as filling.
+- Filling tries the other waiting groups in that order. It passes over one that doesn't fit, counting
+  its repeats, or that waits for a closure in this message, or whose changes have all canceled out.
+  Those keep their turns. Sharing a message ties nothing together.
 - A message lists its closures first, and may repeat a state that the sign already shows.
 - The whole picture for a new driver is one message, so `timeout_seconds` has to allow for that. A
   driver that always takes longer is restarted forever, and never catches up.
@@ -59,7 +77,8 @@ None.
   first gets the end of its input and 2 seconds to exit by itself.
 - SIGTERM, SIGINT and SIGHUP stop the drivers at once, without sending what's waiting.
 - Nothing is saved. When the program itself starts again, the feed has to report every lift again.
-  Until it does, a sign is up to date with none of its lifts known, and waiting times are dropped.
+  Until it does, waiting times are dropped, a sign with a list is incomplete, and one without is up to
+  date with no lift known.
 - A feed that goes silent changes no sign. The status says how old its latest line is.
 - The log and the drivers' standard error reach the program's through a queue of 1 MiB. While that
   is full, more is dropped, and a line then says how much. At the exit, the reader gets one second
