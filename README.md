@@ -50,8 +50,9 @@ Closures go first, all in one message, with whatever belongs with them. But a li
 hold can't go until its closure has gone, and nor can the changes that are tied to it. Any closures
 among those go ahead, and the rest follow together. So after `a closed` and
 `a open; b closed; c wait 20`, a sign is told that a and b are closed, and then of a and c. After
-the closures come holds, then openings, and then waiting times, one lift or group to a message. Of
-equals, the one that has waited longest goes first.
+the closures come holds, openings, waits that are far off, and then other waits. A wait is far off if
+it differs by 5 minutes or more from what the sign shows, or if only one of the two has a number. A
+group ranks as its most important change. Of equals, the one that has waited longest goes first.
 
 ## Signs and their drivers
 

@@ -1,7 +1,7 @@
 // Waiting updates. There's at most one for each lift, in a group with the others that it has to be
 // sent with.
 import ./batches { Batch, Display, Update, agrees }
-import ./lifts { Lift, State }
+import ./lifts { Lift, Minutes, State }
 
 // The lifts are in the order in which they began to wait.
 pub type Groups { pub readonly waiting: Map<Lift, Waiting> = Map() }
@@ -10,12 +10,22 @@ pub type Group = Int
 pub data Waiting { update: Update, group: Group }
 
 // The kinds of difference between a sign and the truth, the most important first.
-type Difference = stopped | started | waiting_time
+type Difference = stopped | started | far_off_wait | other_wait
 
-table difference(shown: State?, state: State) -> Difference {
-  _              | :hold or :closed => :stopped
-  some(:open(_)) | _                => :waiting_time
-  _              | _                => :started
+fn difference(shown: State?, state: State) -> Difference {
+  :open(wait) = state else return :stopped
+  some(:open(shown_wait)) = shown else return :started
+  if is_far_off(shown_wait, wait) { :far_off_wait } else { :other_wait }
+}
+
+const far_off_minutes = 5
+
+fn is_far_off(shown: Minutes?, wait: Minutes?) -> Bool {
+  match (shown, wait) {
+    (some(a), some(b)) => (a - b).abs() >= far_off_minutes
+    (none, none) => false
+    else => true
+  }
 }
 
 pub fn Groups.new() -> Groups { Groups {} }

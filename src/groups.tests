@@ -41,3 +41,27 @@ test "a group is as important as its most important member" {
   expect messages("a open; b open; c open", ["a open 1", "b open 2; c hold"])
     == ["b open 2; c hold", "a open 1"]
 }
+
+test "a wait that's far off goes after an opening, and before the other waits" {
+  (shown, state) = each(
+    ("open 5", "open 10"),
+    ("open 5", "open 0"),
+    ("open 5", "open"),
+    ("open", "open 0"),
+    ("open 0", "open {Int.max_value()}"),
+  )
+
+  expect messages("a open 5; b {shown}; c hold", ["a open 6", "b {state}", "c open"])
+    == ["c open", "b {state}", "a open 6"]
+}
+
+test "a wait that ends up within 4 minutes of the sign's isn't far off" {
+  state = each("open 9", "open 1")
+  expect messages("a open 5; b open 5", ["a open 6", "b open 30", "b {state}"])
+    == ["a open 6", "b {state}"]
+}
+
+test "a group has the turn of its most important member" {
+  expect messages("a open 5; b open 5; c open 5", ["a open 6", "b open 20", "a open 7; c open 20"])
+    == ["b open 20", "a open 7; c open 20"]
+}

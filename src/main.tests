@@ -115,6 +115,26 @@ test "closures go ahead of a reopening, and the rest of its group follows" with 
   })
 }
 
+const five_lifts = "a open 5; b open 5; c open 5; d open 5; e open 5"
+
+// Feeds the lines while each sign is busy with its first message, and lets the signs catch up.
+fn play_while_busy(lines: [Str]) -> HostProcess {
+  process = start_relay()
+  say(process, [five_lifts])
+  say(process, lines)
+  wait(1m)
+  process
+}
+
+test "waits that are far off go before the others" with scenarios {
+  with_signs(["slow 5000"], () => {
+    _ = play_while_busy([
+      "a wait 9", "b wait 8", "c wait 0", "d wait 30", "b wait 11", "e hold", "e open",
+    ])
+    expect later_messages("slow") == ["b open 11", "c open 0", "d open 30", "e open", "a open 9"]
+  })
+}
+
 test "a bad line with no closure is reported and skipped" with scenarios {
   with_signs(["base 10"], () => {
     result = run_command("run signs.json", input: "a open 5\n\na hold; b shut\nb closed\na wait 1")
