@@ -66,6 +66,10 @@ driver.
     slowsigns:  1 gondola closed; ridge open 15
     driver:     ok 1
 
+A sign with `"lifts": ["gondola", "ridge"]` is sent only those, and its status concerns only them.
+For that sign, a line is just its changes to those lifts. Without a list, a sign has every lift. A
+list can't be empty, repeat a name or have one that the feed could never give.
+
 A driver has to flush each answer, and write anything else to standard error. If it quits, says
 something else or takes longer than `timeout_seconds` (30 by default), it's stopped along with all
 that it started. A new one is then sent the whole current picture.

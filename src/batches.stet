@@ -49,7 +49,11 @@ pub spec fn all_precede(batches: [Batch], newer: Batch) -> Bool {
 
 // The picture has the latest update of each lift in the history, and nothing else.
 pub spec fn is_latest_of(picture: Batch, history: [Batch]) -> Bool {
-  is_from(picture, history) and every i in 0..history.size {
+  is_from(picture, history) and is_as_new_as(picture, history)
+}
+
+pub spec fn is_as_new_as(picture: Batch, history: [Batch]) -> Bool {
+  every i in 0..history.size {
     every lift: Lift {
       if history[i].has(lift) {
         picture.has(lift) and history[i][lift].line <= picture[lift].line

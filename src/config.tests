@@ -26,3 +26,10 @@ test "mistakes are refused" {
   expect refusal(`{"name":"a","command":"x","timeout_seconds":0}`).contains("above 0")
   expect refusal(`{"name":"a","command":"x","timeout":5}`).contains("timeout")
 }
+
+test "a sign may list its lifts" {
+  config = load_signs(`{"name":"a","command":"x","lifts":["b","B"]}, {"name":"b","command":"y"}`)
+  expect config.signs[0].layout().lifts == Set.of(["b", "B"])
+  expect config.signs[1].layout().lifts is none
+  expect load_signs(`{"name":"a","command":"x","lifts":null}`).signs[0].layout().lifts is none
+}

@@ -25,6 +25,16 @@ pub fn is_name(word: Str) -> Bool {
   not word.is_empty()
 }
 
+const byte_order_mark = "\u{feff}"
+
+// Returns true if a line could give a state to a lift of this name.
+pub fn can_name(lift: Str) -> Bool {
+  is_name(lift)
+    and not lift.has(';')
+    and not lift.contains(byte_order_mark)
+    and lift.size <= max_line_bytes - " open\n".size
+}
+
 // Reads a line with its line ending. One that has none may have lost digits or whole reports.
 // A blank line has no reports.
 pub fn parse_line(line: [u8]) -> Map<Lift, Report> {
@@ -37,7 +47,7 @@ fn parse_reports(bytes: [u8]) -> Map<Lift, Report> {
   var reports = Map<Lift, Report>()
 
   // A byte-order mark would become part of a name, and so pass one lift off as another.
-  unmarked = text.replace("\u{feff}", "")
+  unmarked = text.replace(byte_order_mark, "")
   for part in unmarked.split(';') {
     words = part.words().list()
     lift = words.first() else continue

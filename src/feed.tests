@@ -64,3 +64,17 @@ test "any bytes are read or refused" (line: List<u8>) {
   reports = parse_line(concat([line, "\n"])) catch _ { return }
   expect reports.all((lift, _) => not lift.has(';') and not lift.has(' ') and not lift.has('\n'))
 }
+
+fn is_given_by_a_line(name: Str) -> Bool {
+  line = "{name} open\n"
+  line.size <= max_line_bytes and (parse_line(line) catch _ { Map() }).has(name)
+}
+
+test "a list may have just the names that a line can give" (start: Text, end: Text) {
+  name = start + each("", "a", " ", ";", "\u{feff}", "\u{a0}", "\u{200b}", "\n") + end
+  expect can_name(name) == is_given_by_a_line(name)
+}
+
+test "a name has to fit on a line" {
+  expect can_name("a".repeat(max_line_bytes - 6)) and not can_name("a".repeat(max_line_bytes - 5))
+}

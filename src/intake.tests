@@ -1,6 +1,7 @@
 import sim
 import system { FakeStdin }
 import ./helpers { at }
+import ./layouts { Layout }
 import ./lifts { State }
 import ./resort { Resort }
 
@@ -8,7 +9,7 @@ import ./resort { Resort }
 fn long_lines(count: Size) -> Text { "{"a open".pad_end((1 << 16) - 1)}\n".repeat(count) }
 
 test "the signs get a turn after each read, even if the feed never pauses"
-    with Stdin = FakeStdin.new(long_lines(5)), Live = Resort.new(1, at(0)) {
+    with Stdin = FakeStdin.new(long_lines(5)), Live = Resort.new([Layout {}], at(0)) {
   sim.set_max_delay(0ms)
   var seen = List<Int>()
   _ = tasks.all(
@@ -39,7 +40,7 @@ table Part    | before: Str | after: Str        | is_mistake: Bool {
 type Name = a | b | c | d
 
 test "whatever else is on a line, its closures count" (parts: List<(Name, Part)>, has_ending: Bool)
-    with Live = Resort.new(1, at(0)) {
+    with Live = Resort.new([Layout {}], at(0)) {
   if parts.is_empty() { return }
   text = parts.map(((name, part)) => "{part.before}{name.name}{part.after}").join(";")
   line = concat([text, if has_ending { "\n" } else { "" }]).replace("?", [0xff])

@@ -40,7 +40,7 @@ fn relay(signs: [SignConfig], log_pipe: net.ConnId) -> Bool {
 }
 
 fn relay_and_serve_status(signs: [SignConfig], listener: net.Conn, log_pipe: net.ConnId) -> Bool {
-  with Live = Resort.new(signs.size, Clock.monotonic()) {
+  with Live = Resort.new(signs.map(sign => sign.layout()), Clock.monotonic()) {
     (is_complete, _) = tasks.all(
       () => {
         is_relayed = relay(signs, log_pipe)

@@ -16,7 +16,7 @@ with Received = Journal {}
 
 // The command is the sign's name, and then how many milliseconds each message takes. After that may
 // come a fault, which the sign's first driver has at its second message, or "broken", or "once" for
-// drivers that each quit at their second message.
+// drivers that each quit at their second message, or "tires" for two minutes after their third.
 fn fake_driver(_program: Str) -> u8 {
   words = Env.args()[1].words().map(word => copy word)
   delay = Duration.from_ms(words[1].to_int() else panic("a delay is a number"))
@@ -37,6 +37,10 @@ fn fake_driver(_program: Str) -> u8 {
     }
 
     io.write_stdout(concat(["ok ", line.cut(' ').0, "\n"]))
+    if fault == "tires" and line.starts_with("3 ") {
+      _ = tasks.sleep(2m)
+      fail NoAnswer {}
+    }
   }) catch _ {
     return 1
   }
@@ -44,9 +48,12 @@ fn fake_driver(_program: Str) -> u8 {
   0
 }
 
+// A command may be followed by a comma and the sign's other settings, as JSON.
 fn with_signs(commands: [Str], scene: fn()) {
-  signs = commands.map(command => {
-    json.object().put("name", command.cut(' ').0).put("command", command).finish()
+  signs = commands.map(sign => {
+    (command, settings) = sign.cut(',')
+    more = if settings is some(members) { ",{members}" } else { "" }
+    "\{\"name\": {json.quote(command.cut(' ').0)}, \"command\": {json.quote(command)}{more}}"
   })
 
   files: [(Str, [u8])] = [("signs.json", "\{\"signs\": [{signs.join(", ")}]}")]
@@ -308,5 +315,62 @@ test "there's no status without a running copy, and no second copy beside one" w
 
     first.signal(:kill)
     expect run_command("run signs.json", input: "a open\n") == CommandResult {}
+  })
+}
+
+// The status's rows about the sign's lifts, with single spaces.
+fn rows_of(sign: Str) -> List<Text> {
+  report = run_command("status").stdout
+  details = report.cut_text("SHOULD SHOW\n").1 else return []
+  details.lines().filter(row => row.starts_with("{sign} ")).map(row => row.words().list().join(" "))
+}
+
+test "a sign with a list isn't held back by the other lifts, or judged by them" with scenarios {
+  with_signs([`p 5000, "lifts": ["a", "b"]`, "q 5000"], () => {
+    process = start_relay()
+    say(process, [five_lifts, "c closed", "a wait 6; c open", "d closed; b wait 7"])
+    expect rows_of("p") == ["p a unknown open 6", "p b unknown open 7"]
+    expect status_of("p") == "p loading 2 0" and status_of("q") == "q loading 5 0"
+    wait(5s)
+    expect rows_of("p") == ["p a open 5 open 6", "p b open 5 open 7"]
+    wait(1m)
+    expect Received.of("p") == ["1 a open 5; b open 5", "2 a open 6", "3 b open 7"]
+    expect later_messages("q") == ["b open 7; c closed; d closed", "a open 6; c open"]
+    expect status_of("p") == "p up to date - 0 0" and rows_of("p").is_empty()
+  })
+}
+
+test "a lift that isn't on a sign's list ties nothing together, and is never sent" with scenarios {
+  with_signs([`p 5000 tires, "lifts": ["a", "b"]`], () => {
+    process = play_while_busy(["a wait 6; c wait 6", "b wait 7; c wait 7"])
+    say(process, ["c closed"])
+    expect status_of("p") == "p up to date - 0 0"
+    expect Received.of("p") == ["1 a open 5; b open 5", "2 a open 6", "3 b open 7"]
+
+    wait(2m)
+    expect Received.of("p")[3..] == ["1 a open 6; b open 7"]
+    expect status_of("p") == "p up to date - 0 1"
+  })
+}
+
+test "a mistake about another lift still spoils the line" with scenarios {
+  with_signs([`p 5000, "lifts": ["a", "b"]`], () => {
+    _ = play_while_busy(["a wait 6; b closed; c shut"])
+    expect later_messages("p") == ["b closed"]
+  })
+}
+
+test "a bad setting is refused before any driver starts" with scenarios {
+  (setting, reason) = each(
+    (`"lifts": []`, "can't be empty"),
+    (`"lifts": ["a", "a"]`, "names a lift twice"),
+    (`"lifts": ["a b"]`, "isn't a name that the feed could give"),
+    (`"lifts": ["a;b"]`, "isn't a name that the feed could give"),
+  )
+
+  with_signs(["sound 10", "p 10, {setting}"], () => {
+    result = run_command("run signs.json", input: "a open\n")
+    expect result.exit_code == 2 and result.stderr.contains(reason)
+    expect Received.of("sound").is_empty() and Received.of("p").is_empty()
   })
 }

@@ -1,5 +1,6 @@
 // The current state of every lift, and the signs that follow it.
-import ./batches { Batch, Update, all_precede, has_new_closure, is_latest_of, says_closed }
+import ./batches { Batch, Update, all_precede, has_new_closure, says_closed }
+import ./layouts { Layout }
 import ./lifts { Lift, Report, state_after }
 import ./signs { Sign }
 
@@ -10,15 +11,20 @@ pub type Resort {
   pub readonly feed: FeedProgress = FeedProgress {},
 }
   claim @feed.lines >= 0 and every _, update in @picture { 0 <= update.line <= @feed.lines }
-  claim every sign in @signs { is_latest_of(@picture, sign.heard) }
-  // A sign's display, its message in flight and its backlog together make up the picture.
+  claim every sign in @signs { sign.has_heard_all_of(@picture) }
+  // A sign's display, its message in flight and its backlog together make up its part of the
+  // picture.
   claim every sign in @signs {
-    sign.is_down() or every lift: Lift { sign.shows_at_last(lift) == @picture.get(lift)?.state }
+    sign.is_down()
+      or every lift: Lift { sign.shows_at_last(lift) == sign.should_show(lift, @picture) }
   }
   // No update, restart or anything else cancels a closure, or makes it wait for one more message.
   claim every method {
     @signs.size == old @signs.size
       and every id in 0..@signs.size { @signs[id].keeps_closures_of((old @signs)[id]) }
+  }
+  claim every method {
+    every id in 0..@signs.size { identical(@signs[id].layout, (old @signs)[id].layout) }
   }
   claim every method except [send] {
     every id in 0..@signs.size { identical(@signs[id].sent, (old @signs)[id].sent) }
@@ -45,8 +51,8 @@ spec fn Resort.differs_only_in(self, sign: SignId, earlier: Resort) -> Bool {
     and every id in 0..@signs.size { id == sign or identical(@signs[id], earlier.signs[id]) }
 }
 
-pub fn Resort.new(sign_count: Size, now: MonotonicTime) -> Resort {
-  Resort { signs: List.filled(sign_count, Sign.new(now)) }
+pub fn Resort.new(layouts: [Layout], now: MonotonicTime) -> Resort {
+  Resort { signs: layouts.map(layout => Sign.new(layout, now)) }
 }
 
 // Takes in the reports of the feed's next line.
@@ -57,15 +63,18 @@ pub fn Resort.hear(edit self, reports: Map<Lift, Report>, now: MonotonicTime) {
     @picture.get(lift)?.state == state_after((old @picture).get(lift)?.state, reports.get(lift))
   }
 
-  // Every sign hears just what the line changed, all together and with the line's number.
+  // Every sign hears just what the line changed of its own lifts, all together and with the line's
+  // number.
   claim every id in 0..@signs.size {
-    has_heard(@signs[id].heard, (old @signs)[id].heard, @picture, old @picture, @feed.lines)
+    has_heard(@signs[id], (old @signs)[id].heard, @picture, old @picture, @feed.lines)
   }
 
-  // When a lift closes, every sign is owed that closure.
+  // When a lift closes, every sign that has it is owed that closure.
   claim every lift, report in reports {
     if report is :state(:closed) and not says_closed(old @picture, lift) {
-      every sign in @signs { sign.is_owed_closure(lift) and sign.has_unsent_closure(lift) }
+      every sign in @signs {
+        if sign.layout.has(lift) { sign.is_owed_closure(lift) and sign.has_unsent_closure(lift) }
+      }
     }
   }
 
@@ -86,25 +95,41 @@ fn paint(edit picture: Batch, changes: Batch) {
 }
 
 fn tell(edit signs: [Sign], changes: Batch) {
-  proved require every sign in signs { all_precede(sign.heard, changes) }
-  claim every id in 0..signs.size { signs[id].has_heard(changes, (old signs)[id]) }
+  proved require not changes.is_empty(), every sign in signs { all_precede(sign.heard, changes) }
+  claim every id in 0..signs.size { has_heard_its_part(signs[id], changes, (old signs)[id]) }
 
-  for edit sign in signs { sign.hear(changes) }
+  for edit sign in signs {
+    if sign.layout.lifts is none {
+      sign.hear(changes)  // This saves a copy of every line.
+    } else {
+      own = sign.layout.part_of(changes)
+      if not own.is_empty() { sign.hear(own) }
+    }
+  }
 }
 
-// The history has gained the difference between the two pictures, if there is one.
-spec fn has_heard(
-  history: [Batch],
-  earlier: [Batch],
-  picture: Batch,
-  before: Batch,
-  line: Int,
-) -> Bool {
-  if identical(picture, before) { return identical(history, earlier) }
+spec fn has_heard_its_part(sign: Sign, changes: Batch, earlier: Sign) -> Bool {
+  if every lift, _ in changes { not earlier.layout.has(lift) } { return identical(sign, earlier) }
+  sign.heard.last() is some(own)
+    and sign.has_heard(own, earlier)
+    and earlier.layout.is_part(own, changes)
+}
+
+// The sign's history has gained the difference that the two pictures have in its lifts, if any.
+spec fn has_heard(sign: Sign, earlier: [Batch], picture: Batch, before: Batch, line: Int) -> Bool {
+  history: [Batch] = sign.heard
+  if every lift: Lift {
+    not sign.layout.has(lift) or picture.get(lift) == before.get(lift)
+  } {
+    return identical(history, earlier)
+  }
+
   history.size == earlier.size + 1
     and identical(history[..earlier.size], earlier)
     and every lift: Lift {
-      if picture.get(lift)?.state == before.get(lift)?.state {
+      if not sign.layout.has(lift) {
+        not history[earlier.size].has(lift)
+      } else if picture.get(lift)?.state == before.get(lift)?.state {
         not history[earlier.size].has(lift) and picture.get(lift) == before.get(lift)
       } else {
         history[earlier.size].get(lift) == picture.get(lift) and picture.get(lift)?.line == line
@@ -162,6 +187,9 @@ pub fn Resort.send(edit self, sign: SignId) -> Batch? {
     }
   }
 
+  // Rule 9: it only has the sign's own lifts.
+  claim if result is some(message) { @signs[sign].layout.has_all(message) }
+
   // Rule 4, and its one exception.
   claim if result is some(message) { @signs[sign].splits_no_line(message) }
 
@@ -170,8 +198,9 @@ pub fn Resort.send(edit self, sign: SignId) -> Batch? {
   claim if result is not none {
     @signs[sign].is_busy() and @signs[sign].messages_left() <= (old @signs)[sign].messages_left()
   } else if (old @signs)[sign].is_ready() {
-    @signs[sign].condition(@picture) is :up_to_date
-      and every lift: Lift { @signs[sign].display.get(lift) == @picture.get(lift)?.state }
+    @signs[sign].condition(@picture) is :up_to_date and every lift: Lift {
+      @signs[sign].display.get(lift) == @signs[sign].should_show(lift, @picture)
+    }
   }
 
   @signs[sign].send()

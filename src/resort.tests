@@ -33,7 +33,7 @@ data Watched {
 }
 
 data Observer {
-  resort: Resort = Resort.new(2, at(0)),
+  resort: Resort = Resort.new(List.filled(2, Layout {}), at(0)),
   // The state of every lift after each line, beginning with line 0.
   history: List<Map<Lift, State>> = [Map()],
   signs: List<Watched> = [Watched {}, Watched {}],

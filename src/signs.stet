@@ -4,14 +4,16 @@ part terms/signs, proofs/signs
 import ./backlog { Backlog }
 import ./batches {
   Batch, Display, Update, all_precede, any_says, covers_all, covers_none, has_new_closure,
-  has_only_closures, is_from, is_latest_of, is_no_newer, says, says_closed,
+  has_only_closures, is_as_new_as, is_from, is_latest_of, is_no_newer, says, says_closed,
 }
+import ./layouts { Layout }
 import ./lifts { Lift, State }
 
 // A driver that's down holds the time since which its sign has been behind.
 type Driver = down(MonotonicTime) | ready | busy
 
 pub type Sign {
+  pub readonly layout: Layout,
   driver: Driver,
   // What the present driver has acknowledged.
   pub readonly display: Display = Map(),
@@ -21,11 +23,12 @@ pub type Sign {
   owed_in_flight: Batch = Map(),
   backlog: Backlog = Backlog.new(),
   pub readonly failures: Int = 0,
-  // The changes of each line of the feed that had any.
+  // The changes to the sign's own lifts, for each line of the feed that had any.
   pub readonly heard: ProofOnly<List<Batch>> = proof_only([]),
   // Every message that the sign has been sent, through any of its drivers.
   pub readonly sent: ProofOnly<List<Batch>> = proof_only([]),
 }
+  claim every method { identical(@layout, old @layout) }
   claim every method except [hear] { identical(@heard, old @heard) }
   claim every method except [send] { identical(@sent, old @sent) }
   claim every method except [acknowledge, driver_stopped] { identical(@display, old @display) }
@@ -58,6 +61,9 @@ pub type Sign {
   }
   // Only a new driver is owed a closure that the sign has been sent before.
   claim @is_down() or @is_starting() or every message in @sent { @backlog.closes_after(message) }
+  claim every changes in @heard { @layout.has_all(changes) }
+  // Rule 9: a sign is never sent a lift that isn't on its list.
+  claim every message in @sent { @layout.has_all(message) }
   // A sign is never sent an older state after a newer one.
   claim every later in 0..@sent.size {
     every earlier in 0..later { is_no_newer(@sent[earlier], @sent[later]) }
@@ -70,11 +76,11 @@ pub table Condition | words: Str {
   up_to_date        | "up to date"
 }
 
-pub fn Sign.new(now: MonotonicTime) -> Sign { Sign { driver: :down(now) } }
+pub fn Sign.new(layout: Layout, now: MonotonicTime) -> Sign { Sign { layout, driver: :down(now) } }
 
-// Queues changes that belong together.
+// Queues changes to the sign's own lifts, which belong together.
 pub fn Sign.hear(edit self, changes: Batch) {
-  proved require all_precede(@heard, changes)
+  proved require all_precede(@heard, changes), @layout.has_all(changes)
   claim @has_heard(changes, old self)
 
   proof precedes_changes(@sent + [@in_flight], @heard, changes)
@@ -168,19 +174,20 @@ pub fn Sign.driver_stopped(edit self, now: MonotonicTime) {
   @failures += 1
 }
 
-// The current picture takes the place of all that was waiting, except for the closures. If none of
-// those is over, it all makes one message. Otherwise they go first, by themselves.
+// The sign's part of the current picture takes the place of all that was waiting, except for the
+// closures. If none of those is over, it all makes one message. Otherwise they go first, by
+// themselves.
 pub fn Sign.driver_started(edit self, picture: Batch) {
-  proved require is_latest_of(picture, @heard)
+  proved require @has_heard_all_of(picture)
   claim if (old self).is_down() {
-    @is_ready() and every lift: Lift { @shows_at_last(lift) == picture.get(lift)?.state }
+    @is_ready() and every lift: Lift { @shows_at_last(lift) == @should_show(lift, picture) }
   } else {
     identical(self, old self)
   }
 
   :down(since) = @driver else return
-  current = batches.awaited_since(picture, since)
-  prove is_latest_of(current, @heard)  // Only the times differ.
+  current = batches.awaited_since(@layout.part_of(picture), since)
+  prove is_latest_of(current, @heard)
   prove every changes in @heard { covers_all(current, changes) }
   @backlog = Backlog.of_picture(current, @owed_closures())
   @in_flight.clear()
@@ -199,9 +206,9 @@ pub fn Sign.owed_closures(self) -> Batch {
   owed
 }
 
-// The part of the current picture that the sign doesn't show.
+// The current updates of the sign's own lifts that it doesn't show.
 pub fn Sign.wrong_lifts(self, picture: Batch) -> Batch {
-  picture.filter((lift, update) => @display.get(lift) != update.state)
+  picture.filter((lift, update) => @layout.has(lift) and @display.get(lift) != update.state)
 }
 
 // When the oldest change that the sign is still waiting for arrived.
@@ -220,11 +227,13 @@ pub fn Sign.behind_since(self) -> MonotonicTime? {
 pub fn Sign.condition(self, picture: Batch) -> Condition {
   claim (result is :up_to_date)
     == (@driver is :ready
-      and (every lift, update in picture { @display.get(lift) == update.state })
+      and (every lift, update in picture {
+        not @layout.has(lift) or @display.get(lift) == update.state
+      })
       and every lift: Lift { not @is_owed_closure(lift) })
 
   if @driver is :down(_) { return :down }
-  if picture.any((lift, _) => not @display.has(lift)) { return :loading }
+  if picture.any((lift, _) => @layout.has(lift) and not @display.has(lift)) { return :loading }
   is_settled = @driver is :ready and @owed_closures().is_empty()
   if is_settled and @wrong_lifts(picture).is_empty() { :up_to_date } else { :behind }
 }

@@ -2,7 +2,7 @@ import ./helpers { at, batch }
 
 // A sign whose driver has acknowledged this picture.
 fn showing(picture: Batch) -> Sign {
-  var sign = Sign.new(at(0))
+  var sign = Sign.new(Layout {}, at(0))
   sign.driver_started(picture)
   _ = sign.deliver_all()
   sign

@@ -1,5 +1,6 @@
 import ./feed
 import ./helpers { at }
+import ./layouts { Layout }
 
 fn Resort.read(edit self, line: Str, time: Int) { @hear(feed.parse_line("{line}\n"), at(time)) }
 
@@ -8,7 +9,7 @@ fn Resort.catch_up(edit self, sign: Size) {
 }
 
 test "a report with nothing wrong is short" {
-  var resort = Resort.new(1, at(0))
+  var resort = Resort.new([Layout {}], at(0))
   resort.driver_started(0)
   expect report(resort, ["base"], at(5)) == """
     feed: 0 lines
@@ -20,7 +21,7 @@ test "a report with nothing wrong is short" {
 }
 
 test "a report says how far behind each sign is, and what it has wrong" {
-  var resort = Resort.new(4, at(0))
+  var resort = Resort.new(List.filled(4, Layout {}), at(0))
   resort.read("ridge open 5; gondola open", 1)
   for sign in 0..4 {
     resort.driver_started(sign)
@@ -59,7 +60,7 @@ test "a report says how far behind each sign is, and what it has wrong" {
 }
 
 test "a lift isn't listed because a message repeats its closure" {
-  var resort = Resort.new(1, at(0))
+  var resort = Resort.new([Layout {}], at(0))
   for time, line in ["a closed", "a open", "b closed"] { resort.read(line, time) }
   resort.driver_started(0)
   expect helpers.words(resort.send(0) else Map()) == "a closed; b closed"

@@ -10,6 +10,18 @@ pub spec fn Sign.is_starting(self) -> Bool { @driver is :ready and @display.is_e
 
 pub spec fn Sign.is_busy(self) -> Bool { @driver is :busy }
 
+// The lift's state in the picture, if it's one of the sign's own.
+pub spec fn Sign.should_show(self, lift: Lift, picture: Batch) -> State? {
+  if @layout.has(lift) { picture.get(lift)?.state } else { none }
+}
+
+// For the sign's own lifts, the picture has the latest update that it has heard, and nothing else.
+pub spec fn Sign.has_heard_all_of(self, picture: Batch) -> Bool {
+  (every lift, update in picture {
+    if @layout.has(lift) { any_says(@heard, lift, update.line, update.state) }
+  }) and is_as_new_as(picture, @heard)
+}
+
 // What the sign shows for the lift once it has acknowledged the message in flight.
 pub spec fn Sign.shows_next(self, lift: Lift) -> State? {
   @in_flight.get(lift)?.state else @display.get(lift)
@@ -97,6 +109,7 @@ pub spec fn Sign.keeps_closures_of(self, earlier: Sign) -> Bool {
 // The sign is the earlier one, with these changes queued.
 pub spec fn Sign.has_heard(self, changes: Batch, earlier: Sign) -> Bool {
   @driver == earlier.driver
+    and identical(@layout, earlier.layout)
     and identical(@heard, earlier.heard + [changes])
     and (every lift: Lift {
       @shows_at_last(lift) == (changes.get(lift)?.state else earlier.shows_at_last(lift))

@@ -1,0 +1,27 @@
+// What a sign has room for.
+import ./batches { Batch }
+import ./lifts { Lift }
+
+pub data Layout {
+  // A sign with no list has every lift.
+  lifts: Set<Lift>? = none,
+}
+
+pub fn Layout.has(self, lift: Lift) -> Bool { @lifts is not some(listed) or listed.has(lift) }
+
+pub spec fn Layout.has_all(self, batch: Batch) -> Bool {
+  every lift, _ in batch { @has(lift) }
+}
+
+pub spec fn Layout.is_part(self, own: Batch, whole: Batch) -> Bool {
+  every lift: Lift {
+    own.get(lift) == if @has(lift) { whole.get(lift) } else { none }
+  }
+}
+
+// The updates of the sign's own lifts, in their order.
+pub fn Layout.part_of(self, batch: Batch) -> Batch {
+  claim @is_part(result, batch)
+
+  batch.filter((lift, _) => @has(lift))
+}
