@@ -27,7 +27,9 @@ another terminal in the same folder, `tmp/main status` prints something like thi
 
 BEHIND is the age of the oldest change that the sign hasn't acknowledged. A sign is `driver down`
 until its driver is ready, and then `loading` until it has acknowledged every lift. A lift is listed
-if the sign shows something other than its current state, or is still owed its closure.
+if the sign shows something other than its current state, or is still owed its closure. A lift that's
+on a sign's list but has no state yet is listed as `not reported`, and a sign that would be
+`up to date` is then `incomplete`.
 
 The two commands meet at the Unix socket slowsigns.sock, or the one that `--socket PATH` names.
 

@@ -19,6 +19,18 @@ pub spec fn Layout.is_part(self, own: Batch, whole: Batch) -> Bool {
   }
 }
 
+// The listed lifts that the feed has given no state.
+pub fn Layout.unreported(self, picture: Batch) -> List<Lift> {
+  claim result.is_empty() == @is_complete_in(picture)
+
+  listed = @lifts else return []
+  listed.filter_map(lift => if picture.has(lift) { none } else { copy lift })
+}
+
+pub spec fn Layout.is_complete_in(self, picture: Batch) -> Bool {
+  @lifts is not some(listed) or every lift in listed { picture.has(lift) }
+}
+
 // The updates of the sign's own lifts, in their order.
 pub fn Layout.part_of(self, batch: Batch) -> Batch {
   claim @is_part(result, batch)

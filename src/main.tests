@@ -360,6 +360,25 @@ test "a mistake about another lift still spoils the line" with scenarios {
   })
 }
 
+test "a sign is incomplete until each lift on its list has a state" with scenarios {
+  is_reported_at_last = each(false, true)
+  with_signs([`p 10, "lifts": ["a", "x"]`], () => {
+    process = start_relay()
+    say(process, ["a open 5", "X closed", "X open", "x wait 3"])
+    expect Received.of("p") == ["1 a open 5"]
+    expect status_of("p") == "p incomplete - 0 0" and rows_of("p") == ["p x unknown not reported"]
+
+    if is_reported_at_last {
+      say(process, ["x hold"])
+      expect Received.of("p") == ["1 a open 5", "2 x hold"]
+      expect status_of("p") == "p up to date - 0 0" and rows_of("p").is_empty()
+    }
+
+    process.close_input()
+    expect process.wait_for_exit(1s) == 0
+  })
+}
+
 test "a bad setting is refused before any driver starts" with scenarios {
   (setting, reason) = each(
     (`"lifts": []`, "can't be empty"),

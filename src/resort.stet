@@ -198,7 +198,7 @@ pub fn Resort.send(edit self, sign: SignId) -> Batch? {
   claim if result is not none {
     @signs[sign].is_busy() and @signs[sign].messages_left() <= (old @signs)[sign].messages_left()
   } else if (old @signs)[sign].is_ready() {
-    @signs[sign].condition(@picture) is :up_to_date and every lift: Lift {
+    @signs[sign].condition(@picture) is :up_to_date | :incomplete and every lift: Lift {
       @signs[sign].display.get(lift) == @signs[sign].should_show(lift, @picture)
     }
   }
@@ -238,7 +238,7 @@ pub fn Resort.has_backlog(self, sign: SignId) -> Bool {
 
   // The sign's keeper sleeps for as long as this is false.
   claim if not result and @signs[sign].is_ready() {
-    @signs[sign].condition(@picture) is :up_to_date
+    @signs[sign].condition(@picture) is :up_to_date | :incomplete
   }
 
   @signs[sign].has_backlog()

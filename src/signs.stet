@@ -73,6 +73,7 @@ pub table Condition | words: Str {
   down              | "driver down"
   loading           | "loading"  // Its driver hasn't acknowledged every lift yet.
   behind            | "behind"
+  incomplete        | "incomplete"  // It has caught up, but a lift on its list has no state.
   up_to_date        | "up to date"
 }
 
@@ -225,15 +226,21 @@ pub fn Sign.behind_since(self) -> MonotonicTime? {
 }
 
 pub fn Sign.condition(self, picture: Batch) -> Condition {
-  claim (result is :up_to_date)
+  claim (result is :up_to_date | :incomplete)
     == (@driver is :ready
       and (every lift, update in picture {
         not @layout.has(lift) or @display.get(lift) == update.state
       })
       and every lift: Lift { not @is_owed_closure(lift) })
 
+  // Rule 9: a sign is never up to date while a lift on its list has no state.
+  claim if result is :up_to_date | :incomplete {
+    (result is :up_to_date) == @layout.is_complete_in(picture)
+  }
+
   if @driver is :down(_) { return :down }
   if picture.any((lift, _) => @layout.has(lift) and not @display.has(lift)) { return :loading }
   is_settled = @driver is :ready and @owed_closures().is_empty()
-  if is_settled and @wrong_lifts(picture).is_empty() { :up_to_date } else { :behind }
+  if not is_settled or not @wrong_lifts(picture).is_empty() { return :behind }
+  if @layout.unreported(picture).is_empty() { :up_to_date } else { :incomplete }
 }

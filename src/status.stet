@@ -27,14 +27,19 @@ pub fn report(resort: Resort, names: [Text], now: MonotonicTime) -> Text {
   text
 }
 
-// A row for each lift that the sign shows wrongly, or whose closure it has yet to acknowledge.
+// A row for each lift that the sign shows wrongly, whose closure it has yet to acknowledge, or that
+// it lists and the feed has given no state.
 fn lift_rows(name: Str, sign: Sign, picture: Batch) -> List<List<Text>> {
   wrong = sign.wrong_lifts(picture)
   owed = sign.owed_closures()
   var rows = List<List<Text>>()
-  for lift in picture.keys().sorted() {
+  for lift in (picture.keys() + sign.layout.unreported(picture)).sorted() {
+    state = picture.get(lift)?.state else {
+      rows.push([name, lift, "unknown", "not reported"])
+      continue
+    }
+
     if not wrong.has(lift) and not owed.has(lift) { continue }
-    state = picture[lift].state
     shown = sign.display.get(lift)?.words() else "unknown"
     first = if owed.has(lift) and state is not :closed { "closed, then " } else { "" }
     rows.push([name, lift, shown, "{first}{state.words()}"])

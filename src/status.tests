@@ -78,3 +78,34 @@ test "a lift isn't listed because a message repeats its closure" {
 
     """
 }
+
+test "a listed lift with no state has a row, but doesn't count as wrong or behind" {
+  var resort = Resort.new(List.filled(3, Layout { lifts: Set.of(["c", "b", "a"]) }), at(0))
+  resort.read("b open 5; z closed", 1)
+  for sign in 0..2 {
+    resort.driver_started(sign)
+    resort.catch_up(sign)
+  }
+
+  resort.read("b wait 6; c wait 3", 2)
+  resort.catch_up(0)
+  expect report(resort, ["base", "summit", "cafe"], at(5)) == """
+    feed: 2 lines, the latest 3.0s ago
+
+    SIGN    STATE        BEHIND  WRONG  FAILURES
+    base    incomplete        -      0         0
+    summit  behind         3.0s      1         0
+    cafe    driver down    5.0s      1         0
+
+    SIGN    LIFT  SHOWS    SHOULD SHOW
+    base    a     unknown  not reported
+    base    c     unknown  not reported
+    summit  a     unknown  not reported
+    summit  b     open 5   open 6
+    summit  c     unknown  not reported
+    cafe    a     unknown  not reported
+    cafe    b     unknown  open 6
+    cafe    c     unknown  not reported
+
+    """
+}
