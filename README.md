@@ -70,7 +70,8 @@ driver.
 
 A sign with `"lifts": ["gondola", "ridge"]` is sent only those, and its status concerns only them.
 For that sign, a line is just its changes to those lifts. Without a list, a sign has every lift. A
-list can't be empty, repeat a name or have one that the feed could never give.
+list can't be empty, repeat a name or have one that the feed could never give. If every sign has a
+list, a lift that's on none is named in the log when it first gets a state, as it may be misspelled.
 
 A driver has to flush each answer, and write anything else to standard error. If it quits, says
 something else or takes longer than `timeout_seconds` (30 by default), it's stopped along with all

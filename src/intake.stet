@@ -35,13 +35,21 @@ fn read_lines() {
       continue
     }
 
-    Live.hear(reports, Clock.monotonic())
+    log_unlisted(Live.hear(reports, Clock.monotonic()))
+  }
+}
+
+// Such a lift's name may be misspelled, in the feed or in the config.
+fn log_unlisted(unlisted: [Lift]) {
+  for lift in unlisted {
+    Log.line("feed: no sign lists the lift {lift}")
+    _ = tasks.yield_now()  // One line's worth of names could fill the log's queue.
   }
 }
 
 // Ignores all of a line but these closures.
 fn reject(problem: feed.Problem, closures: Map<Lift, Report>) {
-  Live.hear(closures, Clock.monotonic())
+  unlisted = Live.hear(closures, Clock.monotonic())
   number = Live.reject_last_line()
   taken: LogLine = match closures.size {
     0 => ""
@@ -50,6 +58,7 @@ fn reject(problem: feed.Problem, closures: Map<Lift, Report>) {
   }
 
   Log.line("feed: line {number} was ignored: {problem.message}{taken}")
+  log_unlisted(unlisted)
   _ = tasks.yield_now()  // One read's worth of bad lines could fill the log's queue.
 }
 

@@ -376,6 +376,18 @@ test "a sign is incomplete until each lift on its list has a state" with scenari
 
     process.close_input()
     expect process.wait_for_exit(1s) == 0
+    expect process.stderr() == "feed: no sign lists the lift X\n"
+  })
+}
+
+test "a lift is logged when it first gets a state, and only if no sign has it" with scenarios {
+  (other, logged) = each((`q 10, "lifts": ["b"]`, "d e"), ("q 10", ""))
+
+  with_signs([`p 10, "lifts": ["a"]`, other], () => {
+    input = "a open; b open; c wait 1; d hold\nd open\ne closed; f open; g shut\ne open\n"
+    log = run_command("run signs.json", input: input).stderr.lines()
+    expect log.filter_map(line => line.strip_prefix("feed: no sign lists the lift ")).join(" ")
+      == logged
   })
 }
 

@@ -55,8 +55,9 @@ pub fn Resort.new(layouts: [Layout], now: MonotonicTime) -> Resort {
   Resort { signs: layouts.map(layout => Sign.new(layout, now)) }
 }
 
-// Takes in the reports of the feed's next line.
-pub fn Resort.hear(edit self, reports: Map<Lift, Report>, now: MonotonicTime) {
+// Takes in the reports of the feed's next line. Returns the lifts that it gives their first state,
+// and that no sign has.
+pub fn Resort.hear(edit self, reports: Map<Lift, Report>, now: MonotonicTime) -> List<Lift> {
   // The picture has what the line reported, and leaves the other lifts as they were.
   claim @feed.lines == old @feed.lines + 1
   claim every lift: Lift {
@@ -81,9 +82,14 @@ pub fn Resort.hear(edit self, reports: Map<Lift, Report>, now: MonotonicTime) {
   @feed.lines += 1
   @feed.last_line_at = now
   changes = changes_in(reports, @picture, @feed.lines, now)
-  if changes.is_empty() { return }
+  if changes.is_empty() { return [] }
+  unlisted = changes.filter_map((lift, _) => {
+    if @picture.has(lift) or @signs.any(sign => sign.layout.has(lift)) { none } else { copy lift }
+  })
+
   paint(edit @picture, changes)
   tell(edit @signs, changes)
+  unlisted
 }
 
 fn paint(edit picture: Batch, changes: Batch) {

@@ -57,7 +57,7 @@ fn Observer.line(edit self, said: [(Name, Said)]) {
     }
   }
 
-  @resort.hear(reports, at(@history.size))
+  _ = @resort.hear(reports, at(@history.size))
   @history.push(next)
 }
 

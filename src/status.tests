@@ -2,7 +2,7 @@ import ./feed
 import ./helpers { at }
 import ./layouts { Layout }
 
-fn Resort.read(edit self, line: Str, time: Int) { @hear(feed.parse_line("{line}\n"), at(time)) }
+fn Resort.read(edit self, line: Str, time: Int) { _ = @hear(feed.parse_line("{line}\n"), at(time)) }
 
 fn Resort.catch_up(edit self, sign: Size) {
   while @send(sign) is not none { @acknowledge(sign) }
