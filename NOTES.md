@@ -50,6 +50,7 @@ For a sign with a list, rules 1 to 8 are about the lifts on it. They hold howeve
 - A lift's name is any one word, and case matters. A lift exists from its first state on.
 - A list can't have a name that the feed could never give: one that isn't one word, has a semicolon or
   a byte-order mark, or is too long for a line. `"lifts": null` is the same as no list.
+- `fill_to` is written in plain digits, so `2.0` is refused.
 - A byte-order mark is ignored, wherever it is in the feed.
 - A waiting time for a lift that isn't open is dropped. A bare `open` keeps the waiting time of a
   lift that's already open, and otherwise leaves it without one.

@@ -58,7 +58,8 @@ group ranks as its most important change. Of equals, the one that has waited lon
 
 ## Signs and their drivers
 
-    {"signs": [{"name": "summit", "command": "sh demo/sign.sh summit 3", "timeout_seconds": 30}]}
+    {"signs": [{"name": "summit", "command": "sh demo/sign.sh summit 3", "timeout_seconds": 30,
+                "lifts": ["gondola", "ridge"], "fill_to": 4}]}
 
 The command is a shell line. The driver prints `ready`, and then reads one message at a time. It
 answers each with `ok` and the message's number, once the sign shows it. demo/sign.sh is a whole
@@ -72,6 +73,12 @@ A sign with `"lifts": ["gondola", "ridge"]` is sent only those, and its status c
 For that sign, a line is just its changes to those lifts. Without a list, a sign has every lift. A
 list can't be empty, repeat a name or have one that the feed could never give. If every sign has a
 list, a lift that's on none is named in the log when it first gets a state, as it may be misspelled.
+
+A sign that can repaint several lifts at once can have `"fill_to": 4`, a whole number that's 1 by
+default. A message begins as it would anyway, and that part is never cut. The other waiting lifts and
+groups are then tried in order of importance, and each is added if the message then has at most that
+many lifts. One that doesn't fit, or that waits for a closure, keeps its turn. A message never waits
+to be filled.
 
 A driver has to flush each answer, and write anything else to standard error. If it quits, says
 something else or takes longer than `timeout_seconds` (30 by default), it's stopped along with all

@@ -214,7 +214,7 @@ fn Backlog.join_groups_of(edit self, changes: Batch) -> Group {
 
 // Removes and returns the next message for a sign with this display. Returns none, and is then
 // empty, if nothing that's waiting would make a difference.
-pub fn Backlog.take_next(edit self, display: Display) -> Batch? {
+pub fn Backlog.take_next(edit self, display: Display, fill_to: Int = 1) -> Batch? {
   claim @is_left_after(result else Map(), old self)
   claim every lift: Lift {
     not @owes_closure(lift)
@@ -247,8 +247,27 @@ pub fn Backlog.take_next(edit self, display: Display) -> Batch? {
     @size() < (old self).size()
   }
 
-  if @closures.is_empty() { return @routine.take_next(display) }
-  @take_closures()
+  var message = if @closures.is_empty() {
+    try @routine.take_next(display)
+  } else {
+    @take_closures()
+  }
+
+  fill(edit message, edit @routine, display, fill_to)
+  message
+}
+
+// Moves whole groups to the message, for as long as they fit.
+fn fill(edit message: Batch, edit routine: Groups, display: Display, fill_to: Int) {
+  // Rule 10: filling only adds to a message, and never takes it over `fill_to`.
+  claim every lift, update in old message { message.get(lift) == update }
+  claim message.size <= max((old message).size, fill_to)
+
+  if message.size >= fill_to { return }
+
+  // A lift that's in the message and still waiting has a closure that must go ahead of its group.
+  held = Set.of(message.filter_map((lift, _) => routine.group_of(lift)))
+  batches.merge(edit message, routine.take_filling(display, fill_to - message.size, held))
 }
 
 // Removes and returns every closure, with the rest of its group unless a reopening holds that back.

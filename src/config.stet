@@ -3,7 +3,7 @@ import json { Json }
 import settings
 import time
 import ./feed
-import ./layouts { Layout }
+import ./layouts { FillTo, Layout }
 
 pub data Config is Json { signs: List<SignConfig> }
   where not signs.is_empty(), "there has to be at least one sign",
@@ -17,17 +17,19 @@ pub data SignConfig {
   timeout_seconds: time.Seconds = 30s,
   // The lifts that the sign shows, if it doesn't show them all.
   lifts: LiftList? = none,
+  // How many lifts a message is filled up to.
+  fill_to: FillTo = 1,
 } where timeout_seconds > 0s, "timeout_seconds has to be above 0"
 
 type SignName = Text where feed.is_name(it), "has to be one word"
 type CommandLine = Text where not it.is_blank(), "can't be blank"
-type LiftName = Text where feed.can_name(it), "isn't a name that the feed could give"
+type LiftName = Text where feed.can_name(it), "has a name that the feed could never give"
 
 type LiftList = List<LiftName>
   where not it.is_empty(), "can't be empty", Set.of(it).size == it.size, "names a lift twice"
 
 pub fn SignConfig.layout(self) -> Layout {
-  Layout { lifts: @lifts.map(names => Set.of(names.map(name => Text(name)))) }
+  Layout { lifts: @lifts.map(names => Set.of(names.map(name => Text(name)))), fill_to: @fill_to }
 }
 
 fn has_distinct_names(signs: [SignConfig]) -> Bool {

@@ -135,6 +135,15 @@ pub fn Groups.take_groups(edit self, chosen: pure fn(Group) -> Bool) -> Batch {
   batch
 }
 
+// The kind and the group of each update that the display lacks, the one that has waited longest
+// first.
+fn Groups.differences_from(self, display: Display) -> List<(Difference, Group)> {
+  @waiting.filter_map((lift, waiting) => {
+    (shown, state) = (display.get(lift), waiting.update.state)
+    if shown == state { none } else { (difference(shown, state), waiting.group) }
+  })
+}
+
 // Removes and returns the group with the most important difference from the display. Of equals,
 // the one that has waited longest goes first, so that a busy lift can't crowd out a quiet one.
 pub fn Groups.take_next(edit self, display: Display) -> Batch? {
@@ -162,10 +171,7 @@ pub fn Groups.take_next(edit self, display: Display) -> Batch? {
     }
   }
 
-  differences = @waiting.filter_map((lift, waiting) => {
-    (shown, state) = (display.get(lift), waiting.update.state)
-    if shown == state { none } else { (difference(shown, state), waiting.group) }
-  })
+  differences = @differences_from(display)
 
   // The other groups' changes have canceled out.
   needed = Set.of(differences.map(((_, group)) => group))
@@ -173,4 +179,21 @@ pub fn Groups.take_next(edit self, display: Display) -> Batch? {
 
   (_, group) = try differences.min_by(((kind, _)) => Int(kind))
   @take_groups(other => other == group)
+}
+
+// Removes and returns the groups that fit in the room, trying them in the order of `take_next`. The
+// others keep their turns.
+pub fn Groups.take_filling(edit self, display: Display, room: Int, held: Set<Group>) -> Batch {
+  var sizes = Map<Group, Int>()
+  for _, waiting in @waiting { sizes.increment(waiting.group) }
+
+  var chosen = Set<Group>(), filled = 0
+  for (_, group) in @differences_from(display).sorted_by(((kind, _)) => Int(kind)) {
+    if filled == room { break }
+    if chosen.has(group) or held.has(group) or sizes[group] > room - filled { continue }
+    chosen.add(group)
+    filled += sizes[group]
+  }
+
+  @take_groups(group => chosen.has(group))
 }

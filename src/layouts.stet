@@ -5,7 +5,11 @@ import ./lifts { Lift }
 pub data Layout {
   // A sign with no list has every lift.
   lifts: Set<Lift>? = none,
+  // How many lifts a message is filled up to.
+  fill_to: FillTo = 1,
 }
+
+pub type FillTo = Int where it >= 1, "has to be at least 1"
 
 pub fn Layout.has(self, lift: Lift) -> Bool { @lifts is not some(listed) or listed.has(lift) }
 

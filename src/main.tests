@@ -142,6 +142,41 @@ test "waits that are far off go before the others" with scenarios {
   })
 }
 
+test "a message is filled with the most important groups that fit" with scenarios {
+  (fill_to, lines, expected) = each(
+    (
+      3,
+      "a wait 6\nb wait 7\nc hold\nd wait 20\ne closed",
+      "c hold; d open 20; e closed, a open 6; b open 7",
+    ),
+    (
+      2,
+      "a hold\nb wait 20; c wait 6\nd wait 7\ne wait 8",
+      "a hold; d open 7, b open 20; c open 6, e open 8",
+    ),
+    (2, "d hold\na closed\nb closed\nc closed", "a closed; b closed; c closed, d hold"),
+    (
+      5,
+      "a closed\na open; b wait 20\nc wait 6\nd hold\nd open 5",
+      "a closed; c open 6, a open; b open 20",
+    ),
+  )
+
+  with_signs(["slow 5000, \"fill_to\": {fill_to}"], () => {
+    _ = play_while_busy([lines])
+    expect Received.of("slow")[0] == "1 {five_lifts}"
+    expect later_messages("slow").join(", ") == expected
+  })
+}
+
+test "a message never waits to be filled, and has its closures first" with scenarios {
+  with_signs([`quick 10, "fill_to": 4`, `slow 5000, "fill_to": 4`], () => {
+    _ = play_while_busy(["a hold", "b closed"])
+    expect later_messages("quick") == ["a hold", "b closed"]
+    expect Received.of("slow")[1..] == ["2 b closed; a hold"]
+  })
+}
+
 test "a bad line with no closure is reported and skipped" with scenarios {
   with_signs(["base 10"], () => {
     result = run_command("run signs.json", input: "a open 5\n\na hold; b shut\nb closed\na wait 1")
@@ -395,8 +430,10 @@ test "a bad setting is refused before any driver starts" with scenarios {
   (setting, reason) = each(
     (`"lifts": []`, "can't be empty"),
     (`"lifts": ["a", "a"]`, "names a lift twice"),
-    (`"lifts": ["a b"]`, "isn't a name that the feed could give"),
-    (`"lifts": ["a;b"]`, "isn't a name that the feed could give"),
+    (`"lifts": ["a b"]`, "has a name that the feed could never give"),
+    (`"lifts": ["a;b"]`, "has a name that the feed could never give"),
+    (`"fill_to": 0`, "has to be at least 1"),
+    (`"fill_to": 1.5`, "whole number"),
   )
 
   with_signs(["sound 10", "p 10, {setting}"], () => {

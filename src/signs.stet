@@ -136,7 +136,7 @@ pub fn Sign.send(edit self) -> Batch? {
 
   if @driver is not :ready { return none }
   @owed_in_flight = @backlog.unsent_closures()
-  next = @backlog.take_next(@display)
+  next = @backlog.take_next(@display, @layout.fill_to)
   proof sending_splits_no_line(@heard, @backlog, old @backlog, next else Map(), @display)
   @in_flight = try next
   @driver = :busy

@@ -1,8 +1,8 @@
 import ./helpers { at, batch }
 
 // A sign whose driver has acknowledged this picture.
-fn showing(picture: Batch) -> Sign {
-  var sign = Sign.new(Layout {}, at(0))
+fn showing(picture: Batch, fill_to: Int = 1) -> Sign {
+  var sign = Sign.new(Layout { fill_to }, at(0))
   sign.driver_started(picture)
   _ = sign.deliver_all()
   sign
@@ -100,4 +100,24 @@ test "a closure that's only repeated doesn't count as behind, or as owed to the 
   sign.hear(batch("a open 1; b open 2", 6))
   sign.driver_started(batch("a open 1; b open 2", 6))
   expect sign.deliver_all() == ["a open 1; b open 2"]
+}
+
+test "a repeat takes up room in a message" {
+  var sign = showing(batch("a open 5; b open 5; c open 5; d open 5", 1), 2)
+  for index, line in ["a hold", "b open 20; c hold", "c open 5", "d open 6"] {
+    sign.hear(batch(line, index + 2))
+  }
+
+  expect sign.deliver_all() == ["a hold; d open 6", "b open 20; c open 5"]
+}
+
+test "sharing a message ties nothing together" {
+  var sign = showing(batch("a open 5; b open 5; c open 5", 1), 2)
+  sign.hear(batch("a open 6", 2))
+  sign.hear(batch("b open 6", 3))
+  expect helpers.words(sign.send() else Map()) == "a open 6; b open 6"
+
+  for index, line in ["a hold", "b open 7", "c open 20"] { sign.hear(batch(line, index + 4)) }
+  sign.acknowledge()
+  expect sign.deliver_all() == ["a hold; c open 20", "b open 7"]
 }
