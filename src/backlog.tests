@@ -1,11 +1,11 @@
 import random
 import ./helpers
 
-// The messages for a blank sign that was busy while these lines arrived.
-fn messages(lines: [Str]) -> List<Text> {
-  var backlog = Backlog.new(), sent = List<Text>(), display = Map<Lift, State>()
+// The messages for a sign that shows `shown`, and was busy while these lines arrived.
+fn messages(lines: [Str], shown: Str = "", fill_to: Int = 1) -> List<Text> {
+  var backlog = Backlog.new(), sent = List<Text>(), display = helpers.display(shown)
   for index, line in lines { backlog.add(helpers.batch(line, index + 1)) }
-  while backlog.take_next(display) is some(batch) {
+  while backlog.take_next(display, fill_to) is some(batch) {
     sent.push(helpers.words(batch))
     for lift, update in batch { display[lift] = update.state }
   }
@@ -106,27 +106,29 @@ fn tied_to(
 }
 
 // The last state of each lift.
-fn latest_words(changes: [Change]) -> Text {
-  states =
-    Map.of(changes.sorted_by(change => change.line), change => (copy change.lift, change.state))
+fn latest(changes: [Change]) -> Display {
+  Map.of(changes.sorted_by(change => change.line), change => (copy change.lift, change.state))
+}
+
+fn words(states: Display) -> Text {
   states.map((lift, state) => "{lift} {state.words()}").sorted().join("; ")
 }
 
 // The message with the closures, if there are any, and the others in no particular order.
-fn model_messages(changes: [Change]) -> (Text?, List<Text>) {
+fn model_messages(changes: [Change]) -> (Display?, List<Display>) {
   closures = changes.filter(change => change.state is :closed)
   held = tied_to(changes, changes.filter(change => is_after_closure(changes, change)), _ => false)
   going = tied_to(changes, closures, _ => false).filter(change => not held.has(change))
   rest = changes.filter(change => not going.has(change))
   went_ahead = closures.filter(closure => held.has(closure)).map(closure => copy closure.lift)
 
-  var others = List<Text>()
+  var others = List<Display>()
   for change in rest {
     group = tied_to(changes, [change], tied => went_ahead.has(tied.lift))
-    others.push_unique(latest_words(group))
+    others.push_unique(latest(group))
   }
 
-  (if closures.is_empty() { none } else { latest_words(closures + going) }, others)
+  (if closures.is_empty() { none } else { latest(closures + going) }, others)
 }
 
 test "groups are split and joined only as the model says" (seed: u32) {
@@ -143,6 +145,70 @@ test "groups are split and joined only as the model says" (seed: u32) {
 
   var sent = messages(lines.map(line => line[..]))
   (first, others) = model_messages(changes)
-  if first is some(closing) { expect sent.remove(0) == closing }
-  expect sent.sorted() == others.sorted()
+  if first is some(closing) { expect sent.remove(0) == words(closing) }
+  expect sent.sorted() == others.map(words).sorted()
+}
+
+// Holds come first, then openings, far-off waits and other waits.
+fn model_rank(shown: State?, state: State) -> Int {
+  match (shown, state) {
+    (_, :hold) => 0
+    (some(:open(some(a))), :open(some(b))) if b - 4 <= a <= b + 4 => 3
+    (some(:open(_)), _) => 2
+    else => 1
+  }
+}
+
+// The best rank among the group's changes, and when that lift began to wait. It's none if they have
+// all canceled out.
+fn model_importance(group: Display, changes: [Change], display: Display) -> (Int, Int)? {
+  group
+    .filter_map((lift, state) => {
+      if display.get(lift) == state { return none }
+      turn = changes.find_where(
+        change => change.lift == lift and change.line > last_closed(changes, lift)
+      )
+      (model_rank(display.get(lift), state), try turn)
+    })
+    .min()
+}
+
+fn model_filled(changes: [Change], take display: Display, fill_to: Int) -> List<Text> {
+  (closing, others) = model_messages(changes)
+  var message = closing else Map(), groups = others, sent = List<Text>()
+  loop {
+    closed_now = message.keys()
+    ranked = groups.filter_map(group => (try model_importance(group, changes, display), group))
+    for (_, group) in ranked.sorted_by(((importance, _)) => importance) {
+      if closed_now.any(lift => group.has(lift)) { continue }
+      if not message.is_empty() and message.size + group.size > fill_to { continue }
+      for lift, state in group { message[lift] = state }
+      groups.retain(other => other != group)
+    }
+
+    if message.is_empty() { return sent }
+    sent.push(words(message))
+    for lift, state in message { display[lift] = state }
+    message.clear()
+  }
+}
+
+test "messages are ordered and filled as the model says" (seed: u32) {
+  var rng = random.new(seed)
+  states: [State] = [:closed, :hold, :open(none), :open(0), :open(1), :open(5), :open(9), :open(10)]
+  for fill_to in 1..=6 {
+    display = Map.of_pairs(List.filled_by(8, n => ("lift{n}", states[rng.below(8)])))
+    var lines = List<Text>(), changes = List<Change>()
+    for line in 0..1 + rng.below(14) {
+      reports = Map.of_pairs(List.filled_by(1 + rng.below(3) / 2, _ => {
+        ("lift{rng.below(9)}", states[rng.below(8)])
+      }))
+
+      lines.push(reports.map((lift, state) => "{lift} {state.words()}").join("; "))
+      for lift, state in reports { changes.push(Change { line, lift, state }) }
+    }
+
+    expect messages(lines.map(line => line[..]), words(display), fill_to)
+      == model_filled(changes, display, fill_to)
+  }
 }

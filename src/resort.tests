@@ -12,6 +12,7 @@ table Said | report: Report {
   open     | :state(:open(none))
   short    | :state(:open(1))
   long     | :wait(2)
+  far_off  | :wait(6)
   hold     | :state(:hold)
   closed   | :state(:closed)
 }
@@ -19,8 +20,16 @@ table Said | report: Report {
 type Which = Int where 0 <= it <= 1
 type Step = line(List<(Name, Said)>) | send(Which) | acknowledge(Which) | stop(Which) | start(Which)
 
+fn reports_of(said: [(Name, Said)]) -> Map<Lift, Report> {
+  Map.of(said, ((name, what)) => (copy name.name, what.report))
+}
+
 // What the observer knows about one sign.
 data Watched {
+  // The lifts that it shows.
+  lifts: Set<Lift>,
+  has_list: Bool,
+  fill_to: Int,
   is_running: Bool = false,
   is_first_message: Bool = false,
   in_flight: Batch? = none,
@@ -33,16 +42,39 @@ data Watched {
 }
 
 data Observer {
-  resort: Resort = Resort.new(List.filled(2, Layout {}), at(0)),
+  resort: Resort,
   // The state of every lift after each line, beginning with line 0.
   history: List<Map<Lift, State>> = [Map()],
-  signs: List<Watched> = [Watched {}, Watched {}],
+  signs: List<Watched>,
+}
+
+// A sign's settings. It has no list if `listed` is empty.
+data Settings { listed: List<Name> = [], fill_to: Room = 1 }
+type Room = Int where 1 <= it <= 4
+
+fn Observer.new(settings: [Settings]) -> Observer {
+  signs = settings.map(sign => {
+    has_list = not sign.listed.is_empty()
+    lifts =
+      Name.all.filter(name => not has_list or sign.listed.has(name)).map(name => copy name.name)
+    Watched { lifts: Set.of(lifts), has_list, fill_to: sign.fill_to }
+  })
+
+  layouts = signs.map(sign => {
+    Layout { lifts: if sign.has_list { sign.lifts } else { none }, fill_to: sign.fill_to }
+  })
+
+  Observer { resort: Resort.new(layouts, at(0)), signs }
 }
 
 fn Observer.truth(self) -> Map<Lift, State> { @history[@history.size - 1] }
 
+fn Observer.truth_for(self, sign: Watched) -> Map<Lift, State> {
+  @truth().filter((lift, _) => sign.lifts.has(lift))
+}
+
 fn Observer.line(edit self, said: [(Name, Said)]) {
-  reports = Map.of(said, ((name, what)) => (copy name.name, what.report))
+  reports = reports_of(said)
   var next = @truth()
   for lift, report in reports {
     was = copy next.get(lift)
@@ -53,11 +85,17 @@ fn Observer.line(edit self, said: [(Name, Said)]) {
     }
 
     if report is :state(:closed) and was != State.closed {
-      for edit sign in @signs { sign.untold.add(lift) }
+      for edit sign in @signs {
+        if sign.lifts.has(lift) { sign.untold.add(lift) }
+      }
     }
   }
 
-  _ = @resort.hear(reports, at(@history.size))
+  unlisted = next.keys().filter(lift => {
+    not @truth().has(lift) and @signs.all(sign => not sign.lifts.has(lift))
+  })
+
+  expect @resort.hear(reports, at(@history.size)) == unlisted
   @history.push(next)
 }
 
@@ -66,7 +104,7 @@ fn Observer.send(edit self, which: Which) {
   message = @resort.send(which) else {
     // Rules 1 and 6: a driver is left idle only when there's nothing to tell it.
     if is_ready {
-      expect @signs[which].untold.is_empty() and @signs[which].display == @truth()
+      expect @signs[which].untold.is_empty() and @signs[which].display == @truth_for(@signs[which])
     }
 
     return
@@ -94,6 +132,7 @@ fn Observer.judge(self, sign: Watched, message: Batch) {
 
   var after = sign.display
   for lift, update in message {
+    expect sign.lifts.has(lift)  // Rule 9
     expect @history[update.line].get(lift) == update.state
     expect update.line >= (sign.newest_sent.get(lift) else 0)  // Rule 3
 
@@ -108,7 +147,9 @@ fn Observer.judge(self, sign: Watched, message: Batch) {
   has_reopening = message.any((lift, update) => @truth().get(lift) != update.state)
   binding = message.filter((_, update) => not has_reopening or update.state is not :closed)
   for line in 1..@history.size {
-    changed = @history[line].filter((lift, state) => @history[line - 1].get(lift) != state).keys()
+    changed = @history[line]
+      .filter((lift, state) => sign.lifts.has(lift) and @history[line - 1].get(lift) != state)
+      .keys()
     if changed.any(lift => (binding.get(lift)?.line else 0) >= line) {
       expect changed.all(lift => @history[line..].any(past => past.get(lift) == after.get(lift)))
     }
@@ -134,7 +175,7 @@ fn Observer.stop(edit self, which: Which) {
 
 fn Observer.start(edit self, which: Which) {
   @resort.driver_started(which)
-  closed = @truth().filter((_, state) => state is :closed).keys()
+  closed = @truth_for(@signs[which]).filter((_, state) => state is :closed).keys()
   edit sign = @signs[which]
   if sign.is_running { return }
   sign.is_running = true
@@ -157,19 +198,22 @@ fn Observer.play(edit self, step: Step) {
   for which, watched in @signs {
     sign = @resort.signs[which]
     expect sign.display == watched.display
-    wrong = @truth().filter((lift, state) => watched.display.get(lift) != state)
+    wrong = @truth_for(watched).filter((lift, state) => watched.display.get(lift) != state)
     expect sign.wrong_lifts(@resort.picture).keys().sorted() == wrong.keys().sorted()
 
     owed = watched.untold.union(watched.being_told)
     expect Set.of(sign.owed_closures().keys()) == owed
-    for lift in @truth().keys() {
+    unreported = watched.lifts.filter(lift => watched.has_list and not @truth().has(lift))
+    for lift in Name.all.map(name => name.name) {
       is_listed = rows.any(row => row.size > 1 and row[0] == "{which}" and row[1] == lift)
-      expect is_listed == (wrong.has(lift) or owed.has(lift))
+      expect is_listed == (wrong.has(lift) or owed.has(lift) or unreported.has(lift))
     }
 
-    is_up_to_date = sign.condition(@resort.picture) is :up_to_date
-    expect is_up_to_date == (sign.behind_since() is none)
-    if is_up_to_date {
+    condition = sign.condition(@resort.picture)
+    has_caught_up = condition is :up_to_date | :incomplete
+    expect has_caught_up == (sign.behind_since() is none)
+    if has_caught_up {
+      expect (condition is :up_to_date) == unreported.is_empty()                    // Rule 9
       expect watched.is_running and wrong.is_empty() and watched.untold.is_empty()  // Rule 5
     }
   }
@@ -184,30 +228,78 @@ fn Observer.finish(edit self) {
       @play(:send(which))
     }
 
-    expect @resort.signs[which].condition(@resort.picture) == :up_to_date
+    is_complete = not @signs[which].has_list or @signs[which].lifts.all(lift => @truth().has(lift))
+    expect @resort.signs[which].condition(@resort.picture)
+      == if is_complete { :up_to_date } else { :incomplete }
   }
 }
 
-test "any steps keep the rules" (steps: List<Step>) {
-  var observer = Observer {}
+fn play_all(settings: [Settings], steps: [Step]) {
+  var observer = Observer.new(settings)
   for step in steps { observer.play(step) }
   observer.finish()
 }
 
+test "any steps keep the rules" (steps: List<Step>) { play_all([Settings {}, Settings {}], steps) }
+
+test "any steps keep the rules, with any settings" (
+  first: Settings,
+  second: Settings,
+  steps: List<Step>,
+) {
+  play_all([first, second], steps)
+}
+
 // Sign 0 is quick and sign 1 is slow, so that closures and groups pile up for it.
-test "a long run with a busy feed keeps the rules" (seed: u32) {
-  var observer = Observer {}, rng = random.new(seed)
-  for _ in 0..150 {
+fn long_run(seed: u32) -> List<Step> {
+  var rng = random.new(seed)
+  List.filled_by(150, _ => {
     which: Which = if rng.below(4) == 0 { 1 } else { 0 }
-    said = List.filled_by(1 + rng.below(2), _ => (Name.all[rng.below(4)], Said.all[rng.below(5)]))
-    observer.play(match rng.below(30) {
+    said = List.filled_by(1 + rng.below(2), _ => (Name.all[rng.below(4)], Said.all[rng.below(6)]))
+    match rng.below(30) {
       0 => :stop(which)
       1..=3 => :start(which)
       4..=8 => :send(which)
       9..=13 => :acknowledge(which)
       else => :line(said)
-    })
+    }
+  })
+}
+
+test "a long run with a busy feed keeps the rules" (seed: u32) {
+  play_all([Settings {}, Settings {}], long_run(seed))
+}
+
+test "a long run keeps the rules with any settings" (first: Settings, second: Settings, seed: u32) {
+  play_all([first, second], long_run(seed))
+}
+
+// Returns what the resort's signs are sent.
+fn messages_in(take resort: Resort, steps: [Step]) -> List<Text> {
+  var sent = List<Text>()
+  for time, step in steps {
+    match step {
+      :line(said) => _ = resort.hear(reports_of(said), at(time))
+      :send(which) => sent.push("{which} {helpers.words(resort.send(which) else Map())}")
+      :acknowledge(which) => resort.acknowledge(which)
+      :stop(which) => resort.driver_stopped(which, at(time))
+      :start(which) => resort.driver_started(which)
+    }
   }
 
-  observer.finish()
+  sent
+}
+
+test "a sign with a list is sent just what it would be if the feed had no other lifts" (
+  fill_to: Room,
+  seed: u32,
+) {
+  steps = long_run(seed)
+  without_b = steps.map(step => {
+    if step is :line(said) { Step.line(said.filter(((name, _)) => name is not :b)) } else { step }
+  })
+
+  listed = Resort.new(List.filled(2, Layout { lifts: Set.of(["a", "c", "d"]), fill_to }), at(0))
+  plain = Resort.new(List.filled(2, Layout { fill_to }), at(0))
+  expect messages_in(listed, steps) == messages_in(plain, without_b)
 }
