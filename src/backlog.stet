@@ -2,7 +2,8 @@
 part terms/backlog, proofs/backlog
 
 import ./batches {
-  Batch, Display, Update, agrees, covers_all, covers_none, has_only_closures, says, says_closed,
+  Batch, Display, Update, agrees, covers_all, covers_none, has_only_closures, is_filled_from, says,
+  says_closed,
 }
 import ./groups { Group, Groups }
 import ./lifts { Lift, State }
@@ -235,6 +236,8 @@ pub fn Backlog.take_next(edit self, display: Display, fill_to: Int = 1) -> Batch
     }
   }
 
+  claim is_filled_from(result, (old self).unfilled_message(display), fill_to)
+
   // The sign will end up showing what it would have before.
   claim every lift: Lift {
     (@last_state(lift) else result?.get(lift)?.state else display.get(lift))
@@ -247,21 +250,25 @@ pub fn Backlog.take_next(edit self, display: Display, fill_to: Int = 1) -> Batch
     @size() < (old self).size()
   }
 
-  var message = if @closures.is_empty() {
-    try @routine.take_next(display)
-  } else {
-    @take_closures()
-  }
-
+  var message = try @take_beginning(display)
+  spec (beginning, unfilled) = (message, self)
   fill(edit message, edit @routine, display, fill_to)
+  proof filling_keeps_groups_whole(old self, unfilled, self, beginning, message, display)
   message
+}
+
+// Removes and returns the part of the next message that's never cut.
+fn Backlog.take_beginning(edit self, display: Display) -> Batch? {
+  if @closures.is_empty() { return @routine.take_next(display) }
+  @take_closures()
 }
 
 // Moves whole groups to the message, for as long as they fit.
 fn fill(edit message: Batch, edit routine: Groups, display: Display, fill_to: Int) {
-  // Rule 10: filling only adds to a message, and never takes it over `fill_to`.
   claim every lift, update in old message { message.get(lift) == update }
   claim message.size <= max((old message).size, fill_to)
+  claim has_filled(message, routine, old message, old routine)
+  claim routine.size() <= (old routine).size()
 
   if message.size >= fill_to { return }
 

@@ -88,6 +88,14 @@ pub spec fn covers_none(batch: Batch, changes: Batch) -> Bool {
   every lift, change in changes { not batch.has(lift) or batch[lift].line < change.line }
 }
 
+// Rule 10: filling only adds to a message, and never takes it over `fill_to`.
+pub spec fn is_filled_from(filled: Batch?, unfilled: Batch?, fill_to: Int) -> Bool {
+  some(beginning) = unfilled else return filled is none
+  filled is some(message)
+    and (every lift, update in beginning { message.get(lift) == update })
+    and message.size <= max(beginning.size, fill_to)
+}
+
 pub spec fn agrees(a: Update, b: Update) -> Bool { a.state == b.state and a.line == b.line }
 
 pub fn closes(batch: Batch, lift: Lift) -> Bool { batch.get(lift)?.state is some(:closed) }
@@ -110,6 +118,8 @@ pub fn merge(edit older: Batch, newer: Batch) {
       older.get(lift) == (old older).get(lift)
     }
   }
+
+  claim older.size <= (old older).size + newer.size
 
   for lift, update in newer { older[lift] = update.replacing(older.get(lift)) }
 }

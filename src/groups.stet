@@ -124,6 +124,8 @@ pub fn Groups.take_groups(edit self, chosen: pure fn(Group) -> Bool) -> Batch {
   }
 
   claim @size() <= (old self).size()
+  claim result.size
+    == (old @waiting).map((_, waiting) => waiting.group).count(group => chosen(group))
   claim if any lift: Lift { result.has(lift) } { @size() < (old self).size() }
 
   var batch = Map<Lift, Update>()
@@ -184,11 +186,30 @@ pub fn Groups.take_next(edit self, display: Display) -> Batch? {
 // Removes and returns the groups that fit in the room, trying them in the order of `take_next`. The
 // others keep their turns.
 pub fn Groups.take_filling(edit self, display: Display, room: Int, held: Set<Group>) -> Batch {
-  var sizes = Map<Group, Int>()
-  for _, waiting in @waiting { sizes.increment(waiting.group) }
+  proved require room >= 0
+  claim result.size <= room, @size() <= (old self).size()
+  claim every lift: Lift {
+    if result.has(lift) {
+      result.get(lift) == (old self).get(lift)
+        and not @has(lift)
+        and (old self).group_of(lift) is some(group)
+        and not held.has(group)
+    } else {
+      @waiting.get(lift) == (old @waiting).get(lift)
+    }
+  }
 
+  claim every a: Lift, b: Lift {
+    if (old self).ties(a, b) { result.has(a) == result.has(b) }
+  }
+
+  groups = @waiting.map((_, waiting) => waiting.group)
+  sizes = tally(groups)
   var chosen = Set<Group>(), filled = 0
   for (_, group) in @differences_from(display).sorted_by(((kind, _)) => Int(kind)) {
+    invariant 0 <= filled <= room and filled == groups.count(each => chosen.has(each))
+    invariant every each in chosen { not held.has(each) }
+
     if filled == room { break }
     if chosen.has(group) or held.has(group) or sizes[group] > room - filled { continue }
     chosen.add(group)
@@ -196,4 +217,12 @@ pub fn Groups.take_filling(edit self, display: Display, room: Int, held: Set<Gro
   }
 
   @take_groups(group => chosen.has(group))
+}
+
+fn tally(groups: [Group]) -> Map<Group, Int> {
+  claim every group: Group { (result.get(group) else 0) == groups.count_of(group) }
+
+  var counts = Map<Group, Int>()
+  for group in groups { counts.increment(group) }
+  counts
 }

@@ -52,6 +52,9 @@ spec fn Resort.differs_only_in(self, sign: SignId, earlier: Resort) -> Bool {
 }
 
 pub fn Resort.new(layouts: [Layout], now: MonotonicTime) -> Resort {
+  claim result.signs.size == layouts.size
+  claim every id, layout in layouts { identical(result.signs[id].layout, layout) }
+
   Resort { signs: layouts.map(layout => Sign.new(layout, now)) }
 }
 
@@ -104,7 +107,10 @@ fn tell(edit signs: [Sign], changes: Batch) {
   proved require not changes.is_empty(), every sign in signs { all_precede(sign.heard, changes) }
   claim every id in 0..signs.size { has_heard_its_part(signs[id], changes, (old signs)[id]) }
 
-  for edit sign in signs {
+  for id, edit sign in signs {
+    invariant every done in 0..id { has_heard_its_part(signs[done], changes, (old signs)[done]) }
+    invariant every next in id..signs.size { identical(signs[next], (old signs)[next]) }
+
     if sign.layout.lifts is none {
       sign.hear(changes)  // This saves a copy of every line.
     } else {
@@ -195,6 +201,9 @@ pub fn Resort.send(edit self, sign: SignId) -> Batch? {
 
   // Rule 9: it only has the sign's own lifts.
   claim if result is some(message) { @signs[sign].layout.has_all(message) }
+
+  // Rule 10: filling only adds to it, and never takes it over the sign's `fill_to`.
+  claim if (old @signs)[sign].is_ready() { (old @signs)[sign].is_filled_rightly(result) }
 
   // Rule 4, and its one exception.
   claim if result is some(message) { @signs[sign].splits_no_line(message) }

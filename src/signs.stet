@@ -107,6 +107,7 @@ pub fn Sign.send(edit self) -> Batch? {
   }
 
   claim if result is some(message) { @splits_no_line(message) }
+  claim if (old self).is_ready() { (old self).is_filled_rightly(result) }
 
   claim if result is some(message) {
     every lift, update in message {

@@ -22,6 +22,21 @@ spec fn has_split(before: Backlog, message: Batch, left: Groups) -> Bool {
   }
 }
 
+// Whole groups have moved to the message, but none with a lift that it already had.
+spec fn has_filled(message: Batch, left: Groups, beginning: Batch, before: Groups) -> Bool {
+  (every lift: Lift {
+    if message.has(lift) and not beginning.has(lift) {
+      before.get(lift) is some(update) and agrees(message[lift], update) and not left.has(lift)
+    } else {
+      message.get(lift) == beginning.get(lift)
+        and left.waiting.get(lift) == before.waiting.get(lift)
+    }
+  })
+    and every a: Lift, b: Lift {
+      if before.ties(a, b) { left.has(a) == left.has(b) }
+    }
+}
+
 // No update has changed and no tie is broken, and all that's new repeats one of the closures.
 spec fn only_repeats(after: Groups, before: Groups, closures: Groups) -> Bool {
   (every lift: Lift {
@@ -116,6 +131,43 @@ proof fn groups_stay_whole(
         }
 
         prove covers_none(message, changes) and after.holds_together(changes)
+      }
+    }
+  }
+}
+
+proof fn filling_keeps_groups_whole(
+  before: Backlog,
+  unfilled: Backlog,
+  after: Backlog,
+  beginning: Batch,
+  message: Batch,
+  display: Display,
+) {
+  require unfilled.closures.is_empty(), after.closures.is_empty()
+  require has_filled(message, after.routine, beginning, unfilled.routine)
+  claim every changes: Batch {
+    if unfilled.has_kept_together(changes, beginning, before, display) {
+      after.has_kept_together(changes, message, before, display)
+    }
+  } by {
+    if covers_all(beginning, changes) {
+      prove covers_all(message, changes)
+    } else if unfilled.waits_for_reopening(changes, beginning) {
+      prove every lift, _ in changes { after.routine.has(lift) }
+      prove after.waits_for_reopening(changes, message)
+    } else if covers_none(beginning, changes)
+        and unfilled.holds_together(changes)
+        and changes.keys().first() is some(first) {
+      prove every lift, change in changes {
+        unfilled.routine.ties(lift, first)
+          and unfilled.routine.waiting[lift].update.line >= change.line
+      }
+
+      if after.routine.has(first) {
+        prove covers_none(message, changes) and after.holds_together(changes)
+      } else {
+        prove covers_all(message, changes)
       }
     }
   }

@@ -113,3 +113,9 @@ pub spec fn Backlog.has_kept_together(
         and earlier.holds(lift, update.line, update.state)
     })
 }
+
+// The message that would be next if there were no filling.
+pub fn Backlog.unfilled_message(self, display: Display) -> Batch? {
+  var rest = copy self
+  rest.take_beginning(display)
+}

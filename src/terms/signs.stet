@@ -32,6 +32,11 @@ pub spec fn Sign.shows_at_last(self, lift: Lift) -> State? {
   @backlog.last_state(lift) else @shows_next(lift)
 }
 
+// Rule 10, for a message that this sign is sent next.
+pub spec fn Sign.is_filled_rightly(self, message: Batch?) -> Bool {
+  batches.is_filled_from(message, @backlog.unfilled_message(@display), @layout.fill_to)
+}
+
 // It takes no more acknowledgments than this to get there.
 pub spec fn Sign.messages_left(self) -> Int {
   claim result >= 0
