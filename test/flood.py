@@ -1,5 +1,5 @@
 #!/usr/bin/env python3
-"""Floods the built program, $PROGRAM, while twenty signs run at different speeds."""
+"""Floods the built program, $PROGRAM, while two dozen signs run at different speeds."""
 import json
 import os
 import random
@@ -9,6 +9,12 @@ import time
 PROGRAM = os.environ["PROGRAM"]
 LIFTS = [f"lift{n}" for n in range(100)]
 DELAYS = [0] * 4 + [0.01] * 15 + [0.1]
+SETTINGS = [
+    {"lifts": LIFTS[:6]},
+    {"fill_to": 30},
+    {"lifts": ["lower", "upper"] + LIFTS[:20], "fill_to": 3},
+    {"lifts": LIFTS[90:] + ["misspelled"], "fill_to": 1000},
+]
 LINES = 500_000
 
 with open("driver", "w") as driver:
@@ -21,6 +27,8 @@ with open("driver", "w") as driver:
         done""")
 with open("signs.json", "w") as config:
     signs = [{"name": f"s{n}", "command": f"sh driver s{n} {delay}"} for n, delay in enumerate(DELAYS)]
+    for n, settings in enumerate(SETTINGS):
+        signs.append({"name": f"t{n}", "command": f"sh driver t{n} 0.01", **settings})
     json.dump({"signs": signs}, config)
 
 # A waiting time is its line's number, so a sign that goes back in time shows a smaller one. The two
@@ -67,4 +75,5 @@ for sign in signs:
                     assert int(state.split()[1]) > newest.get(lift, -1), message
                     newest[lift] = int(state.split()[1])
             assert shown.get("lower") == shown.get("upper"), message
-    assert shown == truth and told_closed == closed, sign
+    own = truth.keys() & sign.get("lifts", truth)
+    assert shown == {lift: truth[lift] for lift in own} and told_closed == closed & own, sign
