@@ -10,23 +10,23 @@ meanwhile are merged, but a closure is always sent, and changes that belong toge
     stet build
     sh demo/feed.sh | tmp/main run demo/signs.json
 
-That takes about 20 seconds, and prints what a quick sign and a slow one are sent. Meanwhile, in
-another terminal in the same folder, `tmp/main status` prints something like this:
+That takes about 20 seconds, and prints what a quick sign and a slow one are sent. The slow one
+lists three of the four lifts, and has its messages filled. Meanwhile, in another terminal in the same
+folder, `tmp/main status` prints something like this:
 
     feed: 15 lines, the latest 0.5s ago
 
     SIGN    STATE       BEHIND  WRONG  FAILURES
     base    up to date       -      0         0
-    summit  behind        5.0s      4         0
+    summit  behind        5.0s      3         0
 
     SIGN    LIFT           SHOWS   SHOULD SHOW
     summit  gondola-lower  open 5  closed, then open 20
     summit  gondola-upper  open 5  closed, then open 10
-    summit  meadow         open 0  open 3
     summit  ridge          open 2  open 12
 
 BEHIND is the age of the oldest change that the sign hasn't acknowledged. A sign is `driver down`
-until its driver is ready, and then `loading` until it has acknowledged every lift. A lift is listed
+until its driver is ready, and then `loading` until it has acknowledged its lifts. A lift is listed
 if the sign shows something other than its current state, or is still owed its closure. A lift that's
 on a sign's list but has no state yet is listed as `not reported`, and a sign that would be
 `up to date` is then `incomplete`.
