@@ -11,7 +11,16 @@ pub data Layout {
 
 pub type FillTo = Int where it >= 1, "has to be at least 1"
 
-pub fn Layout.has(self, lift: Lift) -> Bool { @lifts is not some(listed) or listed.has(lift) }
+pub fn Layout.has(self, lift: Lift) -> Bool {
+  // The claims about a sign's own lifts all rest on this.
+  claim if @lifts is some(listed) {
+    result == any name in listed { name == lift }
+  } else {
+    result
+  }
+
+  @lifts is not some(listed) or listed.has(lift)
+}
 
 pub spec fn Layout.has_all(self, batch: Batch) -> Bool {
   every lift, _ in batch { @has(lift) }
