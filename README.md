@@ -89,7 +89,11 @@ ignored, the feed couldn't be read or a sign never caught up, and with 2 if it c
 
 ## How far it's checked
 **Proved,** of the code that decides what each sign is sent, for any order of lines, messages,
-acknowledgments and restarts:
+acknowledgments and restarts. For a sign with a list, each rule is about the lifts on it, and all hold
+however full the messages are.
+- **A sign is only sent its own lifts.** Of each line, it hears just the changes to those.
+- **Filling only adds.** A message has all that it would have had without filling. If it has more,
+  it has at most `fill_to` lifts. Which groups are added is only tested.
 - **A sign is told what the feed said, in order.** The program's picture of the lifts follows each
   report as the table above says. A message only has states that the feed gave, and never one from
   an earlier line than the sign was already sent for that lift, even across restarts of its driver.
@@ -106,9 +110,11 @@ acknowledgments and restarts:
   is only tested, and a new driver's whole picture is one.
 - **Signs catch up.** What a running sign shows, its message in flight and its backlog always add up
   to the current picture, all of which a new driver is owed. While the feed is quiet each
-  acknowledgment leaves less to send, and a ready driver is left idle only if its sign is up to date.
+  acknowledgment leaves less to send, and a ready driver is left idle only if its sign is up to date or
+  incomplete.
 - **Up to date means just that:** the sign is owed no closure, has no message in flight, and its
-  present driver has acknowledged the current state of every lift.
+  present driver has acknowledged the current state of each of its lifts. If a lift on its list has no
+  state, such a sign is incomplete instead.
 - A message, an acknowledgment or a restart for one sign changes nothing about another.
 
 Of the task that looks after a sign, it's proved that it hands its driver the message that was chosen,
@@ -117,19 +123,23 @@ sent nothing more, and its sign is marked as down before the driver is stopped. 
 a line's parsed reports, and end where a message is handed over. None relies on a check at run time.
 
 **Only tested:**
-- Reading the feed, including the closures on a line with a mistake, and reading the config.
+- Reading the feed, including the closures on a line with a mistake, and reading the config,
+  including each sign's list and `fill_to`.
 - Writing a message's text, reading acknowledgments, noticing that a driver has failed, the exit
-  code, the log, and the status report's list, text and times.
+  code, the log and which unlisted lifts it names, and the status report's list, text and times.
 - That a group holds only what's tied together, so that nothing else is kept from traveling with a
-  closure. Random lines are compared with a plain model.
-- The order of holds, openings and waiting times, and that the backlog stays small. Random histories
-  are judged against the feed's whole record, by these rules and by the proved ones.
+  closure. Random lines are compared with a plain model, and a sign with a list is compared with one
+  whose feed has no other lifts.
+- The order of holds, openings, far-off waits and other waits, and which groups fill a message.
+  Random lines are compared with that model too.
+- That the backlog stays small. Random histories, with random lists and `fill_to`, are judged against
+  the feed's whole record.
 - That the tasks get their turns, so that a sign which can be sent something is, and that nothing
   slow holds up the feed or another sign. test/hostile.py tries an endless line, a feed that never
   pauses, a log that nobody reads (on a pipe, a socket and a terminal, with and without the right to
   open it), a driver that floods it, and status callers that stall.
 - Everything about processes, time limits and signals, on a simulated machine and with real ones.
-  test/flood.py sends half a million lines about 102 lifts to 20 signs, which took about a second and
+  test/flood.py sends half a million lines about 102 lifts to 24 signs, which took about a second and
   6 MB when it was written.
 
 NOTES.md has the finer rules.
@@ -139,7 +149,7 @@ NOTES.md has the finer rules.
 |-|-|
 | lifts, feed, config | States, and the two input formats |
 | batches, groups, backlog | Merging updates, and choosing a sign's next message |
-| signs, resort, status | What each sign has acknowledged, the true picture, and the report |
+| layouts, signs, resort, status | What each sign has room for and has acknowledged, the true picture, and the report |
 | intake, keeper, control, live | The tasks for the feed, each sign and the socket, and what they share |
 | driver, log, copier, main | A driver's process, the way to standard error, and the command line |
 | terms/, proofs/ | The words that claims use, and the lemmas behind them |
