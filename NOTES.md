@@ -1,10 +1,14 @@
 # Notes
 
 ## Open questions about the spec
-None.
+- Should a due repaint wait for a closure that's already over? The ticket says that it goes once the
+  driver is ready, but the current picture doesn't have that closure, which rules 1 and 2 put in the
+  next message. So the closures go first, in an ordinary message, and the repaint follows. A lift that
+  closes and reopens during every message keeps a sign from being repainted until that stops.
 
 ## Rules that must always hold
-For a sign with a list, rules 1 to 8 are about the lifts on it. They hold however full a message is.
+For a sign with a list, rules 1 to 8 are about the lifts on it. They hold however full a message is,
+and for repaints too.
 
 1. When a lift closes, every sign is told, even if the lift reopens before the sign is ready.
 2. While a sign is owed any closures, its next message has them all.
@@ -20,6 +24,8 @@ For a sign with a list, rules 1 to 8 are about the lifts on it. They hold howeve
 9. A sign is never sent a lift that isn't on its list, and is never up to date while one that's on
    it has no state.
 10. Filling only adds to a message, and never takes it over `fill_to`.
+11. A repaint has every one of the sign's lifts that has a state, and no other.
+12. A sign without `repaint_seconds` is never repainted, and no sign is after the feed has ended.
 
 ## Other rules
 - Changes belong together if the feed writes them on one line. What belonged with an update is
@@ -68,6 +74,13 @@ For a sign with a list, rules 1 to 8 are about the lifts on it. They hold howeve
 - A message lists its closures first, and may repeat a state that the sign already shows.
 - The whole picture for a new driver is one message, so `timeout_seconds` has to allow for that. A
   driver that always takes longer is restarted forever, and never catches up.
+- A repaint is one message too, with the same time limit. A driver that has acknowledged nothing, as
+  when none of its lifts has a state, isn't repainted.
+- A repaint carries the closures that are owed, if none of them is over. It takes the place of all
+  that was waiting, and changes that had canceled out don't count in its BEHIND.
+- While it's being repainted, a sign that has yet to acknowledge any state of some lift is `loading`,
+  as with any other message, and not `behind`.
+- `"repaint_seconds": null` is refused, as it is for `timeout_seconds`.
 - A closure that a message only repeats isn't owed, so the status doesn't list its lift for that.
 - Until a new driver has the whole picture, BEHIND counts at least from when the last one failed, or
   from when the program started.
