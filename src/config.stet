@@ -19,7 +19,11 @@ pub data SignConfig {
   lifts: LiftList? = none,
   // How many lifts a message is filled up to.
   fill_to: FillTo = 1,
-} where timeout_seconds > 0s, "timeout_seconds has to be above 0"
+  // How long the sign goes between repaints. This isn't an optional, which would accept null.
+  repaint_seconds: time.Seconds = forever,
+}
+  where timeout_seconds > 0s, "timeout_seconds has to be above 0",
+    repaint_seconds > 0s, "repaint_seconds has to be above 0"
 
 type SignName = Text where feed.is_name(it), "has to be one word"
 type CommandLine = Text where not it.is_blank(), "can't be blank"
@@ -29,7 +33,11 @@ type LiftList = List<LiftName>
   where not it.is_empty(), "can't be empty", Set.of(it).size == it.size, "names a lift twice"
 
 pub fn SignConfig.layout(self) -> Layout {
-  Layout { lifts: @lifts.map(names => Set.of(names.map(name => Text(name)))), fill_to: @fill_to }
+  Layout {
+    lifts: @lifts.map(names => Set.of(names.map(name => Text(name)))),
+    fill_to: @fill_to,
+    repaint_after: if @repaint_seconds == forever { none } else { @repaint_seconds },
+  }
 }
 
 fn has_distinct_names(signs: [SignConfig]) -> Bool {

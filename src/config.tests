@@ -33,3 +33,10 @@ test "a sign may list its lifts" {
   expect config.signs[1].layout().lifts is none
   expect load_signs(`{"name":"a","command":"x","lifts":null}`).signs[0].layout().lifts is none
 }
+
+test "a sign may ask for repaints" {
+  config =
+    load_signs(`{"name":"a","command":"x","repaint_seconds":0.5}, {"name":"b","command":"y"}`)
+  expect config.signs[0].layout().repaint_after == 500ms
+  expect config.signs[1].layout().repaint_after is none
+}

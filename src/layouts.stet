@@ -1,4 +1,4 @@
-// What a sign has room for.
+// What a sign has room for, and how often it's repainted.
 import ./batches { Batch }
 import ./lifts { Lift }
 
@@ -7,6 +7,8 @@ pub data Layout {
   lifts: Set<Lift>? = none,
   // How many lifts a message is filled up to.
   fill_to: FillTo = 1,
+  // How long it goes between repaints, if it has any.
+  repaint_after: Duration? = none,
 }
 
 pub type FillTo = Int where it >= 1, "has to be at least 1"

@@ -434,6 +434,10 @@ test "a bad setting is refused before any driver starts" with scenarios {
     (`"lifts": ["a;b"]`, "has a name that the feed could never give"),
     (`"fill_to": 0`, "has to be at least 1"),
     (`"fill_to": 1.5`, "whole number"),
+    (`"repaint_seconds": 0`, "repaint_seconds has to be above 0"),
+    (`"repaint_seconds": -1`, "repaint_seconds has to be above 0"),
+    (`"repaint_seconds": "soon"`, "repaint_seconds must be a number of seconds"),
+    (`"repaint_seconds": null`, "repaint_seconds is null"),
   )
 
   with_signs(["sound 10", "p 10, {setting}"], () => {
