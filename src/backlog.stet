@@ -77,6 +77,11 @@ pub fn Backlog.of_picture(picture: Batch, owed: Batch) -> Backlog {
 
 pub fn Backlog.is_empty(self) -> Bool { @closures.is_empty() and @routine.is_empty() }
 
+// True if a closure is waiting that's already over.
+pub fn Backlog.has_reopening(self) -> Bool {
+  @closures.waiting.any((lift, _) => @routine.has(lift))
+}
+
 // Every waiting update, the oldest first for each lift.
 pub fn Backlog.updates(self) -> List<(Lift, Update)> {
   @closures.updates().into_list() + @routine.updates().into_list()

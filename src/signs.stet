@@ -30,7 +30,7 @@ pub type Sign {
 }
   claim every method { identical(@layout, old @layout) }
   claim every method except [hear] { identical(@heard, old @heard) }
-  claim every method except [send] { identical(@sent, old @sent) }
+  claim every method except [send, repaint] { identical(@sent, old @sent) }
   claim every method except [acknowledge, driver_stopped] { identical(@display, old @display) }
   claim every method { @keeps_closures_of(old self) }
   // Only a lift's closing, or a new driver, makes a sign owed a closure.
@@ -140,6 +140,21 @@ pub fn Sign.send(edit self) -> Batch? {
   next = @backlog.take_next(@display, @layout.fill_to)
   proof sending_splits_no_line(@heard, @backlog, old @backlog, next else Map(), @display)
   @in_flight = try next
+  @driver = :busy
+  @sent = proof_only(@sent + [@in_flight])
+  @in_flight
+}
+
+// The current picture doesn't have a closure that's over, so that has to be sent first.
+pub fn Sign.can_be_repainted(self) -> Bool { @driver is :ready and not @backlog.has_reopening() }
+
+// Returns the sign's whole part of the picture as its next message, in place of all that's waiting.
+pub fn Sign.repaint(edit self, picture: Batch, now: MonotonicTime) -> Batch {
+  proved require @can_be_repainted(), @has_heard_all_of(picture)
+
+  @in_flight = batches.awaited_since(@layout.part_of(picture), @behind_since() else now)
+  @owed_in_flight = @backlog.unsent_closures()
+  @backlog = Backlog.new()
   @driver = :busy
   @sent = proof_only(@sent + [@in_flight])
   @in_flight

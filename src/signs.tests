@@ -121,3 +121,56 @@ test "sharing a message ties nothing together" {
   sign.acknowledge()
   expect sign.deliver_all() == ["a hold; c open 20", "b open 7"]
 }
+
+// The picture after these lines, which the sign hears as lines 2 and up.
+fn Sign.hear_all(edit self, take picture: Batch, lines: [Str]) -> Batch {
+  for index, line in lines {
+    @hear(batch(line, index + 2))
+    batches.merge(edit picture, batch(line, index + 2))
+  }
+
+  picture
+}
+
+test "a repaint leaves the sign behind, but with nothing wrong or owed" {
+  picture = batch("a open 5; b closed", 1)
+  var sign = showing(picture)
+  expect helpers.words(sign.repaint(picture, at(10))) == "a open 5; b closed"
+  expect sign.condition(picture) == :behind and sign.behind_since() == at(10)
+  expect sign.wrong_lifts(picture).is_empty() and sign.owed_closures().is_empty()
+  expect not sign.can_be_repainted()
+
+  sign.acknowledge()
+  expect sign.condition(picture) == :up_to_date and sign.behind_since() is none
+}
+
+test "a repaint carries what was waiting, and is as old as the oldest change that matters" {
+  first = batch("a open 5; b open 5; c open 5; d open 5", 1)
+  var sign = showing(first)
+  picture = sign.hear_all(first, ["a hold", "a open 5", "b open 7", "c closed"])
+  expect helpers.words(sign.repaint(picture, at(10))) == "a open 5; b open 7; c closed; d open 5"
+  expect sign.behind_since() == at(4) and sign.owed_closures().keys() == ["c"]
+
+  sign.acknowledge()
+  expect sign.deliver_all().is_empty() and sign.condition(picture) == :up_to_date
+}
+
+test "a repaint waits for a closure that's over, but not for the reopening" {
+  first = batch("a open 5; b open 5", 1)
+  var sign = showing(first)
+  _ = sign.hear_all(first, ["a closed", "a open 6"])
+  expect not sign.can_be_repainted() and helpers.words(sign.send() else Map()) == "a closed"
+  sign.acknowledge()
+  expect sign.can_be_repainted()
+}
+
+test "a closure outlasts a failed repaint, unless that only repeated it" {
+  first = batch("a open; b closed", 1)
+  var sign = showing(first)
+  picture = sign.hear_all(first, ["a closed"])
+  _ = sign.repaint(picture, at(3))
+  sign.driver_stopped(at(4))
+  sign.hear(batch("a open 1; b open 2", 5))
+  sign.driver_started(batch("a open 1; b open 2", 5))
+  expect sign.deliver_all() == ["a closed", "a open 1; b open 2"]
+}
