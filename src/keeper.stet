@@ -72,17 +72,17 @@ fn serve(id: SignId, edit running: Driver, edit retries: Backoff) {
   // The driver is given just what was chosen for its sign, and only its answer counts for that.
   claim before Live.driver_started(sign) { sign == id and Driver.wait_until_ready returned _ }
   claim before Driver.deliver(_, message) {
-    last Live.send(sign) returned some(chosen) and sign == id and identical(chosen, message)
+    last Live.send(sign, _) returned some(chosen) and sign == id and identical(chosen, message)
   }
 
-  claim before Live.acknowledge(sign) {
+  claim before Live.acknowledge(sign, _) {
     sign == id
       and Driver.deliver never failed
       and Driver.deliver.calls.size == Live.acknowledge.calls.size + 1
   }
 
   // It doesn't carry on with a driver that has failed, even an idle one.
-  claim before Live.send(_) {
+  claim before Live.send(_, _) {
     Driver.deliver never failed and Driver.watch never returned some(_)
   }
 
@@ -91,14 +91,14 @@ fn serve(id: SignId, edit running: Driver, edit retries: Backoff) {
   }
 
   // It only finishes with nothing left to send.
-  claim if succeeds { last Live.send(id) returned none }
+  claim if succeeds { last Live.send(id, _) returned none }
 
   running.wait_until_ready()
   Live.driver_started(id)
   loop {
-    if Live.send(id) is some(message) {
+    if Live.send(id, Clock.monotonic()) is some(message) {
       running.deliver(message)
-      Live.acknowledge(id)
+      Live.acknowledge(id, Clock.monotonic())
       retries.reset()
     } else if Live.progress().has_ended {
       return

@@ -11,6 +11,7 @@ pub shared port Live = Resort {
   driver_started,
   driver_stopped,
   has_backlog,
+  repaint_due,
   progress,
   snapshot,
 }
@@ -20,5 +21,6 @@ pub const feed_moved = tasks.Notify.new()
 
 // Returns when a sign may have something to do, or the task is canceled.
 pub fn wait_for_news(sign: SignId) {
-  _ = feed_moved.wait_until(forever, () => Live.has_backlog(sign) or Live.progress().has_ended)
+  timeout = if Live.repaint_due(sign) is some(due) { due - Clock.monotonic() } else { forever }
+  _ = feed_moved.wait_until(timeout, () => Live.has_backlog(sign) or Live.progress().has_ended)
 }

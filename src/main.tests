@@ -16,7 +16,8 @@ with Received = Journal {}
 
 // The command is the sign's name, and then how many milliseconds each message takes. After that may
 // come a fault, which the sign's first driver has at its second message, or "broken", or "once" for
-// drivers that each quit at their second message, or "tires" for two minutes after their third.
+// drivers that each quit at their second message, or "tires" for two minutes after their third. The
+// fault "stalls" is followed by a number of seconds.
 fn fake_driver(_program: Str) -> u8 {
   words = Env.args()[1].words().map(word => copy word)
   delay = Duration.from_ms(words[1].to_int() else panic("a delay is a number"))
@@ -31,6 +32,7 @@ fn fake_driver(_program: Str) -> u8 {
       match fault {
         "crashes" => fail NoAnswer {}
         "hangs" => _ = tasks.sleep(24h)
+        "stalls" => _ = tasks.sleep(1s * (words[3].to_int() else panic("a stall is a number")))
         "babbles" => io.write_stdout("oops\n")
         else => {}
       }
@@ -444,5 +446,111 @@ test "a bad setting is refused before any driver starts" with scenarios {
     result = run_command("run signs.json", input: "a open\n")
     expect result.exit_code == 2 and result.stderr.contains(reason)
     expect Received.of("sound").is_empty() and Received.of("p").is_empty()
+  })
+}
+
+const repainted = `"repaint_seconds": 2`
+
+// Feeds the first line at once, and returns a second after the drivers have acknowledged it.
+fn start_with_line(line: Str) -> HostProcess {
+  process = start_command("run signs.json")
+  process.type_text("{line}\n")
+  wait(1s)
+  process
+}
+
+// Expects the sign's next message after this long, give or take a tenth of a second.
+fn expect_after(pause: Duration, sign: Str, message: Str) {
+  earlier = Received.of(sign)
+  wait(pause - 100ms)
+  expect Received.of(sign) == earlier
+  wait(200ms)
+  expect Received.of(sign)[earlier.size..] == [message]
+}
+
+test "a sign is repainted though nothing changes, if it asks for that" with scenarios {
+  with_signs(["p 0, {repainted}", "q 0"], () => {
+    _ = start_with_line("a open 5; b hold; c closed")
+    expect Received.of("p") == ["1 c closed; a open 5; b hold"]
+    expect_after(1s, "p", "2 c closed; a open 5; b hold")
+    expect_after(1900ms, "p", "3 c closed; a open 5; b hold")
+    wait(1m)
+    expect Received.of("q") == ["1 c closed; a open 5; b hold"]
+  })
+}
+
+test "other messages don't put off a repaint" with scenarios {
+  with_signs(["p 0, {repainted}"], () => {
+    say(start_with_line("a open 5; b open 5"), ["a wait 6"])
+    expect Received.of("p")[1..] == ["2 a open 6"]
+    expect_after(500ms, "p", "3 a open 6; b open 5")
+  })
+}
+
+test "an overdue repaint goes once, and carries the waiting changes" with scenarios {
+  with_signs(["p 0 stalls 6, {repainted}"], () => {
+    process = start_with_line("a open 5; b open 5; c open 5; d open 5")
+    say(process, ["a wait 6", "b wait 7", "c hold"])
+    expect_after(4500ms, "p", "3 a open 6; b open 7; c hold; d open 5")
+    expect status_of("p") == "p up to date - 0 0"
+    expect_after(1900ms, "p", "4 a open 6; b open 7; c hold; d open 5")
+  })
+}
+
+test "a repaint has just the listed lifts that have a state" with scenarios {
+  with_signs([`p 0, "lifts": ["a", "x"], ` + repainted], () => {
+    _ = start_with_line("a open 5; b open 5")
+    expect_after(1s, "p", "2 a open 5")
+    expect status_of("p") == "p incomplete - 0 0"
+  })
+}
+
+test "a repaint finds a driver that has hung, and the next one begins afresh" with scenarios {
+  with_signs([`p 0 hangs, "timeout_seconds": 3, ` + repainted], () => {
+    process = start_with_line("a open 5")
+    expect status_of("p") == "p up to date - 0 0"
+    wait(2s)
+    expect run_command("status").stdout.words().list().join(" ").ends_with("p behind 1.0s 0 0")
+    wait(1900ms)
+    expect status_of("p") == "p behind 0 0"
+    wait(200ms)
+    expect status_of("p").ends_with(" 1") and process.stderr().contains("didn't answer within 3s")
+
+    while Received.of("p").size < 3 { wait(10ms) }
+    expect Received.of("p") == ["1 a open 5", "2 a open 5", "1 a open 5"]
+    expect_after(2s, "p", "2 a open 5")
+  })
+}
+
+test "no repaint is sent after the feed has ended" with scenarios {
+  with_signs(["p 0 stalls 3, {repainted}"], () => {
+    process = start_with_line("a open 5; b open 5")
+    say(process, ["a wait 6", "b wait 7"])
+    process.close_input()
+    expect process.wait_for_exit(1m) == 0 and later_messages("p") == ["a open 6", "b open 7"]
+  })
+}
+
+test "a repaint's time counts from acknowledgments, and may be a fraction" with scenarios {
+  with_signs([`p 700, "repaint_seconds": 0.5`], () => {
+    process = start_relay()
+    wait(1m)
+    expect Received.of("p").is_empty()
+    say(process, ["a open 5"])
+    expect_after(700ms, "p", "2 a open 5")
+    expect_after(1100ms, "p", "3 a open 5")
+  })
+}
+
+test "a due repaint carries a closure, but follows one that's over" with scenarios {
+  (line, expected) = each(
+    ("b wait 7", "a closed; b open 7; c open 6"),
+    ("a open 9; b wait 7", "a closed, a open 9; b open 7; c open 6"),
+  )
+
+  with_signs(["p 0 stalls 3, {repainted}"], () => {
+    say(start_with_line("a open 5; b open 5; c open 5"), ["c wait 6", "a closed", line])
+    wait(3s)
+    expect later_messages("p")[1..].join(", ") == expected
   })
 }

@@ -174,7 +174,14 @@ pub fn Resort.reject_last_line(edit self) -> Int {
 
 pub fn Resort.end_feed(edit self) { @feed.has_ended = true }
 
-pub fn Resort.send(edit self, sign: SignId) -> Batch? {
+// When the sign's next repaint is due, if one is planned.
+pub fn Resort.repaint_due(self, sign: SignId) -> MonotonicTime? {
+  require sign < @signs.size
+
+  if @feed.has_ended { none } else { @signs[sign].repaint_due }
+}
+
+pub fn Resort.send(edit self, sign: SignId, now: MonotonicTime) -> Batch? {
   require sign < @signs.size
   claim @differs_only_in(sign, old self)
   claim identical(
@@ -218,17 +225,21 @@ pub fn Resort.send(edit self, sign: SignId) -> Batch? {
     }
   }
 
+  if @repaint_due(sign) is some(due) and due <= now and @signs[sign].can_be_repainted() {
+    return @signs[sign].repaint(@picture, now)
+  }
+
   @signs[sign].send()
 }
 
-pub fn Resort.acknowledge(edit self, sign: SignId) {
+pub fn Resort.acknowledge(edit self, sign: SignId, now: MonotonicTime) {
   require sign < @signs.size
   claim @differs_only_in(sign, old self)
   claim if (old @signs)[sign].is_busy() {
     @signs[sign].is_ready() and @signs[sign].messages_left() < (old @signs)[sign].messages_left()
   }
 
-  @signs[sign].acknowledge()
+  @signs[sign].acknowledge(now)
 }
 
 pub fn Resort.driver_started(edit self, sign: SignId) {
@@ -251,7 +262,7 @@ pub fn Resort.driver_stopped(edit self, sign: SignId, now: MonotonicTime) {
 pub fn Resort.has_backlog(self, sign: SignId) -> Bool {
   require sign < @signs.size
 
-  // The sign's keeper sleeps for as long as this is false.
+  // The sign's keeper sleeps for as long as this is false, or until a repaint is due.
   claim if not result and @signs[sign].is_ready() {
     @signs[sign].condition(@picture) is :up_to_date | :incomplete
   }

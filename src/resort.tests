@@ -101,7 +101,7 @@ fn Observer.line(edit self, said: [(Name, Said)]) {
 
 fn Observer.send(edit self, which: Which) {
   is_ready = @signs[which].is_running and @signs[which].in_flight is none
-  message = @resort.send(which) else {
+  message = @resort.send(which, at(@history.size)) else {
     // Rules 1 and 6: a driver is left idle only when there's nothing to tell it.
     if is_ready {
       expect @signs[which].untold.is_empty() and @signs[which].display == @truth_for(@signs[which])
@@ -157,7 +157,7 @@ fn Observer.judge(self, sign: Watched, message: Batch) {
 }
 
 fn Observer.acknowledge(edit self, which: Which) {
-  @resort.acknowledge(which)
+  @resort.acknowledge(which, at(@history.size))
   edit sign = @signs[which]
   message = sign.in_flight.take() else return
   for lift, update in message { sign.display[lift] = update.state }
@@ -280,8 +280,8 @@ fn messages_in(take resort: Resort, steps: [Step]) -> List<Text> {
   for time, step in steps {
     match step {
       :line(said) => _ = resort.hear(reports_of(said), at(time))
-      :send(which) => sent.push("{which} {helpers.words(resort.send(which) else Map())}")
-      :acknowledge(which) => resort.acknowledge(which)
+      :send(which) => sent.push("{which} {helpers.words(resort.send(which, at(time)) else Map())}")
+      :acknowledge(which) => resort.acknowledge(which, at(time))
       :stop(which) => resort.driver_stopped(which, at(time))
       :start(which) => resort.driver_started(which)
     }

@@ -22,6 +22,8 @@ pub type Sign {
   // The closures in that message that are owed. Any others just repeat what the sign shows.
   owed_in_flight: Batch = Map(),
   backlog: Backlog = Backlog.new(),
+  // None before the present driver's first acknowledgment, and while a repaint is in flight.
+  pub readonly repaint_due: MonotonicTime? = none,
   pub readonly failures: Int = 0,
   // The changes to the sign's own lifts, for each line of the feed that had any.
   pub readonly heard: ProofOnly<List<Batch>> = proof_only([]),
@@ -155,12 +157,13 @@ pub fn Sign.repaint(edit self, picture: Batch, now: MonotonicTime) -> Batch {
   @in_flight = batches.awaited_since(@layout.part_of(picture), @behind_since() else now)
   @owed_in_flight = @backlog.unsent_closures()
   @backlog = Backlog.new()
+  @repaint_due = none
   @driver = :busy
   @sent = proof_only(@sent + [@in_flight])
   @in_flight
 }
 
-pub fn Sign.acknowledge(edit self) {
+pub fn Sign.acknowledge(edit self, now: MonotonicTime) {
   // A message that went to an earlier driver can't be acknowledged.
   claim if old @driver is not :busy {
     @driver == old @driver and @display == old @display and @in_flight == old @in_flight
@@ -180,6 +183,7 @@ pub fn Sign.acknowledge(edit self) {
   @in_flight.clear()
   @owed_in_flight.clear()
   @driver = :ready
+  if @repaint_due is none and @layout.repaint_after is some(pause) { @repaint_due = now + pause }
 }
 
 // Nobody knows what the sign shows from now on.
@@ -188,6 +192,7 @@ pub fn Sign.driver_stopped(edit self, now: MonotonicTime) {
 
   @driver = :down(@behind_since() else now)
   @display.clear()
+  @repaint_due = none
   @failures += 1
 }
 

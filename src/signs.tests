@@ -12,7 +12,7 @@ fn Sign.deliver_all(edit self) -> List<Text> {
   var sent = List<Text>()
   while @send() is some(message) {
     sent.push(helpers.words(message))
-    @acknowledge()
+    @acknowledge(at(20))
   }
 
   sent
@@ -26,7 +26,7 @@ test "a sign gets one message at a time, and shows only what it has acknowledged
   expect sign.send() is none and sign.display == helpers.display("a open")
   expect sign.behind_since() == at(2)
 
-  sign.acknowledge()
+  sign.acknowledge(at(20))
   expect sign.display == helpers.display("a open 2") and sign.behind_since() == at(3)
   expect sign.deliver_all() == ["a open 3"] and sign.behind_since() is none
 }
@@ -52,7 +52,7 @@ test "a restarted driver is loading until it has acknowledged the whole picture"
   sign.driver_started(picture)
   expect helpers.words(sign.send() else Map()) == "a open 5; b closed; c hold"
   expect sign.condition(picture) == :loading and sign.behind_since() == at(10)
-  sign.acknowledge()
+  sign.acknowledge(at(20))
   expect sign.condition(picture) == :up_to_date
 }
 
@@ -81,7 +81,7 @@ test "a new closure doesn't wait behind a picture whose closures the driver alre
   expect helpers.words(sign.send() else Map()) == "a closed; b closed"
 
   sign.hear(batch("b open; c closed", 4))
-  sign.acknowledge()
+  sign.acknowledge(at(20))
   expect sign.deliver_all() == ["a open; b open; c closed; d open 5"]
 }
 
@@ -92,7 +92,7 @@ test "a closure that's only repeated doesn't count as behind, or as owed to the 
   sign.hear(batch("a open; b closed", 4))
   _ = sign.send()
   expect sign.behind_since() == at(2)
-  sign.acknowledge()
+  sign.acknowledge(at(20))
   expect helpers.words(sign.send() else Map()) == "a open; b closed"
   expect sign.behind_since() == at(4) and sign.owed_closures().is_empty()
 
@@ -118,7 +118,7 @@ test "sharing a message ties nothing together" {
   expect helpers.words(sign.send() else Map()) == "a open 6; b open 6"
 
   for index, line in ["a hold", "b open 7", "c open 20"] { sign.hear(batch(line, index + 4)) }
-  sign.acknowledge()
+  sign.acknowledge(at(20))
   expect sign.deliver_all() == ["a hold; c open 20", "b open 7"]
 }
 
@@ -140,7 +140,7 @@ test "a repaint leaves the sign behind, but with nothing wrong or owed" {
   expect sign.wrong_lifts(picture).is_empty() and sign.owed_closures().is_empty()
   expect not sign.can_be_repainted()
 
-  sign.acknowledge()
+  sign.acknowledge(at(20))
   expect sign.condition(picture) == :up_to_date and sign.behind_since() is none
 }
 
@@ -151,7 +151,7 @@ test "a repaint carries what was waiting, and is as old as the oldest change tha
   expect helpers.words(sign.repaint(picture, at(10))) == "a open 5; b open 7; c closed; d open 5"
   expect sign.behind_since() == at(4) and sign.owed_closures().keys() == ["c"]
 
-  sign.acknowledge()
+  sign.acknowledge(at(20))
   expect sign.deliver_all().is_empty() and sign.condition(picture) == :up_to_date
 }
 
@@ -160,7 +160,7 @@ test "a repaint waits for a closure that's over, but not for the reopening" {
   var sign = showing(first)
   _ = sign.hear_all(first, ["a closed", "a open 6"])
   expect not sign.can_be_repainted() and helpers.words(sign.send() else Map()) == "a closed"
-  sign.acknowledge()
+  sign.acknowledge(at(20))
   expect sign.can_be_repainted()
 }
 

@@ -5,7 +5,7 @@ import ./layouts { Layout }
 fn Resort.read(edit self, line: Str, time: Int) { _ = @hear(feed.parse_line("{line}\n"), at(time)) }
 
 fn Resort.catch_up(edit self, sign: Size) {
-  while @send(sign) is not none { @acknowledge(sign) }
+  while @send(sign, at(0)) is not none { @acknowledge(sign, at(0)) }
 }
 
 test "a report with nothing wrong is short" {
@@ -63,9 +63,9 @@ test "a lift isn't listed because a message repeats its closure" {
   var resort = Resort.new([Layout {}], at(0))
   for time, line in ["a closed", "a open", "b closed"] { resort.read(line, time) }
   resort.driver_started(0)
-  expect helpers.words(resort.send(0) else Map()) == "a closed; b closed"
-  resort.acknowledge(0)
-  if each(false, true) { _ = resort.send(0) }
+  expect helpers.words(resort.send(0, at(3)) else Map()) == "a closed; b closed"
+  resort.acknowledge(0, at(3))
+  if each(false, true) { _ = resort.send(0, at(3)) }
 
   expect report(resort, ["base"], at(5)) == """
     feed: 3 lines, the latest 3.0s ago
