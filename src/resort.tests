@@ -30,6 +30,9 @@ data Watched {
   lifts: Set<Lift>,
   has_list: Bool,
   fill_to: Int,
+  repaint_after: Duration?,
+  // The acknowledgment that the next repaint is timed from.
+  timed_from: MonotonicTime? = none,
   is_running: Bool = false,
   is_first_message: Bool = false,
   in_flight: Batch? = none,
@@ -49,19 +52,25 @@ data Observer {
 }
 
 // A sign's settings. It has no list if `listed` is empty.
-data Settings { listed: List<Name> = [], fill_to: Room = 1 }
+data Settings { listed: List<Name> = [], fill_to: Room = 1, repaint_seconds: Pause? = none }
 type Room = Int where 1 <= it <= 4
+type Pause = Int where 1 <= it <= 8  // Each line takes a second.
 
 fn Observer.new(settings: [Settings]) -> Observer {
   signs = settings.map(sign => {
     has_list = not sign.listed.is_empty()
     lifts =
       Name.all.filter(name => not has_list or sign.listed.has(name)).map(name => copy name.name)
-    Watched { lifts: Set.of(lifts), has_list, fill_to: sign.fill_to }
+    repaint_after = sign.repaint_seconds.map(seconds => 1s * seconds)
+    Watched { lifts: Set.of(lifts), has_list, fill_to: sign.fill_to, repaint_after }
   })
 
   layouts = signs.map(sign => {
-    Layout { lifts: if sign.has_list { sign.lifts } else { none }, fill_to: sign.fill_to }
+    Layout {
+      lifts: if sign.has_list { sign.lifts } else { none },
+      fill_to: sign.fill_to,
+      repaint_after: sign.repaint_after,
+    }
   })
 
   Observer { resort: Resort.new(layouts, at(0)), signs }
@@ -99,11 +108,19 @@ fn Observer.line(edit self, said: [(Name, Said)]) {
   @history.push(next)
 }
 
+fn Watched.repaint_due(self) -> MonotonicTime? { (try @timed_from) + (try @repaint_after) }
+
 fn Observer.send(edit self, which: Which) {
+  now = at(@history.size)
   is_ready = @signs[which].is_running and @signs[which].in_flight is none
-  message = @resort.send(which, at(@history.size)) else {
+  is_repaint = @signs[which].repaint_due() is some(due)
+    and due <= now
+    and @signs[which].untold.all(lift => @truth().get(lift) == State.closed)
+  was_behind_since = @resort.signs[which].behind_since()
+  message = @resort.send(which, now) else {
     // Rules 1 and 6: a driver is left idle only when there's nothing to tell it.
     if is_ready {
+      expect not is_repaint
       expect @signs[which].untold.is_empty() and @signs[which].display == @truth_for(@signs[which])
     }
 
@@ -112,7 +129,15 @@ fn Observer.send(edit self, which: Which) {
 
   expect is_ready and not message.is_empty()
   @judge(@signs[which], message)
+  if is_repaint {
+    states = Map.of_pairs(message.map((lift, update) => (copy lift, update.state)))
+    expect states == @truth_for(@signs[which])  // Rule 11
+    expect @resort.signs[which].behind_since() == (was_behind_since else now)
+    expect not @resort.has_backlog(which)
+  }
+
   edit sign = @signs[which]
+  if is_repaint { sign.timed_from = none }
   for lift, update in message { sign.newest_sent[lift] = update.line }
 
   sign.being_told = replace(edit sign.untold, Set())
@@ -162,6 +187,7 @@ fn Observer.acknowledge(edit self, which: Which) {
   message = sign.in_flight.take() else return
   for lift, update in message { sign.display[lift] = update.state }
   sign.being_told.clear()
+  if sign.timed_from is none { sign.timed_from = at(@history.size) }
 }
 
 fn Observer.stop(edit self, which: Which) {
@@ -171,6 +197,7 @@ fn Observer.stop(edit self, which: Which) {
   sign.untold.add_all(replace(edit sign.being_told, Set()))
   sign.display.clear()
   sign.is_running = false
+  sign.timed_from = none
 }
 
 fn Observer.start(edit self, which: Which) {
@@ -197,7 +224,7 @@ fn Observer.play(edit self, step: Step) {
   rows = report.lines().map(row => row.words().list())
   for which, watched in @signs {
     sign = @resort.signs[which]
-    expect sign.display == watched.display
+    expect sign.display == watched.display and @resort.repaint_due(which) == watched.repaint_due()
     wrong = @truth_for(watched).filter((lift, state) => watched.display.get(lift) != state)
     expect sign.wrong_lifts(@resort.picture).keys().sorted() == wrong.keys().sorted()
 
@@ -302,4 +329,12 @@ test "a sign with a list is sent just what it would be if the feed had no other 
   listed = Resort.new(List.filled(2, Layout { lifts: Set.of(["a", "c", "d"]), fill_to }), at(0))
   plain = Resort.new(List.filled(2, Layout { fill_to }), at(0))
   expect messages_in(listed, steps) == messages_in(plain, without_b)
+}
+
+test "a sign is sent the same, whether or not another is repainted" (seconds: Pause, seed: u32) {
+  steps = long_run(seed)
+  mixed = Resort.new([Layout { repaint_after: 1s * seconds }, Layout {}], at(0))
+  plain = Resort.new([Layout {}, Layout {}], at(0))
+  expect messages_in(mixed, steps).filter(message => message.starts_with("1 "))
+    == messages_in(plain, steps).filter(message => message.starts_with("1 "))
 }
