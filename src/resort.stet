@@ -32,6 +32,9 @@ pub type Resort {
   claim every method except [acknowledge, driver_stopped] {
     every id in 0..@signs.size { identical(@signs[id].display, (old @signs)[id].display) }
   }
+  claim every method except [send, acknowledge, driver_stopped] {
+    every id in 0..@signs.size { @signs[id].repaint_due == (old @signs)[id].repaint_due }
+  }
   claim every method except [hear] { identical(@picture, old @picture) }
 
 pub data FeedProgress {
@@ -181,6 +184,17 @@ pub fn Resort.repaint_due(self, sign: SignId) -> MonotonicTime? {
   if @feed.has_ended { none } else { @signs[sign].repaint_due }
 }
 
+// A repaint is due, the driver is ready, and every closure that's owed is still in the picture.
+spec fn Resort.must_repaint(self, sign: SignId, now: MonotonicTime) -> Bool {
+  not @feed.has_ended
+    and @signs[sign].repaint_due is some(due)
+    and due <= now
+    and @signs[sign].is_ready()
+    and every lift: Lift {
+      if @signs[sign].is_owed_closure(lift) { says_closed(@picture, lift) }
+    }
+}
+
 pub fn Resort.send(edit self, sign: SignId, now: MonotonicTime) -> Batch? {
   require sign < @signs.size
   claim @differs_only_in(sign, old self)
@@ -209,16 +223,34 @@ pub fn Resort.send(edit self, sign: SignId, now: MonotonicTime) -> Batch? {
   // Rule 9: it only has the sign's own lifts.
   claim if result is some(message) { @signs[sign].layout.has_all(message) }
 
+  // Rule 11: a repaint goes when it should, and has all of the sign's lifts. No other message is
+  // changed by the setting.
+  spec is_repaint = (old self).must_repaint(sign, now)
+  claim if is_repaint {
+    result is some(message) and @signs[sign].is_repainted_by(message, @picture)
+  } else {
+    result == (old @signs)[sign].ordinary_message()
+      and @signs[sign].repaint_due == (old @signs)[sign].repaint_due
+  }
+
+  // Rule 12: there's no repaint without the setting, or after the feed has ended.
+  claim if @signs[sign].layout.repaint_after is none or @feed.has_ended {
+    result == (old @signs)[sign].ordinary_message()
+  }
+
   // Rule 10: filling only adds to it, and never takes it over the sign's `fill_to`.
-  claim if (old @signs)[sign].is_ready() { (old @signs)[sign].is_filled_rightly(result) }
+  claim if (old @signs)[sign].is_ready() and not is_repaint {
+    (old @signs)[sign].is_filled_rightly(result)
+  }
 
   // Rule 4, and its one exception.
   claim if result is some(message) { @signs[sign].splits_no_line(message) }
 
-  // Rule 6: a ready driver is sent a message until its sign shows the truth. No message adds to
-  // what's left, and each acknowledgment takes from it.
+  // Rule 6: a ready driver is sent a message until its sign shows the truth. Only a repaint adds to
+  // what's left, and then is all that's left. Each acknowledgment takes from it.
   claim if result is not none {
-    @signs[sign].is_busy() and @signs[sign].messages_left() <= (old @signs)[sign].messages_left()
+    @signs[sign].is_busy()
+      and (is_repaint or @signs[sign].messages_left() <= (old @signs)[sign].messages_left())
   } else if (old @signs)[sign].is_ready() {
     @signs[sign].condition(@picture) is :up_to_date | :incomplete and every lift: Lift {
       @signs[sign].display.get(lift) == @signs[sign].should_show(lift, @picture)
@@ -238,6 +270,8 @@ pub fn Resort.acknowledge(edit self, sign: SignId, now: MonotonicTime) {
   claim if (old @signs)[sign].is_busy() {
     @signs[sign].is_ready() and @signs[sign].messages_left() < (old @signs)[sign].messages_left()
   }
+
+  claim @signs[sign].has_timed_repaint((old @signs)[sign], now)
 
   @signs[sign].acknowledge(now)
 }

@@ -42,6 +42,11 @@ pub type Sign {
     }
   }
   claim if @driver is :ready { @in_flight.is_empty() }
+  // Only a sign that asks for repaints has one planned, and a new driver begins with none.
+  claim if @layout.repaint_after is none or @is_down() { @repaint_due is none }
+  claim every method except [repaint, acknowledge, driver_stopped] {
+    @repaint_due == old @repaint_due
+  }
   claim every lift, closure in @owed_in_flight {
     closure.state is :closed and says(@in_flight, lift, closure.line, :closed)
   }
@@ -153,10 +158,28 @@ pub fn Sign.can_be_repainted(self) -> Bool { @driver is :ready and not @backlog.
 // Returns the sign's whole part of the picture as its next message, in place of all that's waiting.
 pub fn Sign.repaint(edit self, picture: Batch, now: MonotonicTime) -> Batch {
   proved require @can_be_repainted(), @has_heard_all_of(picture)
+  proved require every lift: Lift { @shows_at_last(lift) == @should_show(lift, picture) }
+  claim @is_repainted_by(result, picture)
+  claim identical(@in_flight, result), identical(@sent, old @sent + [result])
+  claim every lift: Lift { @shows_at_last(lift) == (old self).shows_at_last(lift) }
+  claim @splits_no_line(result)
+  claim every lift: Lift {
+    if (old self).is_owed_closure(lift) {
+      says_closed(result, lift) and ((old self).is_starting() or has_new_closure(result, old @sent))
+    }
+  }
 
   @in_flight = batches.awaited_since(@layout.part_of(picture), @behind_since() else now)
-  @owed_in_flight = @backlog.unsent_closures()
+  prove is_latest_of(@in_flight, @heard)
+  prove every lift: Lift { @in_flight.get(lift)?.state == @should_show(lift, picture) }
+  owed = @backlog.unsent_closures()
+  prove every lift, closure in owed {
+    says_closed(@in_flight, lift) and closure.line <= @in_flight[lift].line
+  }
+
+  @owed_in_flight = @in_flight.filter((lift, _) => owed.has(lift))
   @backlog = Backlog.new()
+  proof repainting_catches_up(@heard, @backlog, @in_flight, @display)
   @repaint_due = none
   @driver = :busy
   @sent = proof_only(@sent + [@in_flight])
@@ -176,6 +199,8 @@ pub fn Sign.acknowledge(edit self, now: MonotonicTime) {
   }
 
   claim every lift: Lift { @shows_at_last(lift) == (old self).shows_at_last(lift) }
+
+  claim @has_timed_repaint(old self, now)
 
   if @driver is not :busy { return }
   for lift, update in @in_flight { @display[lift] = update.state }

@@ -98,3 +98,8 @@ proof fn showing_keeps_caught_up(
     }
   }
 }
+
+proof fn repainting_catches_up(heard: [Batch], waiting: Backlog, message: Batch, display: Display) {
+  require waiting.is_empty(), is_latest_of(message, heard)
+  claim every changes in heard { is_caught_up(changes, heard, waiting, message, display) }
+}

@@ -37,6 +37,30 @@ pub spec fn Sign.is_filled_rightly(self, message: Batch?) -> Bool {
   batches.is_filled_from(message, @backlog.unfilled_message(@display), @layout.fill_to)
 }
 
+// Rule 11: the message has the current state of each of the sign's lifts, and nothing else. It's in
+// flight, with nothing left waiting and no other repaint planned.
+pub spec fn Sign.is_repainted_by(self, message: Batch, picture: Batch) -> Bool {
+  (every lift: Lift { message.get(lift)?.state == @should_show(lift, picture) })
+    and @is_busy()
+    and @messages_left() == 1
+    and @repaint_due is none
+}
+
+// An acknowledgment at this time plans a repaint if none was planned, and otherwise moves none.
+pub spec fn Sign.has_timed_repaint(self, earlier: Sign, now: MonotonicTime) -> Bool {
+  if earlier.is_busy() and earlier.repaint_due is none and @layout.repaint_after is some(pause) {
+    @repaint_due == now + pause
+  } else {
+    @repaint_due == earlier.repaint_due
+  }
+}
+
+// The message that's next if there's no repaint.
+pub fn Sign.ordinary_message(self) -> Batch? {
+  var rest = copy self
+  rest.send()
+}
+
 // It takes no more acknowledgments than this to get there.
 pub spec fn Sign.messages_left(self) -> Int {
   claim result >= 0
@@ -114,6 +138,7 @@ pub spec fn Sign.keeps_closures_of(self, earlier: Sign) -> Bool {
 // The sign is the earlier one, with these changes queued.
 pub spec fn Sign.has_heard(self, changes: Batch, earlier: Sign) -> Bool {
   @driver == earlier.driver
+    and @repaint_due == earlier.repaint_due
     and identical(@layout, earlier.layout)
     and identical(@heard, earlier.heard + [changes])
     and (every lift: Lift {
