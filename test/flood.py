@@ -1,5 +1,5 @@
 #!/usr/bin/env python3
-"""Floods the built program, $PROGRAM, while two dozen signs run at different speeds."""
+"""Floods the built program, $PROGRAM, while 26 signs run at different speeds."""
 import json
 import os
 import random
@@ -14,6 +14,8 @@ SETTINGS = [
     {"fill_to": 30},
     {"lifts": ["lower", "upper"] + LIFTS[:20], "fill_to": 3},
     {"lifts": LIFTS[90:] + ["misspelled"], "fill_to": 1000},
+    {"repaint_seconds": 0.05},
+    {"lifts": ["lower", "upper"] + LIFTS[:20], "fill_to": 3, "repaint_seconds": 0.000001},
 ]
 LINES = 500_000
 
@@ -66,14 +68,18 @@ for sign in signs:
     shown, newest, told_closed = {}, {}, set()
     with open(f"{sign['name']}.received") as received:
         for count, message in enumerate(received):
-            for change in message.strip().split("; "):
+            changes = message.strip().split("; ")
+            is_whole = {change.split()[0] for change in changes} >= shown.keys()
+            is_repaint = "repaint_seconds" in sign and is_whole
+            for change in changes:
                 lift, state = change.split(" ", 1)
                 shown[lift] = state
                 if state == "closed":
                     told_closed.add(lift)
                 else:
-                    assert int(state.split()[1]) > newest.get(lift, -1), message
-                    newest[lift] = int(state.split()[1])
+                    minutes, before = int(state.split()[1]), newest.get(lift, -1)
+                    assert minutes > before or (is_repaint and minutes == before), message
+                    newest[lift] = minutes
             assert shown.get("lower") == shown.get("upper"), message
     own = truth.keys() & sign.get("lifts", truth)
     assert shown == {lift: truth[lift] for lift in own} and told_closed == closed & own, sign

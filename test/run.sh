@@ -76,6 +76,26 @@ test $code = 143 # This is how the shell reports SIGTERM.
 has_ended "$(cat driver.pid)"
 has_ended "$(cat helper.pid)"
 
+# A sign is repainted while the feed is silent, which also finds a driver that has hung.
+exec 3>&-
+rm received
+echo '{"signs": [{"name": "base", "command": "sh driver", "timeout_seconds": 3,
+  "repaint_seconds": 0.2}]}' > repainted.json
+has_three_messages() { test -e received && test "$(wc -l < received)" -ge 3; }
+"$PROGRAM" run repainted.json < feed 2> log &
+relay=$!
+trap 'kill $relay 2> /dev/null || true' EXIT
+exec 3> feed
+echo 'a open 5; b closed' >&3
+wait_for has_three_messages
+touch stuck
+wait_for grep -q "didn't answer within 3s" log
+rm stuck
+exec 3>&-
+wait $relay
+trap - EXIT
+test "$(sort -u received)" = 'b closed; a open 5'
+
 # A driver that ignores SIGTERM and never reads is still ended, even with a message too big for a pipe.
 echo '{"signs": [{"name": "deaf", "timeout_seconds": 0.5,
   "command": "trap \"\" TERM; echo ready; exec sleep 60"}]}' > deaf.json
