@@ -25,7 +25,8 @@ and for repaints too.
    it has no state.
 10. Filling only adds to a message, and never takes it over `fill_to`.
 11. A repaint has every one of the sign's lifts that has a state, and no other.
-12. A sign without `repaint_seconds` is never repainted, and no sign is after the feed has ended.
+12. A sign without `repaint_seconds` is sent just what the other rules give, and so is every sign
+    after the feed has ended.
 
 ## Other rules
 - Changes belong together if the feed writes them on one line. What belonged with an update is

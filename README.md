@@ -59,7 +59,7 @@ group ranks as its most important change. Of equals, the one that has waited lon
 ## Signs and their drivers
 
     {"signs": [{"name": "summit", "command": "sh demo/sign.sh summit 3", "timeout_seconds": 30,
-                "lifts": ["gondola", "ridge"], "fill_to": 4}]}
+                "lifts": ["gondola", "ridge"], "fill_to": 4, "repaint_seconds": 600}]}
 
 The command is a shell line. The driver prints `ready`, and then reads one message at a time. It
 answers each with `ok` and the message's number, once the sign shows it. demo/sign.sh is a whole
@@ -80,6 +80,15 @@ groups are then tried in order of importance, and each is added if the message t
 many lifts. One that doesn't fit, or that waits for a closure, keeps its turn. A message never waits
 to be filled.
 
+A sign that loses power comes back blank, and its driver may never know. With
+`"repaint_seconds": 600`, a number above 0, the sign is sent its whole current picture in one message,
+whatever its `fill_to` and even if nothing has changed. That also finds a driver that hung while idle.
+A repaint is due that long after a driver's first acknowledgment, and again that long after it
+acknowledges each repaint. It goes as soon as the driver is ready, in place of all that was waiting,
+except that a closure which is already over is sent first. Until it's acknowledged the sign is
+`behind`, counting from when it was sent or from an older change that it carries, but it adds nothing
+to WRONG or to the list of lifts. There are no repaints after the feed has ended.
+
 A driver has to flush each answer, and write anything else to standard error. If it quits, says
 something else or takes longer than `timeout_seconds` (30 by default), it's stopped along with all
 that it started. A new one is then sent the whole current picture.
@@ -90,10 +99,17 @@ ignored, the feed couldn't be read or a sign never caught up, and with 2 if it c
 ## How far it's checked
 **Proved,** of the code that decides what each sign is sent, for any order of lines, messages,
 acknowledgments and restarts. For a sign with a list, each rule is about the lifts on it, and all hold
-however full the messages are.
+however full the messages are, and whether or not the sign is repainted.
 - **A sign is only sent its own lifts.** Of each line, it hears just the changes to those.
-- **Filling only adds.** A message has all that it would have had without filling. If it has more,
-  it has at most `fill_to` lifts. Which groups are added is only tested.
+- **Filling only adds.** A message that isn't a repaint has all that it would have had without
+  filling. If it has more, it has at most `fill_to` lifts. Which groups are added is only tested.
+- **A repaint is the whole picture.** It has the current state of each of the sign's lifts that has
+  one, and no other lift, and it leaves nothing waiting. It's the next message just when one is due,
+  the feed hasn't ended and no closure that's owed is already over. Only a driver's first
+  acknowledgment and that of a repaint set when the next is due. That the program wakes up then is
+  only tested.
+- **Repaints change no other message.** When there's no repaint to send, as is always so for a sign
+  without the setting, the message is chosen by the other rules alone.
 - **A sign is told what the feed said, in order.** The program's picture of the lifts follows each
   report as the table above says. A message only has states that the feed gave, and never one from
   an earlier line than the sign was already sent for that lift, even across restarts of its driver.
@@ -109,9 +125,9 @@ however full the messages are.
   which the message closes. The rest of the line then stays together. Which lines make up a group
   is only tested, and a new driver's whole picture is one.
 - **Signs catch up.** What a running sign shows, its message in flight and its backlog always add up
-  to the current picture, all of which a new driver is owed. While the feed is quiet each
-  acknowledgment leaves less to send, and a ready driver is left idle only if its sign is up to date or
-  incomplete.
+  to the current picture, all of which a new driver is owed. While the feed is quiet only a repaint
+  adds to what's left to send, each acknowledgment leaves less, and a ready driver is left idle only if
+  its sign is up to date or incomplete.
 - **Up to date means just that:** the sign is owed no closure, has no message in flight, and its
   present driver has acknowledged the current state of each of its lifts. If a lift on its list has no
   state, such a sign is incomplete instead.
@@ -124,7 +140,7 @@ a line's parsed reports, and end where a message is handed over. None relies on 
 
 **Only tested:**
 - Reading the feed, including the closures on a line with a mistake, and reading the config,
-  including each sign's list and `fill_to`.
+  including each sign's list, `fill_to` and `repaint_seconds`.
 - Writing a message's text, reading acknowledgments, noticing that a driver has failed, the exit
   code, the log and which unlisted lifts it names, and the status report's list, text and times.
 - That a group holds only what's tied together, so that nothing else is kept from traveling with a
@@ -132,14 +148,14 @@ a line's parsed reports, and end where a message is handed over. None relies on 
   whose feed has no other lifts.
 - The order of holds, openings, far-off waits and other waits, and which groups fill a message.
   Random lines are compared with that model too.
-- That the backlog stays small. Random histories, with random lists and `fill_to`, are judged against
-  the feed's whole record.
+- That the backlog stays small. Random histories, with random lists, `fill_to` and repaints, are
+  judged against the feed's whole record.
 - That the tasks get their turns, so that a sign which can be sent something is, and that nothing
   slow holds up the feed or another sign. test/hostile.py tries an endless line, a feed that never
   pauses, a log that nobody reads (on a pipe, a socket and a terminal, with and without the right to
   open it), a driver that floods it, and status callers that stall.
 - Everything about processes, time limits and signals, on a simulated machine and with real ones.
-  test/flood.py sends half a million lines about 102 lifts to 24 signs, which took about a second and
+  test/flood.py sends half a million lines about 102 lifts to 26 signs. It took about a second and
   6 MB when it was written.
 
 NOTES.md has the finer rules.
