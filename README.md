@@ -98,56 +98,62 @@ ignored, the feed couldn't be read or a sign never caught up, and with 2 if it c
 
 ## How far it's checked
 **Proved,** of the code that decides what each sign is sent, for any order of lines, messages,
-acknowledgments and restarts. For a sign with a list, each rule is about the lifts on it, and all hold
-however full the messages are, and whether or not the sign is repainted.
+acknowledgments and restarts of drivers. For a sign with a list, each rule is about the lifts on it.
+The rules hold with or without filling and repaints, but **only within one run of the program.**
+Nothing is saved, so what a sign hasn't been sent when the program stops is lost, even a closure.
+- **A closure is never merged away.** When a lift closes, each sign is *owed* that closure until its
+  driver acknowledges a message that says the lift is closed. Neither a later update nor a restart of
+  the driver cancels it. Two unsent closures of one lift may go as one.
+- **Closures go first, all at once.** While a sign is owed any, its next message has them all.
+  Repeating a closure in a message doesn't make it owed again.
+- **A sign is told what the feed said, in order.** The program's picture of the lifts follows each
+  report as the table above says. A message only has states that the feed gave. It never has an older
+  state of a lift than the sign was already sent, even through an earlier driver.
+- **Stale updates are replaced.** Apart from the closures that the sign is owed, a message only has
+  the states that are current when it's chosen. So it never says that a lift which is closed by then
+  is open or on hold.
+- **Changes on one line stay together.** Once a sign acknowledges one of them, or a later state of
+  that lift, it shows all of them, or later states. The exception is a group of changes that has to
+  wait because it has the reopening or hold of a lift whose closure is still owed. Its closures go
+  ahead, and the rest stays together. A new driver's whole picture counts as one group.
 - **A sign is only sent its own lifts.** Of each line, it hears just the changes to those.
 - **Filling only adds.** A message that isn't a repaint has all that it would have had without
-  filling. If it has more, it has at most `fill_to` lifts. Which groups are added is only tested.
+  filling. If it has more, it has at most `fill_to` lifts.
 - **A repaint is the whole picture.** It has the current state of each of the sign's lifts that has
-  one, and no other lift, and it leaves nothing waiting. It's the next message just when one is due,
-  the feed hasn't ended and no closure that's owed is already over. Only a driver's first
-  acknowledgment and that of a repaint set when the next is due. That the program wakes up then is
-  only tested.
-- **Repaints change no other message.** When there's no repaint to send, as is always so for a sign
-  without the setting, the message is chosen by the other rules alone.
-- **A sign is told what the feed said, in order.** The program's picture of the lifts follows each
-  report as the table above says. A message only has states that the feed gave, and never one from
-  an earlier line than the sign was already sent for that lift, even across restarts of its driver.
-- **Stale updates are replaced.** Apart from the closures that the sign is owed, a message only has
-  the states that are current when it's chosen. So it never says that a closed lift is open or on hold.
-- **A closure is never lost.** When a lift closes, every sign is owed that until its driver
-  acknowledges a message that says the lift is closed. No later update, and no restart, cancels it.
-- **Closures go first, all at once.** While a sign is owed any, its next message has them all. Only a
-  line of the feed or a new driver makes one owed, so one that a message merely repeats is not.
-- **Changes on one line stay together.** If a message has one of them, or a later state of that
-  lift, then once it's acknowledged the sign shows each lift that the line changed as of that line or
-  later. The exception is that closures go ahead of a group that has the reopening or hold of a lift
-  which the message closes. The rest of the line then stays together. Which lines make up a group
-  is only tested, and a new driver's whole picture is one.
-- **Signs catch up.** What a running sign shows, its message in flight and its backlog always add up
-  to the current picture, all of which a new driver is owed. While the feed is quiet only a repaint
-  adds to what's left to send, each acknowledgment leaves less, and a ready driver is left idle only if
-  its sign is up to date or incomplete.
-- **Up to date means just that:** the sign is owed no closure, has no message in flight, and its
+  one, and no other lift, and it leaves nothing waiting.
+- **A repaint goes only when it's due.** That's `repaint_seconds` after the driver's first
+  acknowledgment, or after it acknowledged the last repaint. It's then the next message, unless the
+  feed has ended or the sign is owed a closure that's already over. Every other message is an ordinary
+  one, as are all those of a sign without the setting.
+- **A sign catches up if the feed is quiet and its driver keeps answering.** What it shows and what
+  it has yet to acknowledge always add up to the current picture. Each acknowledgment leaves less to
+  send, and only the feed, a repaint or a new driver adds more. There's a message for a ready driver
+  unless its sign is up to date or incomplete.
+- **Up to date means just that:** the sign is owed no closure, has no unanswered message, and its
   present driver has acknowledged the current state of each of its lifts. If a lift on its list has no
   state, such a sign is incomplete instead.
-- A message, an acknowledgment or a restart for one sign changes nothing about another.
+- **Signs are separate.** A message, an acknowledgment or a driver's restart for one sign changes
+  nothing about another.
 
-Of the task that looks after a sign, it's proved that it hands its driver the message that was chosen,
-and counts that as acknowledged only if the exchange succeeded. Once a driver is seen to fail, it's
-sent nothing more, and its sign is marked as down before the driver is stopped. The proofs begin with
-a line's parsed reports, and end where a message is handed over. None relies on a check at run time.
+Of the task that looks after a sign, it's proved that it hands its driver nothing but the message that
+was chosen, and counts that as acknowledged only if the exchange succeeded. Once a driver is seen to
+fail, it's sent nothing more, and its sign is marked as down before the driver is stopped. The proofs
+begin with a line's parsed reports, and end where a message is handed over. None relies on a check at
+run time.
 
 **Only tested:**
-- Reading the feed, including the closures on a line with a mistake, and reading the config,
-  including each sign's list, `fill_to` and `repaint_seconds`.
-- Writing a message's text, reading acknowledgments, noticing that a driver has failed, the exit
-  code, the log and which unlisted lifts it names, and the status report's list, text and times.
+- Reading the feed, including the closures on a line with a mistake. Reading the config, and giving
+  each sign its own command, list, `fill_to` and `repaint_seconds`.
+- That each chosen message is handed over, and that the program wakes up in time for a repaint.
+- Writing a message's text with its closures first, reading acknowledgments, and noticing that a
+  driver has failed.
+- The exit code, the log and which unlisted lifts it names, and all of the status report except
+  whether a sign counts as up to date or incomplete.
 - That a group holds only what's tied together, so that nothing else is kept from traveling with a
   closure. Random lines are compared with a plain model, and a sign with a list is compared with one
   whose feed has no other lifts.
-- The order of holds, openings, far-off waits and other waits, and which groups fill a message.
-  Random lines are compared with that model too.
+- The order of holds, openings, far-off waits and other waits, and that a message is filled, and with
+  which groups. Random lines are compared with that model too.
 - That the backlog stays small. Random histories, with random lists, `fill_to` and repaints, are
   judged against the feed's whole record.
 - That the tasks get their turns, so that a sign which can be sent something is, and that nothing
