@@ -48,3 +48,48 @@ Each of these could hurt a user. NOTES.md allows the first six, and the worst co
 
 Harmless, but not what the ticket and README.md say: a sign is `loading`, and not `behind`, during a
 repaint that has a lift which it has never acknowledged. NOTES.md has that rule.
+
+## 2027-01-07, of af16b8e
+**One bug was found.** This review looked where the one above didn't, also on the built program:
+- The feed on a socket, a terminal, a non-blocking pipe and a partly read file, and feeds that end in
+  an error. Standard error closed, full, or shared with the feed's writer.
+- A driver that was dead for 12 minutes and 98 starts, and was then sent its missed closure. Answers
+  in pieces, twice or with CR LF. The 2 seconds after SIGTERM, behind a pipeline or `setsid`.
+- SIGQUIT, Ctrl-C twice, and several ways of sending SIGKILL. A second copy while the first is stopping
+  or suspended. The program's file replaced while it runs, odd socket paths, and too few descriptors.
+- Times of up to 292 years in the config, and names with joiners, accents and direction marks.
+- 90,000 status calls during constant repaints, which leaked nothing.
+
+### Bugs
+1. **If the feed ends in a read error, the closures on its unfinished last line are lost.**
+   - Input: run demo/signs.json with a raw pseudo-terminal as standard input, standing in for a serial
+     line. Write `ridge open 5` and a newline. A second later write `ridge closed; meadow op` with no
+     newline, and after another second close the other end. The same happens with one sign and
+     `< /dev/tcp/127.0.0.1/PORT` in bash, if the sender resets the connection.
+   - Right answer: both signs are sent `ridge closed`, and line 2 is logged as ignored, with 1 closure
+     taken from it. NOTES.md says that a last line with no line ending is a line with a mistake, whose
+     closures count. The same bytes get that answer through a pipe, or a connection that's closed
+     normally.
+   - What it did: both signs were sent only `ridge open 5`, and were left showing a closed lift as
+     open. It logged `feed: can't be read`, with nothing about line 2 or its closure, and exited with 1.
+     Whole lines that came just before a reset weren't lost.
+
+### For the owner to decide
+These are in addition to the seven above, and the worst come first.
+
+8. **One misspelled name can take a sign with no list down for the rest of the run.** The driver
+   answered `error` to any message with a lift that its sign doesn't have. After `Gondola open 6`,
+   every new driver's picture had that lift too, so a later `ridge closed` was never acknowledged. The
+   feed has no way to take a lift back, though a list avoids this. Should a driver be able to refuse
+   one lift, or should README.md say that it has to acknowledge lifts that it doesn't know?
+9. **Killing the program by its file's path leaves a driver running, which can undo a closure.**
+   `pidof` with the full path also finds the helper process that ends each driver. After SIGKILL to
+   both, the old driver finished painting `a open 5` after the next run's driver had painted
+   `a closed`. The status said `up to date`, and nothing was logged. Killing by name, by process id or
+   by group left no driver. Should a new run wait for the old drivers, or should README.md warn of this?
+10. **One driver can make another fail, through the standard error that they share.** One driver made
+    it non-blocking. Another, which wrote 200 KB there for each message, then got `Resource temporarily
+    unavailable`, quit and was restarted. Otherwise it never failed. Should each have its own?
+
+Unlikely to matter: while 200 signs were fed a file of constant closures of 300 lifts, `status` gave up
+after its 5 seconds. With 50 signs it answered in 0.8 s.
