@@ -2,31 +2,43 @@
 import io
 import json
 import tasks
-import server/scenarios { CommandResult, HostProcess, run_command, start_command, wait }
+import server/scenarios {
+  CommandResult, HostProcess, becomes_true, run_command, start_command, wait,
+}
 
-// The messages that each sign's drivers have read.
+// The messages that each sign's drivers have read, or have acknowledged.
 type Journal { by_sign: Map<Text, List<Text>> = Map() }
 
 fn Journal.record(edit self, sign: Str, line: Str) { @by_sign.get_or_insert(sign, []).push(line) }
 fn Journal.of(self, sign: Str) -> List<Text> { copy (@by_sign.get(sign) else return []) }
 
 shared port Received = Journal { record, of }
+shared port Acknowledged = Journal { record, of }
 
-with Received = Journal {}
+with Received = Journal {}, Acknowledged = Journal {}
 
 // The command is the sign's name, and then how many milliseconds each message takes. After that may
 // come a fault, which the sign's first driver has at its second message, or "broken", or "once" for
 // drivers that each quit at their second message, or "tires" for two minutes after their third. The
-// fault "stalls" is followed by a number of seconds.
+// fault "stalls" is followed by a number of seconds, and "refuses" by a lift. One that "plods"
+// takes its time for each lift. One that "balks" is slow to start, and quits at the sign's first
+// message.
 fn fake_driver(_program: Str) -> u8 {
   words = Env.args()[1].words().map(word => copy word)
   delay = Duration.from_ms(words[1].to_int() else panic("a delay is a number"))
   fault = words.get(2) else ""
   if fault == "broken" { return 127 }
+  if fault == "balks" { _ = tasks.sleep(1s) }
   io.write_stdout("ready\n") catch _ { return 1 }
   io.each_stdin_line(line => {
     Received.record(words[0], line.utf8_lossy())
-    _ = tasks.sleep(delay)
+    _ = tasks.sleep(if fault == "plods" { delay * line.split(';').count() } else { delay })
+    if fault == "balks" and Received.of(words[0]).size == 1 { fail NoAnswer {} }
+    if fault == "refuses" and line.contains(words[3]) {
+      io.write_stdout("error\n")
+      return
+    }
+
     if fault == "once" and line.starts_with("2 ") { fail NoAnswer {} }
     if Received.of(words[0]).size == 2 {
       match fault {
@@ -39,7 +51,8 @@ fn fake_driver(_program: Str) -> u8 {
     }
 
     io.write_stdout(concat(["ok ", line.cut(' ').0, "\n"]))
-    if fault == "tires" and line.starts_with("3 ") {
+    Acknowledged.record(words[0], line.utf8_lossy())
+    if words.has("tires") and line.starts_with("3 ") {
       _ = tasks.sleep(2m)
       fail NoAnswer {}
     }
@@ -552,5 +565,51 @@ test "a due repaint carries a closure, but follows one that's over" with scenari
     say(start_with_line("a open 5; b open 5; c open 5"), ["c wait 6", "a closed", line])
     wait(3s)
     expect later_messages("p")[1..].join(", ") == expected
+  })
+}
+
+test "a closure reaches a driver that's too slow for the whole picture" with scenarios {
+  with_signs([`p 300 plods, "timeout_seconds": 1, ` + repainted], () => {
+    process = start_relay()
+    say(process, five_lifts.split_text("; ").list())
+    expect becomes_true(10s, () => process.stderr().contains("didn't answer within 1s"))
+
+    process.type_text("e closed\n")
+    expect becomes_true(10s, () => Acknowledged.of("p").has("1 e closed"))
+    expect status_of("p").starts_with("p loading ")
+    for _ in 0..100 {
+      wait(300ms)
+      expect not status_of("p").contains("up to date")
+    }
+  })
+}
+
+test "a closure reaches a driver that refuses another lift, and the pauses grow" with scenarios {
+  with_signs(["p 0 refuses Gondola"], () => {
+    process = start_relay()
+    say(process, ["ridge open 5", "Gondola open 6"])
+    wait(1500ms)
+    process.type_text("ridge closed\n")
+    wait(10s)
+    expect Acknowledged.of("p").has("1 ridge closed")
+    expect status_of("p").words().list().last()?.to_int() is some(failures) and failures < 10
+  })
+}
+
+test "closures go alone from a failed picture until one is acknowledged" with scenarios {
+  with_signs(["p 0 balks tires"], () => {
+    process = start_command("run signs.json")
+    process.type_text("a open 5; b open 5; c closed\n")
+    wait(1500ms)
+    expect Received.of("p") == ["1 c closed; a open 5; b open 5"]
+
+    say(process, ["a closed; b wait 9"])
+    wait(2s)
+    expect later_messages("p") == ["a closed; c closed", "a closed; b open 9; c closed"]
+    expect status_of("p") == "p up to date - 0 1"
+
+    say(process, ["b closed; a open 3"])
+    wait(3m)
+    expect Received.of("p")[3..] == ["3 b closed; a open 3", "1 b closed; c closed; a open 3"]
   })
 }
