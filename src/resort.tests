@@ -301,6 +301,54 @@ test "a long run keeps the rules with any settings" (first: Settings, second: Se
   play_all([first, second], long_run(seed))
 }
 
+// A driver that fails on a message with too many lifts, or with one that it doesn't know.
+data Limits { room: Room, unknown: Name? }
+
+fn Limits.allow(self, lifts: [Lift]) -> Bool {
+  lifts.size <= @room and (@unknown is not some(name) or not lifts.has(name.name))
+}
+
+// Runs the sign's driver until it fails or has nothing to do. Returns the lifts whose closures it
+// acknowledged.
+fn Observer.run_driver(edit self, which: Which, limits: Limits) -> List<Lift> {
+  var closed = List<Lift>()
+  @play(:start(which))
+  loop {
+    @play(:send(which))
+    message = copy (@signs[which].in_flight else return closed)
+    if not limits.allow(message.keys()) {
+      @play(:stop(which))
+      return closed
+    }
+
+    closed.append(message.keys().filter(lift => batches.closes(message, lift)))
+    @play(:acknowledge(which))
+  }
+}
+
+test "whatever else a driver can't take, it's told of closures that it can take alone" (
+  first: Settings,
+  second: Settings,
+  limits: Limits,
+  seed: u32,
+) {
+  var observer = Observer.new([first, second])
+  for time, step in long_run(seed) {
+    observer.play(step)
+    if time % 15 != 0 { continue }
+    for which, sign in observer.signs {
+      owed = sign.untold.union(sign.being_told)
+      closed = observer.truth_for(sign).filter((_, state) => state is :closed).keys()
+      if not limits.allow(owed.union(Set.of(closed)).keys()) { continue }
+
+      // That's as many drivers as a sign gets once the feed has ended.
+      var future = copy observer, told = Set<Lift>()
+      for _ in 0..3 { told.extend(future.run_driver(which, limits)) }
+      expect told.has_all(owed)
+    }
+  }
+}
+
 // Returns what the resort's signs are sent.
 fn messages_in(take resort: Resort, steps: [Step]) -> List<Text> {
   var sent = List<Text>()
