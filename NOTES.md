@@ -1,10 +1,9 @@
 # Notes
 
 ## Open questions about the spec
-- Should a due repaint wait for a closure that's already over? The ticket says that it goes once the
-  driver is ready, but the current picture doesn't have that closure, which rules 1 and 2 put in the
-  next message. So the closures go first, in an ordinary message, and the repaint follows. A lift that
-  closes and reopens during every message keeps a sign from being repainted until that stops.
+- Should a new driver be owed a closure that an earlier driver acknowledged? It is, since nobody knows
+  what its sign shows after a failure. So the message that goes ahead of a failing picture has every
+  closed lift, and a driver that can't take that many at once hears of no further closure.
 
 ## Rules that must always hold
 For a sign with a list, rules 1 to 8 are about the lifts on it. They hold however full a message is,
@@ -14,7 +13,7 @@ and for repaints too.
 2. While a sign is owed any closures, its next message has them all.
 3. A sign never goes back to an older state of a lift than one that it was already sent.
 4. Changes that belong together reach a sign together, or are overtaken together, except that a
-   closure goes ahead of a reopening or a hold that it's tied to.
+   closure goes ahead of a reopening or a hold that it's tied to, and of anything under rule 13.
 5. A sign counts as up to date only if its present driver has acknowledged the current state of
    every lift.
 6. Once the feed goes quiet, every working sign ends up showing the truth.
@@ -27,6 +26,9 @@ and for repaints too.
 11. A repaint has every one of the sign's lifts that has a state, and no other.
 12. A sign without `repaint_seconds` is sent just what the other rules give, and so is every sign
     after the feed has ended.
+13. From when a driver fails with a whole picture unanswered until its sign acknowledges one, and only
+    then, the closures that the sign is owed always go in a message of their own. So a picture that
+    keeps failing never keeps a closure from a driver that can take the closures alone.
 
 ## Other rules
 - Changes belong together if the feed writes them on one line. What belonged with an update is
@@ -73,12 +75,14 @@ and for repaints too.
   its repeats, or that waits for a closure in this message, or whose changes have all canceled out.
   Those keep their turns. Sharing a message ties nothing together.
 - A message lists its closures first, and may repeat a state that the sign already shows.
-- The whole picture for a new driver is one message, so `timeout_seconds` has to allow for that. A
-  driver that always takes longer is restarted forever, and never catches up.
-- A repaint is one message too, with the same time limit. A driver that has acknowledged nothing, as
-  when none of its lifts has a state, isn't repainted.
-- A repaint carries the closures that are owed, if none of them is over. It takes the place of all
-  that was waiting, and changes that had canceled out don't count in its BEHIND.
+- A new driver's whole picture has the lifts that had a state when it became ready. If there were
+  none, its first message is an ordinary one. If they all close before it's sent, the message with the
+  last of those closures counts as the picture, unless reopenings still tie them all together.
+- While a picture is failing, a message of closures isn't filled, and the picture repeats them.
+- A driver that has acknowledged nothing, as when none of its lifts has a state, isn't repainted.
+- A repaint carries the closures that are owed, unless one of them is over or a picture is failing. It
+  takes the place of all that was waiting, and changes that had canceled out don't count in its BEHIND.
+  A lift that closes and reopens during every message keeps a sign from being repainted.
 - While it's being repainted, a sign that has yet to acknowledge any state of some lift is `loading`,
   as with any other message, and not `behind`.
 - `"repaint_seconds": null` is refused, as it is for `timeout_seconds`.
@@ -86,7 +90,8 @@ and for repaints too.
 - Until a new driver has the whole picture, BEHIND counts at least from when the last one failed, or
   from when the program started.
 - A failed driver is started again within half a second. While it keeps failing the pause grows, up
-  to 10 seconds.
+  to 10 seconds. An acknowledgment makes it short again, but after a failed picture only that of a
+  whole picture does.
 - After the feed has ended, a sign is given up on at its driver's third failure.
 - A driver that has to stop gets SIGTERM, and SIGKILL 2 seconds later. At the end of the feed, it
   first gets the end of its input and 2 seconds to exit by itself.

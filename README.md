@@ -93,6 +93,14 @@ A driver has to flush each answer, and write anything else to standard error. If
 something else or takes longer than `timeout_seconds` (30 by default), it's stopped along with all
 that it started. A new one is then sent the whole current picture.
 
+**A driver has to be able to take the whole picture in one message.** So `timeout_seconds` has to allow
+for all of the sign's lifts, and a sign whose driver refuses unknown lifts needs a list, or one
+misspelled name is in every picture. Otherwise the driver is restarted forever, and the sign never
+catches up. It's still told of closures: once a driver fails with a whole picture unanswered, and until
+the sign acknowledges one, the closures that it's owed go first in a message of their own, ahead of
+whatever they're tied to. For a new driver, that message has every lift that's closed, so this only
+helps one that can take them all.
+
 When the feed ends, the signs catch up and the program exits with 0. It exits with 1 if a line was
 ignored, the feed couldn't be read or a sign never caught up, and with 2 if it couldn't start.
 

@@ -77,6 +77,15 @@ pub fn Backlog.of_picture(picture: Batch, owed: Batch) -> Backlog {
 
 pub fn Backlog.is_empty(self) -> Bool { @closures.is_empty() and @routine.is_empty() }
 
+pub fn Backlog.has_closure(self) -> Bool { not @closures.is_empty() }
+
+// True if all of these lifts are waiting in one group, and not only to repeat closures.
+pub fn Backlog.has_picture_of(self, lifts: [Lift]) -> Bool {
+  group = @routine.group_of(lifts.first() else return false) else return false
+  lifts.all(lift => @routine.group_of(lift) == group)
+    and lifts.any(lift => @routine.get(lift)?.state is not some(:closed))
+}
+
 // True if a closure is waiting that's already over.
 pub fn Backlog.has_reopening(self) -> Bool {
   @closures.waiting.any((lift, _) => @routine.has(lift))
@@ -219,8 +228,14 @@ fn Backlog.join_groups_of(edit self, changes: Batch) -> Group {
 }
 
 // Removes and returns the next message for a sign with this display. Returns none, and is then
-// empty, if nothing that's waiting would make a difference.
-pub fn Backlog.take_next(edit self, display: Display, fill_to: Int = 1) -> Batch? {
+// empty, if nothing that's waiting would make a difference. With `closures_alone`, any closures
+// make a message of their own.
+pub fn Backlog.take_next(
+  edit self,
+  display: Display,
+  fill_to: Int = 1,
+  closures_alone: Bool = false,
+) -> Batch? {
   claim @is_left_after(result else Map(), old self)
   claim every lift: Lift {
     not @owes_closure(lift)
@@ -255,6 +270,7 @@ pub fn Backlog.take_next(edit self, display: Display, fill_to: Int = 1) -> Batch
     @size() < (old self).size()
   }
 
+  if closures_alone and @has_closure() { return @take_closures(true) }
   var message = try @take_beginning(display)
   spec (beginning, unfilled) = (message, self)
   fill(edit message, edit @routine, display, fill_to)
@@ -265,7 +281,7 @@ pub fn Backlog.take_next(edit self, display: Display, fill_to: Int = 1) -> Batch
 // Removes and returns the part of the next message that's never cut.
 fn Backlog.take_beginning(edit self, display: Display) -> Batch? {
   if @closures.is_empty() { return @routine.take_next(display) }
-  @take_closures()
+  @take_closures(false)
 }
 
 // Moves whole groups to the message, for as long as they fit.
@@ -282,8 +298,9 @@ fn fill(edit message: Batch, edit routine: Groups, display: Display, fill_to: In
   batches.merge(edit message, routine.take_filling(display, fill_to - message.size, held))
 }
 
-// Removes and returns every closure, with the rest of its group unless a reopening holds that back.
-fn Backlog.take_closures(edit self) -> Batch {
+// Removes and returns every closure. The rest of its group comes too, unless a reopening holds that
+// back or the closures have to go alone.
+fn Backlog.take_closures(edit self, alone: Bool) -> Batch {
   claim @closures.is_empty(), has_split(old self, result, @routine)
   claim @routine.size() <= (old @routine).size() + (old @closures).size()
   claim every changes: Batch {
@@ -291,7 +308,7 @@ fn Backlog.take_closures(edit self) -> Batch {
   }
 
   closures = replace(edit @closures, Groups.new())
-  held = held_groups(closures, @routine)
+  held = if alone { all_groups(@routine) } else { held_groups(closures, @routine) }
   urgent = Set.of(closures.waiting.map((_, closure) => closure.group))
   prove every _, closure in closures.waiting { urgent.has(closure.group) }
   var message = closures.updates()
@@ -329,20 +346,27 @@ fn held_groups(closures: Groups, routine: Groups) -> Map<Group, Lift> {
   held
 }
 
+// Every group, each with one of its lifts.
+fn all_groups(routine: Groups) -> Map<Group, Lift> {
+  var groups = Map<Group, Lift>()
+  for lift, waiting in routine.waiting { groups[waiting.group] = lift }
+  groups
+}
+
 // A closure that goes ahead of its group leaves its lift in that group, or a later state of the
 // lift could go ahead too.
 fn keep_tied(edit routine: Groups, closures: Groups, held: Map<Group, Lift>) {
-  proved require every _, reopened in held { routine.has(reopened) }
+  proved require every _, member in held { routine.has(member) }
   claim only_repeats(routine, old routine, closures)
   claim routine.size() <= (old routine).size() + closures.size()
   claim every lift, closure in closures.waiting {
-    if held.get(closure.group) is some(reopened) { routine.ties(lift, reopened) }
+    if held.get(closure.group) is some(member) { routine.ties(lift, member) }
   }
 
   for lift, closure in closures.waiting {
     invariant only_repeats(routine, old routine, closures)
     invariant routine.size() + _rest.size() <= (old routine).size() + closures.size()
 
-    if held.get(closure.group) is some(reopened) { routine.tie(lift, closure.update, reopened) }
+    if held.get(closure.group) is some(member) { routine.tie(lift, closure.update, member) }
   }
 }

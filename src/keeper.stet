@@ -99,7 +99,9 @@ fn serve(id: SignId, edit running: Driver, edit retries: Backoff) {
     if Live.send(id, Clock.monotonic()) is some(message) {
       running.deliver(message)
       Live.acknowledge(id, Clock.monotonic())
-      retries.reset()
+
+      // A driver that has only taken what goes ahead of a failing picture will probably fail too.
+      if not Live.has_failed_picture(id) { retries.reset() }
     } else if Live.progress().has_ended {
       return
     } else {

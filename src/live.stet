@@ -11,6 +11,7 @@ pub shared port Live = Resort {
   driver_started,
   driver_stopped,
   has_backlog,
+  has_failed_picture,
   repaint_due,
   progress,
   snapshot,

@@ -304,6 +304,12 @@ pub fn Resort.has_backlog(self, sign: SignId) -> Bool {
   @signs[sign].has_backlog()
 }
 
+pub fn Resort.has_failed_picture(self, sign: SignId) -> Bool {
+  require sign < @signs.size
+
+  @signs[sign].has_failed_picture
+}
+
 pub fn Resort.progress(self) -> FeedProgress { @feed }
 
 pub fn Resort.snapshot(self) -> Resort { self }

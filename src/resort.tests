@@ -42,6 +42,10 @@ data Watched {
   untold: Set<Lift> = Set(),
   // The lifts that the message in flight took from `untold`.
   being_told: Set<Lift> = Set(),
+  // The lifts of the present driver's first picture, until that has been sent.
+  unsent_picture: Set<Lift> = Set(),
+  is_picture_in_flight: Bool = false,
+  has_failed_picture: Bool = false,
 }
 
 data Observer {
@@ -110,11 +114,30 @@ fn Observer.line(edit self, said: [(Name, Said)]) {
 
 fn Watched.repaint_due(self) -> MonotonicTime? { (try @timed_from) + (try @repaint_after) }
 
+fn Watched.needs_closures_alone(self) -> Bool { @has_failed_picture and not @untold.is_empty() }
+
+// True if the message is the present driver's first picture, or leaves nothing of that to send.
+fn Observer.is_first_picture(self, which: Which, message: Batch) -> Bool {
+  sign = @signs[which]
+  picture = sign.unsent_picture
+  if picture.is_empty() { return false }
+  if message.any((lift, update) => picture.has(lift) and update.state is not :closed) {
+    expect picture.all(lift => message.has(lift))
+    return true
+  }
+
+  if picture.all(lift => @truth()[lift] is :closed) { return true }
+
+  // If every lift closes, it depends on the ties whether their reopenings follow as one picture.
+  picture.all(lift => message.has(lift)) and @resort.signs[which].whole_picture is some(:in_flight)
+}
+
 fn Observer.send(edit self, which: Which) {
   now = at(@history.size)
   is_ready = @signs[which].is_running and @signs[which].in_flight is none
   is_repaint = @signs[which].repaint_due() is some(due)
     and due <= now
+    and not @signs[which].needs_closures_alone()
     and @signs[which].untold.all(lift => @truth().get(lift) == State.closed)
   was_behind_since = @resort.signs[which].behind_since()
   message = @resort.send(which, now) else {
@@ -136,7 +159,10 @@ fn Observer.send(edit self, which: Which) {
     expect not @resort.has_backlog(which)
   }
 
+  is_picture = is_repaint or @is_first_picture(which, message)
   edit sign = @signs[which]
+  sign.is_picture_in_flight = is_picture
+  if is_picture { sign.unsent_picture.clear() }
   if is_repaint { sign.timed_from = none }
   for lift, update in message { sign.newest_sent[lift] = update.line }
 
@@ -154,6 +180,7 @@ fn Observer.judge(self, sign: Watched, message: Batch) {
 
   expect sign.untold.is_empty() or has_new_closure
   expect sign.untold.all(lift => batches.closes(message, lift))
+  if sign.needs_closures_alone() { expect Set.of(message.keys()) == sign.untold }  // Rule 13
 
   var after = sign.display
   for lift, update in message {
@@ -166,11 +193,12 @@ fn Observer.judge(self, sign: Watched, message: Batch) {
     after[lift] = update.state
   }
 
-  // Rule 4, and its one exception: if the message has caught up with a line for one lift that the
+  // Rule 4, and its exceptions: if the message has caught up with a line for one lift that the
   // line changed, the sign then shows the others as they were at that line or later.
-  // Closures may go ahead, but only if one of them is over.
+  // Closures may go ahead, but only if one of them is over or the picture is failing.
   has_reopening = message.any((lift, update) => @truth().get(lift) != update.state)
-  binding = message.filter((_, update) => not has_reopening or update.state is not :closed)
+  may_go_ahead = has_reopening or sign.needs_closures_alone()
+  binding = message.filter((_, update) => not may_go_ahead or update.state is not :closed)
   for line in 1..@history.size {
     changed = @history[line]
       .filter((lift, state) => sign.lifts.has(lift) and @history[line - 1].get(lift) != state)
@@ -187,12 +215,14 @@ fn Observer.acknowledge(edit self, which: Which) {
   message = sign.in_flight.take() else return
   for lift, update in message { sign.display[lift] = update.state }
   sign.being_told.clear()
+  if sign.is_picture_in_flight { sign.has_failed_picture = false }
   if sign.timed_from is none { sign.timed_from = at(@history.size) }
 }
 
 fn Observer.stop(edit self, which: Which) {
   @resort.driver_stopped(which, at(@history.size))
   edit sign = @signs[which]
+  if sign.in_flight is not none and sign.is_picture_in_flight { sign.has_failed_picture = true }
   sign.in_flight = none
   sign.untold.add_all(replace(edit sign.being_told, Set()))
   sign.display.clear()
@@ -202,11 +232,13 @@ fn Observer.stop(edit self, which: Which) {
 
 fn Observer.start(edit self, which: Which) {
   @resort.driver_started(which)
-  closed = @truth_for(@signs[which]).filter((_, state) => state is :closed).keys()
+  picture = @truth_for(@signs[which])
+  closed = picture.filter((_, state) => state is :closed).keys()
   edit sign = @signs[which]
   if sign.is_running { return }
   sign.is_running = true
   sign.is_first_message = true
+  sign.unsent_picture = Set.of(picture.keys())
   sign.untold.extend(closed)  // A new driver has been told of none.
 }
 
@@ -225,6 +257,7 @@ fn Observer.play(edit self, step: Step) {
   for which, watched in @signs {
     sign = @resort.signs[which]
     expect sign.display == watched.display and @resort.repaint_due(which) == watched.repaint_due()
+    expect @resort.has_failed_picture(which) == watched.has_failed_picture
     wrong = @truth_for(watched).filter((lift, state) => watched.display.get(lift) != state)
     expect sign.wrong_lifts(@resort.picture).keys().sorted() == wrong.keys().sorted()
 

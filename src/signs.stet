@@ -12,6 +12,10 @@ import ./lifts { Lift, State }
 // A driver that's down holds the time since which its sign has been behind.
 type Driver = down(MonotonicTime) | ready | busy
 
+// A whole picture that the sign has yet to acknowledge. A new driver's waits in the backlog, as a
+// group with these lifts.
+pub type WholePicture = waiting(List<Lift>) | in_flight
+
 pub type Sign {
   pub readonly layout: Layout,
   driver: Driver,
@@ -22,6 +26,10 @@ pub type Sign {
   // The closures in that message that are owed. Any others just repeat what the sign shows.
   owed_in_flight: Batch = Map(),
   backlog: Backlog = Backlog.new(),
+  pub readonly whole_picture: WholePicture? = none,
+  // True from when a driver fails with a whole picture unanswered, until one is acknowledged. The
+  // picture may be more than any driver can take, so meanwhile closures go alone.
+  pub readonly has_failed_picture: Bool = false,
   // None before the present driver's first acknowledgment, and while a repaint is in flight.
   pub readonly repaint_due: MonotonicTime? = none,
   pub readonly failures: Int = 0,
@@ -144,16 +152,25 @@ pub fn Sign.send(edit self) -> Batch? {
 
   if @driver is not :ready { return none }
   @owed_in_flight = @backlog.unsent_closures()
-  next = @backlog.take_next(@display, @layout.fill_to)
+  next = @backlog.take_next(@display, @layout.fill_to, @has_failed_picture)
   proof sending_splits_no_line(@heard, @backlog, old @backlog, next else Map(), @display)
   @in_flight = try next
+  if @whole_picture is some(:waiting(lifts)) and not @backlog.has_picture_of(lifts) {
+    @whole_picture = :in_flight
+  }
+
   @driver = :busy
   @sent = proof_only(@sent + [@in_flight])
   @in_flight
 }
 
-// The current picture doesn't have a closure that's over, so that has to be sent first.
-pub fn Sign.can_be_repainted(self) -> Bool { @driver is :ready and not @backlog.has_reopening() }
+// A closure that's over has to be sent first, as the current picture doesn't have it. So has any
+// closure while the picture is failing.
+pub fn Sign.can_be_repainted(self) -> Bool {
+  @driver is :ready
+    and not @backlog.has_reopening()
+    and not (@has_failed_picture and @backlog.has_closure())
+}
 
 // Returns the sign's whole part of the picture as its next message, in place of all that's waiting.
 pub fn Sign.repaint(edit self, picture: Batch, now: MonotonicTime) -> Batch {
@@ -180,6 +197,7 @@ pub fn Sign.repaint(edit self, picture: Batch, now: MonotonicTime) -> Batch {
   @owed_in_flight = @in_flight.filter((lift, _) => owed.has(lift))
   @backlog = Backlog.new()
   proof repainting_catches_up(@heard, @backlog, @in_flight, @display)
+  @whole_picture = :in_flight
   @repaint_due = none
   @driver = :busy
   @sent = proof_only(@sent + [@in_flight])
@@ -208,6 +226,11 @@ pub fn Sign.acknowledge(edit self, now: MonotonicTime) {
   @in_flight.clear()
   @owed_in_flight.clear()
   @driver = :ready
+  if @whole_picture is some(:in_flight) {
+    @whole_picture = none
+    @has_failed_picture = false
+  }
+
   if @repaint_due is none and @layout.repaint_after is some(pause) { @repaint_due = now + pause }
 }
 
@@ -215,6 +238,7 @@ pub fn Sign.acknowledge(edit self, now: MonotonicTime) {
 pub fn Sign.driver_stopped(edit self, now: MonotonicTime) {
   claim @driver is :down(_)
 
+  if @whole_picture.take() is some(:in_flight) { @has_failed_picture = true }
   @driver = :down(@behind_since() else now)
   @display.clear()
   @repaint_due = none
@@ -222,8 +246,8 @@ pub fn Sign.driver_stopped(edit self, now: MonotonicTime) {
 }
 
 // The sign's part of the current picture takes the place of all that was waiting, except for the
-// closures. If none of those is over, it all makes one message. Otherwise they go first, by
-// themselves.
+// closures. If one of those is over, or the picture is failing, they go first, by themselves.
+// Otherwise it all makes one message.
 pub fn Sign.driver_started(edit self, picture: Batch) {
   proved require @has_heard_all_of(picture)
   claim if (old self).is_down() {
@@ -237,6 +261,7 @@ pub fn Sign.driver_started(edit self, picture: Batch) {
   prove is_latest_of(current, @heard)
   prove every changes in @heard { covers_all(current, changes) }
   @backlog = Backlog.of_picture(current, @owed_closures())
+  @whole_picture = if current.is_empty() { none } else { :waiting(current.keys()) }
   @in_flight.clear()
   @owed_in_flight.clear()
   @driver = :ready

@@ -174,3 +174,67 @@ test "a closure outlasts a failed repaint, unless that only repeated it" {
   sign.driver_started(batch("a open 1; b open 2", 5))
   expect sign.deliver_all() == ["a closed", "a open 1; b open 2"]
 }
+
+// A sign whose driver has failed on this picture, and has been replaced.
+fn failing(picture: Batch, fill_to: Int = 1) -> Sign {
+  var sign = Sign.new(Layout { fill_to }, at(0))
+  sign.driver_started(picture)
+  _ = sign.send()
+  sign.driver_stopped(at(1))
+  sign.driver_started(picture)
+  sign
+}
+
+test "a failing picture waits for each new closure, which is neither tied to it nor filled" {
+  first = batch("a open 5; b open 5; c closed", 1)
+  var sign = failing(first, 9)
+  expect helpers.words(sign.send() else Map()) == "c closed"
+  _ = sign.hear_all(first, ["a closed; b open 9", "d open"])
+  sign.acknowledge(at(20))
+  expect not sign.can_be_repainted()
+  expect sign.deliver_all() == ["a closed", "a closed; b open 9; c closed; d open"]
+  expect not sign.has_failed_picture
+}
+
+test "a failing picture that comes to have only closures is acknowledged with the last of them" {
+  var sign = failing(batch("a open; b closed", 1))
+  _ = sign.send()
+  sign.hear(batch("a closed", 2))
+  sign.acknowledge(at(20))
+  expect sign.has_failed_picture
+  expect sign.deliver_all() == ["a closed"] and not sign.has_failed_picture
+}
+
+test "an ordinary message isn't a whole picture, even if it's a driver's first and has every lift" {
+  var sign = showing(Map())
+  picture = sign.hear_all(Map(), ["a open; b closed"])
+  _ = sign.send()
+  sign.driver_stopped(at(3))
+  sign.driver_started(picture)
+  expect sign.deliver_all() == ["a open; b closed"]
+}
+
+test "the picture behind a closure that's over is a whole picture, and that closure isn't" {
+  (acknowledged, expected) = each((0, "a closed"), (1, "a open 2; b open"))
+  var sign = showing(batch("a open; b open", 1))
+  picture = sign.hear_all(batch("a open; b open", 1), ["a closed", "a open 2"])
+  sign.driver_stopped(at(4))
+  sign.driver_started(picture)
+  for _ in 0..acknowledged {
+    _ = sign.send()
+    sign.acknowledge(at(5))
+  }
+
+  expect helpers.words(sign.send() else Map()) == expected
+  sign.driver_stopped(at(6))
+  expect sign.has_failed_picture == (acknowledged == 1)
+}
+
+test "once every lift has closed, reopenings are the picture only if they belong together" {
+  (reopenings, is_picture) = each(("a open; b open", true), ("a open\nb open", false))
+  var sign = failing(batch("a open; b open", 1))
+  _ = sign.hear_all(Map(), ["a closed; b closed"] + reopenings.lines())
+  expect helpers.words(sign.send() else Map()) == "a closed; b closed"
+  sign.acknowledge(at(20))
+  expect sign.has_failed_picture == is_picture
+}
