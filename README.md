@@ -85,9 +85,10 @@ A sign that loses power comes back blank, and its driver may never know. With
 whatever its `fill_to` and even if nothing has changed. That also finds a driver that hung while idle.
 A repaint is due that long after a driver's first acknowledgment, and again that long after it
 acknowledges each repaint. It goes as soon as the driver is ready, in place of all that was waiting,
-except that a closure which is already over is sent first. Until it's acknowledged the sign is
-`behind`, counting from when it was sent or from an older change that it carries, but it adds nothing
-to WRONG or to the list of lifts. There are no repaints after the feed has ended.
+except that a closure is sent first if it's already over or the picture is failing (see below). Until
+it's acknowledged the sign is `behind`, counting from when it was sent or from an older change that it
+carries, but it adds nothing to WRONG or to the list of lifts. There are no repaints after the feed has
+ended.
 
 A driver has to flush each answer, and write anything else to standard error. If it quits, says
 something else or takes longer than `timeout_seconds` (30 by default), it's stopped along with all
@@ -114,6 +115,10 @@ Nothing is saved, so what a sign hasn't been sent when the program stops is lost
   the driver cancels it. Two unsent closures of one lift may go as one.
 - **Closures go first, all at once.** While a sign is owed any, its next message has them all.
   Repeating a closure in a message doesn't make it owed again.
+- **While a picture is failing, closures go alone.** A message with closures that are owed then has
+  nothing else. That time begins only when a driver fails on a message that counts as a whole picture,
+  and ends only when one is acknowledged. Every repaint counts. Telling which of a new driver's
+  messages does is only tested.
 - **A sign is told what the feed said, in order.** The program's picture of the lifts follows each
   report as the table above says. A message only has states that the feed gave. It never has an older
   state of a lift than the sign was already sent, even through an earlier driver.
@@ -123,7 +128,8 @@ Nothing is saved, so what a sign hasn't been sent when the program stops is lost
 - **Changes on one line stay together.** Once a sign acknowledges one of them, or a later state of
   that lift, it shows all of them, or later states. The exception is a group of changes that has to
   wait because it has the reopening or hold of a lift whose closure is still owed. Its closures go
-  ahead, and the rest stays together. A new driver's whole picture counts as one group.
+  ahead, and the rest stays together. A new driver's whole picture counts as one group. While a
+  picture is failing, closures may go ahead of any group in that way.
 - **A sign is only sent its own lifts.** Of each line, it hears just the changes to those.
 - **Filling only adds.** A message that isn't a repaint has all that it would have had without
   filling. If it has more, it has at most `fill_to` lifts.
@@ -131,8 +137,8 @@ Nothing is saved, so what a sign hasn't been sent when the program stops is lost
   one, and no other lift, and it leaves nothing waiting.
 - **A repaint goes only when it's due.** That's `repaint_seconds` after the driver's first
   acknowledgment, or after it acknowledged the last repaint. It's then the next message, unless the
-  feed has ended or the sign is owed a closure that's already over. Every other message is an ordinary
-  one, as are all those of a sign without the setting.
+  feed has ended, or the sign is owed a closure that's already over or has to go alone. Every other
+  message is an ordinary one, as are all those of a sign without the setting.
 - **A sign catches up if the feed is quiet and its driver keeps answering.** What it shows and what
   it has yet to acknowledge always add up to the current picture. Each acknowledgment leaves less to
   send, and only the feed, a repaint or a new driver adds more. There's a message for a ready driver
@@ -162,6 +168,8 @@ run time.
   whose feed has no other lifts.
 - The order of holds, openings, far-off waits and other waits, and that a message is filled, and with
   which groups. Random lines are compared with that model too.
+- That closures get through to a driver that can't take the picture, and that the pause between such
+  drivers grows. Drivers with random limits are started at many points of random histories.
 - That the backlog stays small. Random histories, with random lists, `fill_to` and repaints, are
   judged against the feed's whole record.
 - That the tasks get their turns, so that a sign which can be sent something is, and that nothing

@@ -245,7 +245,12 @@ pub fn Backlog.take_next(
   claim every changes: Batch {
     if (old self).holds_together(changes) {
       @has_kept_together(changes, result else Map(), old self, display)
+        or (closures_alone and @waits_behind_closures(changes, result else Map()))
     }
+  }
+
+  claim if closures_alone and (old self).has_closure() {
+    every lift, _ in result else Map() { (old self).owes_closure(lift) }
   }
 
   // Apart from those closures, the message only has the latest states.
@@ -256,7 +261,7 @@ pub fn Backlog.take_next(
     }
   }
 
-  claim is_filled_from(result, (old self).unfilled_message(display), fill_to)
+  claim is_filled_from(result, (old self).unfilled_message(display, closures_alone), fill_to)
 
   // The sign will end up showing what it would have before.
   claim every lift: Lift {
@@ -270,8 +275,9 @@ pub fn Backlog.take_next(
     @size() < (old self).size()
   }
 
-  if closures_alone and @has_closure() { return @take_closures(true) }
-  var message = try @take_beginning(display)
+  is_alone = closures_alone and @has_closure()
+  var message = try @take_beginning(display, closures_alone)
+  if is_alone { return message }
   spec (beginning, unfilled) = (message, self)
   fill(edit message, edit @routine, display, fill_to)
   proof filling_keeps_groups_whole(old self, unfilled, self, beginning, message, display)
@@ -279,9 +285,9 @@ pub fn Backlog.take_next(
 }
 
 // Removes and returns the part of the next message that's never cut.
-fn Backlog.take_beginning(edit self, display: Display) -> Batch? {
+fn Backlog.take_beginning(edit self, display: Display, closures_alone: Bool) -> Batch? {
   if @closures.is_empty() { return @routine.take_next(display) }
-  @take_closures(false)
+  @take_closures(closures_alone)
 }
 
 // Moves whole groups to the message, for as long as they fit.
@@ -304,7 +310,13 @@ fn Backlog.take_closures(edit self, alone: Bool) -> Batch {
   claim @closures.is_empty(), has_split(old self, result, @routine)
   claim @routine.size() <= (old @routine).size() + (old @closures).size()
   claim every changes: Batch {
-    if (old self).holds_together(changes) { @has_sent_or_kept(changes, result) }
+    if (old self).holds_together(changes) {
+      @has_sent_or_kept(changes, result) or (alone and @waits_behind_closures(changes, result))
+    }
+  }
+
+  claim if alone {
+    every lift, _ in result { (old self).owes_closure(lift) }
   }
 
   closures = replace(edit @closures, Groups.new())
@@ -327,7 +339,7 @@ fn Backlog.take_closures(edit self, alone: Bool) -> Batch {
     if (old @routine).ties(a, b) and rest.has(a) { rest.ties(a, b) and @routine.ties(a, b) }
   }
 
-  proof groups_stay_whole(old self, self, message, urgent, held)
+  proof groups_stay_whole(old self, self, message, urgent, held, alone)
   message
 }
 
@@ -348,6 +360,9 @@ fn held_groups(closures: Groups, routine: Groups) -> Map<Group, Lift> {
 
 // Every group, each with one of its lifts.
 fn all_groups(routine: Groups) -> Map<Group, Lift> {
+  claim every group, lift in result { routine.group_of(lift) == group }
+  claim every _, waiting in routine.waiting { result.has(waiting.group) }
+
   var groups = Map<Group, Lift>()
   for lift, waiting in routine.waiting { groups[waiting.group] = lift }
   groups

@@ -35,6 +35,11 @@ pub type Resort {
   claim every method except [send, acknowledge, driver_stopped] {
     every id in 0..@signs.size { @signs[id].repaint_due == (old @signs)[id].repaint_due }
   }
+  claim every method except [acknowledge, driver_stopped] {
+    every id in 0..@signs.size {
+      @signs[id].has_failed_picture == (old @signs)[id].has_failed_picture
+    }
+  }
   claim every method except [hear] { identical(@picture, old @picture) }
 
 pub data FeedProgress {
@@ -184,12 +189,13 @@ pub fn Resort.repaint_due(self, sign: SignId) -> MonotonicTime? {
   if @feed.has_ended { none } else { @signs[sign].repaint_due }
 }
 
-// A repaint is due, the driver is ready, and every closure that's owed is still in the picture.
+// A repaint is due, the driver is ready, and every closure that's owed can go in the picture.
 spec fn Resort.must_repaint(self, sign: SignId, now: MonotonicTime) -> Bool {
   not @feed.has_ended
     and @signs[sign].repaint_due is some(due)
     and due <= now
     and @signs[sign].is_ready()
+    and not @signs[sign].needs_closures_alone()
     and every lift: Lift {
       if @signs[sign].is_owed_closure(lift) { says_closed(@picture, lift) }
     }
@@ -243,7 +249,12 @@ pub fn Resort.send(edit self, sign: SignId, now: MonotonicTime) -> Batch? {
     (old @signs)[sign].is_filled_rightly(result)
   }
 
-  // Rule 4, and its one exception.
+  // Rule 13: while the picture is failing, a message with closures that are owed has nothing else.
+  claim if result is some(message) and (old @signs)[sign].needs_closures_alone() {
+    (old @signs)[sign].is_owed_all_of(message)
+  }
+
+  // Rule 4, and its exceptions.
   claim if result is some(message) { @signs[sign].splits_no_line(message) }
 
   // Rule 6: a ready driver is sent a message until its sign shows the truth. Only a repaint adds to

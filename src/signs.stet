@@ -55,6 +55,10 @@ pub type Sign {
   claim every method except [repaint, acknowledge, driver_stopped] {
     @repaint_due == old @repaint_due
   }
+  claim if @whole_picture is some(:in_flight) { @driver is :busy }
+  claim every method except [acknowledge, driver_stopped] {
+    @has_failed_picture == old @has_failed_picture
+  }
   claim every lift, closure in @owed_in_flight {
     closure.state is :closed and says(@in_flight, lift, closure.line, :closed)
   }
@@ -122,6 +126,10 @@ pub fn Sign.send(edit self) -> Batch? {
   }
 
   claim if result is some(message) { @splits_no_line(message) }
+  claim if result is some(message) and (old self).needs_closures_alone() {
+    (old self).is_owed_all_of(message)
+  }
+
   claim if (old self).is_ready() { (old self).is_filled_rightly(result) }
 
   claim if result is some(message) {
@@ -153,7 +161,14 @@ pub fn Sign.send(edit self) -> Batch? {
   if @driver is not :ready { return none }
   @owed_in_flight = @backlog.unsent_closures()
   next = @backlog.take_next(@display, @layout.fill_to, @has_failed_picture)
-  proof sending_splits_no_line(@heard, @backlog, old @backlog, next else Map(), @display)
+  proof sending_splits_no_line(
+    @heard,
+    @backlog,
+    old @backlog,
+    next else Map(),
+    @display,
+    @has_failed_picture,
+  )
   @in_flight = try next
   if @whole_picture is some(:waiting(lifts)) and not @backlog.has_picture_of(lifts) {
     @whole_picture = :in_flight
@@ -219,6 +234,8 @@ pub fn Sign.acknowledge(edit self, now: MonotonicTime) {
   claim every lift: Lift { @shows_at_last(lift) == (old self).shows_at_last(lift) }
 
   claim @has_timed_repaint(old self, now)
+  claim @has_failed_picture
+    == (old @has_failed_picture and old @whole_picture is not some(:in_flight))
 
   if @driver is not :busy { return }
   for lift, update in @in_flight { @display[lift] = update.state }
@@ -237,6 +254,7 @@ pub fn Sign.acknowledge(edit self, now: MonotonicTime) {
 // Nobody knows what the sign shows from now on.
 pub fn Sign.driver_stopped(edit self, now: MonotonicTime) {
   claim @driver is :down(_)
+  claim @has_failed_picture == (old @has_failed_picture or old @whole_picture is some(:in_flight))
 
   if @whole_picture.take() is some(:in_flight) { @has_failed_picture = true }
   @driver = :down(@behind_since() else now)

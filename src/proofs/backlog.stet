@@ -78,10 +78,11 @@ proof fn groups_stay_whole(
   message: Batch,
   urgent: Set<Group>,
   held: Map<Group, Lift>,
+  alone: Bool,
 ) {
   require after.closures.is_empty()
   require every _, closure in before.closures.waiting { urgent.has(closure.group) }
-  require every _, reopened in held {
+  require alone or every _, reopened in held {
     says_closed(message, reopened)
       and after.routine.get(reopened) is some(update)
       and update.state is not :closed
@@ -102,7 +103,10 @@ proof fn groups_stay_whole(
   }
 
   claim every changes: Batch {
-    if before.holds_together(changes) { after.has_sent_or_kept(changes, message) }
+    if before.holds_together(changes) {
+      after.has_sent_or_kept(changes, message)
+        or (alone and after.waits_behind_closures(changes, message))
+    }
   } by {
     if changes.keys().first() is some(first)
         and before.group_for(first, changes[first].line) is some(group) {
@@ -123,7 +127,8 @@ proof fn groups_stay_whole(
           after.group_for(lift, change.line) == after.routine.group_of(held[group])
         }
 
-        prove after.waits_for_reopening(changes, message)
+        prove after.waits_behind_closures(changes, message)
+        prove alone or after.waits_for_reopening(changes, message)
       } else if not urgent.has(group) {
         prove every lift, change in changes {
           before.routine.group_of(lift) == group

@@ -28,6 +28,7 @@ proof fn sending_splits_no_line(
   before: Backlog,
   message: Batch,
   display: Display,
+  closures_alone: Bool,
 ) {
   require after.is_left_after(message, before)
   require every lift: Lift, line: Int, state: State {
@@ -36,15 +37,17 @@ proof fn sending_splits_no_line(
 
   require every changes in heard {
     after.has_kept_together(changes, message, before, display)
+      or (closures_alone and after.waits_behind_closures(changes, message))
       or is_caught_up(changes, heard, before, Map(), display)
   }
 
   claim every changes in heard {
     (after.holds_together(changes) and covers_none(message, changes))
       or after.waits_for_reopening(changes, message)
+      or (closures_alone and after.waits_behind_closures(changes, message))
       or is_caught_up(changes, heard, after, message, display)
   } by {
-    sending_keeps_line_whole(changes, heard, after, before, message, display)
+    sending_keeps_line_whole(changes, heard, after, before, message, display, closures_alone)
   }
 }
 
@@ -55,6 +58,7 @@ proof fn sending_keeps_line_whole(
   before: Backlog,
   message: Batch,
   display: Display,
+  closures_alone: Bool,
 ) {
   require after.is_left_after(message, before)
   require every lift: Lift, line: Int, state: State {
@@ -62,9 +66,11 @@ proof fn sending_keeps_line_whole(
   }
 
   require after.has_kept_together(changes, message, before, display)
+    or (closures_alone and after.waits_behind_closures(changes, message))
     or is_caught_up(changes, heard, before, Map(), display)
   claim (after.holds_together(changes) and covers_none(message, changes))
     or after.waits_for_reopening(changes, message)
+    or (closures_alone and after.waits_behind_closures(changes, message))
     or is_caught_up(changes, heard, after, message, display)
 
   prove is_from(message, heard)
@@ -72,7 +78,8 @@ proof fn sending_keeps_line_whole(
   if is_caught_up(changes, heard, before, Map(), display) {
     prove is_no_newer(changes, message)
     prove is_caught_up(changes, heard, after, message, display)
-  } else if not after.has_sent_or_kept(changes, message) {
+  } else if not after.has_sent_or_kept(changes, message)
+      and not (closures_alone and after.waits_behind_closures(changes, message)) {
     prove every lift, change in changes {
       had_state_since(heard, lift, change.line, display.get(lift))
     }

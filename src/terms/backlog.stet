@@ -72,19 +72,21 @@ pub spec fn Backlog.holds_together(self, changes: Batch) -> Bool {
     }
 }
 
-// Of these changes the message has only closures. They're all waiting in one group with the
-// reopening or hold of a lift that the message closes.
+// Of these changes the message has only closures, and they're all waiting in one group.
+pub spec fn Backlog.waits_behind_closures(self, changes: Batch, message: Batch) -> Bool {
+  @holds_together(changes) and every lift, change in changes {
+    not message.has(lift) or message[lift].line < change.line or says_closed(message, lift)
+  }
+}
+
+// That group also has the reopening or hold of a lift that the message closes.
 pub spec fn Backlog.waits_for_reopening(self, changes: Batch, message: Batch) -> Bool {
-  @holds_together(changes)
-    and (every lift, change in changes {
-      not message.has(lift) or message[lift].line < change.line or says_closed(message, lift)
-    })
-    and any reopened: Lift {
-      says_closed(message, reopened)
-        and @routine.get(reopened) is some(update)
-        and update.state is not :closed
-        and every lift, _ in changes { @routine.ties(lift, reopened) }
-    }
+  @waits_behind_closures(changes, message) and any reopened: Lift {
+    says_closed(message, reopened)
+      and @routine.get(reopened) is some(update)
+      and update.state is not :closed
+      and every lift, _ in changes { @routine.ties(lift, reopened) }
+  }
 }
 
 // The changes have all gone in the message, have all stayed, or have let only closures go ahead.
@@ -115,7 +117,7 @@ pub spec fn Backlog.has_kept_together(
 }
 
 // The message that would be next if there were no filling.
-pub fn Backlog.unfilled_message(self, display: Display) -> Batch? {
+pub fn Backlog.unfilled_message(self, display: Display, closures_alone: Bool) -> Batch? {
   var rest = copy self
-  rest.take_beginning(display)
+  rest.take_beginning(display, closures_alone)
 }

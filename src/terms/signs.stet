@@ -34,7 +34,8 @@ pub spec fn Sign.shows_at_last(self, lift: Lift) -> State? {
 
 // Rule 10, for a message that this sign is sent next.
 pub spec fn Sign.is_filled_rightly(self, message: Batch?) -> Bool {
-  batches.is_filled_from(message, @backlog.unfilled_message(@display), @layout.fill_to)
+  unfilled = @backlog.unfilled_message(@display, @has_failed_picture)
+  batches.is_filled_from(message, unfilled, @layout.fill_to)
 }
 
 // Rule 11: the message has the current state of each of the sign's lifts, and nothing else. It's in
@@ -42,6 +43,7 @@ pub spec fn Sign.is_filled_rightly(self, message: Batch?) -> Bool {
 pub spec fn Sign.is_repainted_by(self, message: Batch, picture: Batch) -> Bool {
   (every lift: Lift { message.get(lift)?.state == @should_show(lift, picture) })
     and @is_busy()
+    and @whole_picture is some(:in_flight)
     and @messages_left() == 1
     and @repaint_due is none
 }
@@ -53,6 +55,15 @@ pub spec fn Sign.has_timed_repaint(self, earlier: Sign, now: MonotonicTime) -> B
   } else {
     @repaint_due == earlier.repaint_due
   }
+}
+
+// Rule 13: the picture is failing, and the sign is owed a closure.
+pub spec fn Sign.needs_closures_alone(self) -> Bool {
+  @has_failed_picture and any lift: Lift { @is_owed_closure(lift) }
+}
+
+pub spec fn Sign.is_owed_all_of(self, message: Batch) -> Bool {
+  every lift, update in message { update.state is :closed and @is_owed_closure(lift) }
 }
 
 // The message that's next if there's no repaint.
@@ -69,12 +80,14 @@ pub spec fn Sign.messages_left(self) -> Int {
 }
 
 // Rule 4: if the message has one of a line's changes, or something later about that lift, then the
-// sign catches up with the whole line. Only closures may go ahead, and only of a reopening.
+// sign catches up with the whole line. Only closures may go ahead, and only of a reopening or
+// while the picture is failing.
 pub spec fn Sign.splits_no_line(self, message: Batch) -> Bool {
   every changes in @heard {
     covers_none(message, changes)
       or @has_caught_up_with(changes)
       or @backlog.waits_for_reopening(changes, message)
+      or (@has_failed_picture and @backlog.waits_behind_closures(changes, message))
   }
 }
 
@@ -139,6 +152,7 @@ pub spec fn Sign.keeps_closures_of(self, earlier: Sign) -> Bool {
 pub spec fn Sign.has_heard(self, changes: Batch, earlier: Sign) -> Bool {
   @driver == earlier.driver
     and @repaint_due == earlier.repaint_due
+    and @has_failed_picture == earlier.has_failed_picture
     and identical(@layout, earlier.layout)
     and identical(@heard, earlier.heard + [changes])
     and (every lift: Lift {
