@@ -76,7 +76,8 @@ test $code = 143 # This is how the shell reports SIGTERM.
 has_ended "$(cat driver.pid)"
 has_ended "$(cat helper.pid)"
 
-# A sign is repainted while the feed is silent, which also finds a driver that has hung.
+# A sign is repainted while the feed is silent, which also finds a driver that has hung. The next
+# driver gets the closure ahead of the picture.
 exec 3>&-
 rm received
 echo '{"signs": [{"name": "base", "command": "sh driver", "timeout_seconds": 3,
@@ -94,7 +95,8 @@ rm stuck
 exec 3>&-
 wait $relay
 trap - EXIT
-test "$(sort -u received)" = 'b closed; a open 5'
+uniq received > distinct
+printf 'b closed; a open 5\nb closed\nb closed; a open 5\n' | diff - distinct
 
 # A driver that ignores SIGTERM and never reads is still ended, even with a message too big for a pipe.
 echo '{"signs": [{"name": "deaf", "timeout_seconds": 0.5,
