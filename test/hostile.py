@@ -8,9 +8,11 @@ import resource
 import select
 import signal
 import socket
+import struct
 import subprocess
 import tempfile
 import time
+import tty
 
 PROGRAM = os.path.abspath(os.environ["PROGRAM"])
 RECORDER = 'echo ready; while read -r n changes; do echo "$changes" >> received; echo "ok $n"; done'
@@ -242,6 +244,36 @@ def a_feed_that_never_pauses_starves_nobody():
             assert "ended" not in status()
 
 
+def serial_line():
+    """Returns the sender's end and the program's. Closing the first hangs up."""
+    sender, feed = os.openpty()
+    tty.setraw(feed)
+    return sender, feed
+
+
+def connection():
+    """Returns the sender's end and the program's. Closing the first resets the connection."""
+    with socket.create_server(("127.0.0.1", 0)) as server:
+        sender = socket.create_connection(server.getsockname())
+        sender.setsockopt(socket.SOL_SOCKET, socket.SO_LINGER, struct.pack("ii", 1, 0))
+        return sender.detach(), server.accept()[0].detach()
+
+
+def a_feed_that_breaks_off_gives_its_closures(sender, feed, rest):
+    with running([RECORDER], stdin=feed, stderr=subprocess.PIPE) as relay:
+        os.write(sender, b"ridge open 5\n")
+        wait_for(received)
+        os.write(sender, rest)
+        wait_for(lambda: not select.select([feed], [], [], 0.2)[0])  # A hangup drops what's unread.
+        os.close(sender)
+        assert relay.wait(20) == 1
+        *ignored, last = relay.stderr.read().decode().splitlines()
+    assert received() == ["ridge open 5", "ridge closed"], received()
+    assert last.startswith("feed: can't be read"), last
+    assert ignored == ([] if rest.endswith(b"\n") else [
+        "feed: line 2 was ignored: the feed ended in the middle of it. 1 closure was taken from it"])
+
+
 def status_callers_that_never_read_hold_up_nobody():
     # The report lists every lift for a driver that never gets ready, so it overfills a socket.
     with running(["exec sleep 60"]) as relay, contextlib.ExitStack() as callers:
@@ -272,4 +304,7 @@ a_closed_log_stops_nothing()
 the_log_goes_on_once_its_file_has_room()
 a_log_that_is_read_loses_nothing()
 a_feed_that_never_pauses_starves_nobody()
+for make_feed in (serial_line, connection):
+    for rest in (b"ridge closed\n", b"ridge closed; meadow op"):
+        a_feed_that_breaks_off_gives_its_closures(*make_feed(), rest)
 status_callers_that_never_read_hold_up_nobody()
