@@ -1,5 +1,5 @@
 import sim
-import system { FakeStdin }
+import system { FakeStdin, Stdin }
 import ./helpers { at }
 import ./layouts { Layout }
 import ./lifts { State }
@@ -58,4 +58,32 @@ test "whatever else is on a line, its closures count" (parts: List<(Name, Part)>
   picture = Live.snapshot().picture
   expect Map.of_pairs(picture.map((lift, update) => (copy lift, update.state))) == expected
   expect Live.progress().lines == 1
+}
+
+// Returns the picture and the feed's progress, after a feed that comes in these pieces and then
+// ends.
+fn after_feed(pieces: [List<u8>], ending: Stdin.read) -> (Text, Int, Int) {
+  with Stdin = FakeStdin.new(""), Live = Resort.new([Layout {}], at(0)) {
+    for piece in pieces { Stdin.read.answer_next(:ok(piece)) }
+    Stdin.read.answer_next(ending)
+    is_whole = read_feed()
+    progress = Live.progress()
+    expect progress.has_ended and is_whole == (ending is :closed and progress.rejected_lines == 0)
+    (helpers.words(Live.snapshot().picture), progress.lines, progress.rejected_lines)
+  }
+}
+
+test "the same bytes have the same effect, wherever and however the feed ends" (
+  parts: List<(Name, Part, Bool)>,
+  lost_bytes: u8,
+  piece_size: u8,
+) {
+  reports = parts.map(((name, part, is_last)) => {
+    "{part.before}{name.name}{part.after}{if is_last { "\n" } else { ";" }}"
+  })
+
+  whole = reports.join("").into_bytes()
+  bytes = whole[..whole.size - lost_bytes % (whole.size + 1)].replace("?", [0xff])
+  pieces = bytes.chunks(Int(piece_size) + 1).map(piece => copy piece)
+  expect after_feed(pieces, :failed(:other)) == after_feed(pieces, :closed)
 }
