@@ -29,6 +29,7 @@ and for repaints too.
 13. From when a driver fails with a whole picture unanswered until its sign acknowledges one, and only
     then, the closures that the sign is owed always go in a message of their own. So a picture that
     keeps failing never keeps a closure from a driver that can take the closures alone.
+14. Whether the feed ends normally or in an error, the same bytes give the same closures.
 
 ## Other rules
 - Changes belong together if the feed writes them on one line. What belonged with an update is

@@ -46,7 +46,8 @@ together,** and reach a sign in one message.
 | `LIFT hold` | It has stopped for a moment |
 | `LIFT closed` | It's closed |
 
-A line with a mistake is logged and ignored, except for its closures.
+A line with a mistake is logged and ignored, except for its closures. That includes an unfinished
+last line, whether the feed ends normally or breaks off.
 
 Closures go first, all in one message, with whatever belongs with them. But a lift's reopening or
 hold can't go until its closure has gone, and nor can the changes that are tied to it. Any closures
@@ -156,8 +157,8 @@ begin with a line's parsed reports, and end where a message is handed over. None
 run time.
 
 **Only tested:**
-- Reading the feed, including the closures on a line with a mistake. Reading the config, and giving
-  each sign its own command, list, `fill_to` and `repaint_seconds`.
+- Reading the feed, including the closures on a line with a mistake or in a feed that breaks off.
+  Reading the config, and giving each sign its own command, list, `fill_to` and `repaint_seconds`.
 - That each chosen message is handed over, and that the program wakes up in time for a repaint.
 - Writing a message's text with its closures first, reading acknowledgments, and noticing that a
   driver has failed.

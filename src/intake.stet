@@ -9,9 +9,10 @@ import ./live { Live }
 // Reads standard input until it ends or the task is canceled. Returns true if it was all
 // understood.
 pub fn read_feed() -> Bool {
-  var is_whole = true
-  read_lines() catch e {
+  var is_whole = true, lines = streams.LineReader.new(feed.max_line_bytes)
+  read_lines(edit lines, next_chunk) catch e {
     if tasks.is_canceled() { return false }
+    read_lines(edit lines, () => none)  // An unfinished line may have closures.
     Log.line("feed: can't be read: {e}")
     is_whole = false
   }
@@ -21,10 +22,9 @@ pub fn read_feed() -> Bool {
   is_whole and Live.progress().rejected_lines == 0
 }
 
-fn read_lines() {
-  var lines = streams.LineReader.new(feed.max_line_bytes)
+fn read_lines<E>(edit lines: streams.LineReader, source: fn() -> List<u8>? fails E) {
   loop {
-    has_line = lines.next(next_chunk) catch streams.LineTooLong(_) {
+    has_line = lines.next(source) catch streams.LineTooLong(_) {
       reject(:too_long, Map())
       continue
     }

@@ -87,3 +87,8 @@ test "the same bytes have the same effect, wherever and however the feed ends" (
   pieces = bytes.chunks(Int(piece_size) + 1).map(piece => copy piece)
   expect after_feed(pieces, :failed(:other)) == after_feed(pieces, :closed)
 }
+
+test "a line that's too long is ignored once, even if the feed breaks off in it" {
+  pieces = List.filled(17, "a closed;".pad_end(1 << 16).into_bytes())
+  expect after_feed(pieces, each(:closed, :failed(:other))) == ("", 1, 1)
+}
