@@ -2,6 +2,7 @@
 import io
 import json
 import tasks
+import unix
 import server/scenarios {
   CommandResult, HostProcess, becomes_true, run_command, start_command, wait,
 }
@@ -611,5 +612,34 @@ test "closures go alone from a failed picture until one is acknowledged" with sc
     say(process, ["b closed; a open 3"])
     wait(3m)
     expect Received.of("p")[3..] == ["3 b closed; a open 3", "1 b closed; c closed; a open 3"]
+  })
+}
+
+const stop_signals: List<(unix.SignalKind, Int)> = [(:term, 143), (:int, 130), (:hup, 129)]
+
+test "stopping the program names the closures that each sign is owed" with scenarios {
+  (signal, exit_code) = stop_signals[each(0..3)]
+  (lines, logged) = each(
+    ("a closed\nb closed\nb open 2\nc wait 9", "sign p: unacknowledged closures: a b\n"),
+    ("c wait 9", ""),
+  )
+
+  with_signs(["p 0 hangs", "q 0"], () => {
+    process = start_busy_relay()
+    say(process, lines.lines())
+    expect status_of("q") == "q up to date - 0 0"
+    process.signal(signal)
+    expect process.wait_for_exit(100ms) == exit_code and process.stderr() == logged
+  })
+}
+
+test "giving up on a sign names the closures that it's owed" with scenarios {
+  with_signs(["p 0 refuses ridge"], () => {
+    result = run_command("run signs.json", input: "ridge closed; meadow open 5\n")
+    expect result.exit_code == 1
+    expect result.stderr.lines().last_items(2) == [
+      "sign p: giving up, as the feed has ended. It may be showing the wrong state",
+      "sign p: unacknowledged closures: ridge",
+    ]
   })
 }
