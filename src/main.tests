@@ -643,3 +643,43 @@ test "giving up on a sign names the closures that it's owed" with scenarios {
     ]
   })
 }
+
+type Name = a | b | c | d
+type Said = open | hold | closed
+type StopSignal = Int where 0 <= it <= 2
+
+// The lifts in each of the log's lines about the sign's closures.
+fn logged_closures(process: HostProcess, sign: Str) -> List<Set<Text>> {
+  process.stderr().lines().filter_map(line => {
+    lifts = try line.strip_prefix("sign {sign}: unacknowledged closures: ")
+    Set.of(lifts.words().map(lift => copy lift))
+  })
+}
+
+test "however the program ends, each closure was acknowledged or is logged once" (
+  reports: List<(Name, Said)>,
+  is_feed_ended: Bool,
+  stop: StopSignal,
+) with scenarios {
+  closed = Set.of(reports.filter_map(((name, said)) => {
+    if said is :closed { copy name.name } else { none }
+  }))
+
+  signs = ["quick 0", "hung 0 hangs", `listed 0 hangs, "lifts": ["a", "b"]`, "dark 0 broken"]
+  with_signs(signs, () => {
+    process = start_busy_relay()
+    say(process, [reports.map(((name, said)) => "{name.name} {said.name}\n").join("")])
+    if is_feed_ended {
+      process.close_input()
+      expect becomes_true(25s, () => process.stderr().contains("sign dark: giving up"))
+    }
+
+    process.signal(stop_signals[stop].0)
+    expect process.wait_for_exit(1s) is not none
+    expect logged_closures(process, "quick").is_empty()
+    own = closed.intersection(Set.of(["a", "b"]))
+    for (sign, owed) in [("hung", closed), ("listed", own), ("dark", closed)] {
+      expect logged_closures(process, sign) == if owed.is_empty() { [] } else { [owed] }
+    }
+  })
+}

@@ -191,6 +191,28 @@ def a_drivers_last_words_reach_a_terminal_after_ctrl_c():
         assert relay.wait(20) == -signal.SIGINT and not processes_here()
 
 
+def a_full_log_still_names_every_owed_closure():
+    """A driver has filled the log's queue, and the names wouldn't even fit in an empty one."""
+    lifts = [f"{'lift' * 10}{n:05}" for n in range(30_000)]
+    with running(["exec yes >&2"], stderr=subprocess.PIPE) as relay:
+        say(relay, "".join(f"{lift} closed\n" for lift in lifts))
+        wait_for(lambda: "feed: 30,000 lines" in status())
+        relay.terminate()
+        assert f"sign s0: unacknowledged closures: {' '.join(lifts)}" in (
+            relay.stderr.read().decode().splitlines())
+
+
+def owed_closures_are_logged_before_a_stubborn_driver_has_stopped():
+    stubborn = "trap '' TERM; echo ready; read -r line; echo $line > received; exec sleep 60"
+    with running([stubborn], stderr=subprocess.PIPE) as relay:
+        say(relay, "a closed\n")
+        wait_for(received)
+        relay.send_signal(signal.SIGINT)
+        start = time.monotonic()
+        assert relay.stderr.readline() == b"sign s0: unacknowledged closures: a\n"
+        assert time.monotonic() - start < 1.5  # A second Ctrl-C could come at any time.
+
+
 def a_closed_log_stops_nothing():
     with running([f"echo hello >&2; {RECORDER}"], stderr=subprocess.PIPE) as relay:
         relay.stderr.close()
@@ -300,6 +322,8 @@ for make_stream in (os.pipe, socket_pair, os.openpty):
 a_stalled_terminal_keeps_no_closure_from_a_sign()
 a_terminals_log_outlasts_its_helper()
 a_drivers_last_words_reach_a_terminal_after_ctrl_c()
+a_full_log_still_names_every_owed_closure()
+owed_closures_are_logged_before_a_stubborn_driver_has_stopped()
 a_closed_log_stops_nothing()
 the_log_goes_on_once_its_file_has_room()
 a_log_that_is_read_loses_nothing()
