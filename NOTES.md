@@ -4,6 +4,9 @@
 - Should a new driver be owed a closure that an earlier driver acknowledged? It is, since nobody knows
   what its sign shows after a failure. So the message that goes ahead of a failing picture has every
   closed lift, and a driver that can't take that many at once hears of no further closure.
+- Is a signal one of the ways that the feed ends? It isn't taken as one, since the program has to stop
+  at once. So a closure on an unfinished line, or one that's still unread, is then neither sent nor
+  logged. That includes the SIGHUP from a feed that's also the program's controlling terminal.
 
 ## Rules that must always hold
 For a sign with a list, rules 1 to 8 are about the lifts on it. They hold however full a message is,
@@ -30,6 +33,8 @@ and for repaints too.
     then, the closures that the sign is owed always go in a message of their own. So a picture that
     keeps failing never keeps a closure from a driver that can take the closures alone.
 14. Whether the feed ends normally or in an error, the same bytes give the same closures.
+15. When a signal stops the program, or a sign is given up on, the log names every closure that the
+    sign is still owed, in one line. A sign that's owed none gets no such line.
 
 ## Other rules
 - Changes belong together if the feed writes them on one line. What belonged with an update is
@@ -102,8 +107,8 @@ and for repaints too.
   date with no lift known.
 - A feed that goes silent changes no sign. The status says how old its latest line is.
 - The log and the drivers' standard error reach the program's through a queue of 1 MiB. While that
-  is full, more is dropped, and a line then says how much. At the exit, the reader gets one second
-  to take the rest.
+  is full, more is dropped, and a line then says how much. A line about unacknowledged closures is
+  queued even so. At the exit, the reader gets one second to take the rest.
 - If standard error is a terminal, the log reaches it through a `cat` process, which ends with the
   program and is replaced if it fails. If `cat` can't be started, the log is lost.
 - What can't be written to standard error, as on a full disk, is lost. The log goes on as soon as a

@@ -106,6 +106,12 @@ helps one that can take them all.
 When the feed ends, the signs catch up and the program exits with 0. It exits with 1 if a line was
 ignored, the feed couldn't be read or a sign never caught up, and with 2 if it couldn't start.
 
+SIGTERM, SIGINT and SIGHUP stop it at once, and nothing is saved. Then, and when a sign is given up on,
+the log has a line for each sign that's still owed closures, even of lifts that have reopened. Somebody
+should go and look at that sign.
+
+    sign summit: unacknowledged closures: gondola ridge
+
 ## How far it's checked
 **Proved,** of the code that decides what each sign is sent, for any order of lines, messages,
 acknowledgments and restarts of drivers. For a sign with a list, each rule is about the lifts on it.
@@ -162,8 +168,8 @@ run time.
 - That each chosen message is handed over, and that the program wakes up in time for a repaint.
 - Writing a message's text with its closures first, reading acknowledgments, and noticing that a
   driver has failed.
-- The exit code, the log and which unlisted lifts it names, and all of the status report except
-  whether a sign counts as up to date or incomplete.
+- The exit code, the log and which unlisted lifts and unacknowledged closures it names, and all of the
+  status report except whether a sign counts as up to date or incomplete.
 - That a group holds only what's tied together, so that nothing else is kept from traveling with a
   closure. Random lines are compared with a plain model, and a sign with a list is compared with one
   whose feed has no other lifts.

@@ -11,10 +11,11 @@ import ./live { Live }
 pub fn read_feed() -> Bool {
   var is_whole = true, lines = streams.LineReader.new(feed.max_line_bytes)
   read_lines(edit lines, next_chunk) catch e {
-    if tasks.is_canceled() { return false }
-    read_lines(edit lines, () => none)  // An unfinished line may have closures.
-    Log.line("feed: can't be read: {e}")
     is_whole = false
+    if not tasks.is_canceled() {
+      read_lines(edit lines, () => none)  // An unfinished line may have closures.
+      Log.line("feed: can't be read: {e}")
+    }
   }
 
   Live.end_feed()

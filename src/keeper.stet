@@ -5,6 +5,7 @@ import tasks
 import ./config { SignConfig }
 import ./driver { Driver, Failure }
 import ./live { Live }
+import ./log
 import ./resort { SignId }
 
 // Once the feed has ended, a dead sign mustn't keep the program from exiting, since whatever runs
@@ -14,6 +15,26 @@ const max_failures_after_feed = 3
 // Keeps the sign up to date. Returns true once the feed has ended and the sign has caught up, or
 // false if it was given up on or the task was canceled.
 pub fn keep_sign(id: SignId, sign: SignConfig, log_pipe: net.ConnId) -> Bool {
+  tasks.cancel_when(
+    () => run_drivers(id, sign, log_pipe),
+    // After a signal this doesn't wait for the driver to stop, as the program may be killed by
+    // then.
+    () => {
+      _ = tasks.sleep(forever)
+      log_owed_closures(id, sign.name)
+    },
+  )
+}
+
+// Nothing more will be sent, so somebody has to go and correct the sign.
+fn log_owed_closures(id: SignId, name: Str) {
+  tasks.uncanceled(forever, live.wait_for_last_line)
+  lifts = Live.owed_closures(id).keys().sorted()
+  if lifts.is_empty() { return }
+  log.vital_line("sign {name}: unacknowledged closures: {lifts.join(" ")}")
+}
+
+fn run_drivers(id: SignId, sign: SignConfig, log_pipe: net.ConnId) -> Bool {
   var retries = Backoff.new(max_attempts: Int.max_value(), first_delay: 500ms, max_delay: 10s)
   var failures_after_feed = 0
   loop {

@@ -12,6 +12,7 @@ pub shared port Live = Resort {
   driver_stopped,
   has_backlog,
   has_failed_picture,
+  owed_closures,
   repaint_due,
   progress,
   snapshot,
@@ -24,4 +25,9 @@ pub const feed_moved = tasks.Notify.new()
 pub fn wait_for_news(sign: SignId) {
   timeout = if Live.repaint_due(sign) is some(due) { due - Clock.monotonic() } else { forever }
   _ = feed_moved.wait_until(timeout, () => Live.has_backlog(sign) or Live.progress().has_ended)
+}
+
+// After a signal, the lines that were already read are still taken in.
+pub fn wait_for_last_line() {
+  _ = feed_moved.wait_until(forever, () => Live.progress().has_ended)
 }

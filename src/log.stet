@@ -16,7 +16,7 @@ type Stage = working | collecting_the_rest | complete
 
 pub type Queue { bytes: List<u8> = [], dropped_bytes: Int = 0, stage: Stage = :working }
 
-pub shared port Queued = Queue { add, take_all, is_empty, stage_reached, enter }
+pub shared port Queued = Queue { add, add_vital, take_all, is_empty, stage_reached, enter }
 
 const queue_changed = tasks.Notify.new()
 
@@ -30,6 +30,11 @@ fn Queue.add(edit self, more: [u8]) {
   } else {
     @bytes.extend(more)
   }
+}
+
+fn Queue.add_vital(edit self, more: [u8]) {
+  @bytes = @take_all()  // The notice of any gap comes first.
+  @bytes.extend(more)
 }
 
 fn Queue.take_all(edit self) -> List<u8> {
@@ -56,6 +61,12 @@ pub ToQueue is Log {
   forward is_enabled
   fn line(self, line: LogLine) { enqueue("{line.unquoted()}\n") }
   fn record(self, record: system.LogRecord) { @line("{record}") }
+}
+
+// Logs a line even if the queue is full. Nothing limits these, so there have to be few of them.
+pub fn vital_line(line: Str) {
+  Queued.add_vital("{line}\n")
+  queue_changed.wake_all()
 }
 
 fn enqueue(bytes: [u8]) {

@@ -10,6 +10,15 @@ test "a full queue drops the rest, and says so where the gap is" {
   expect queue.take_all().utf8() == "more\n"
 }
 
+test "a vital line gets into a full queue, after the notice of the gap" {
+  var queue = Queue.new()
+  first = "x".repeat(max_queued_bytes)
+  for text in [first, "abc"] { queue.add(text) }
+  queue.add_vital("vital\n")
+  expect queue.take_all().utf8()
+    == "{first}\nlog: 3 bytes were dropped, as they weren't read in time\nvital\n"
+}
+
 // A standard error that comes and goes.
 type Output { text: Text = "", is_working: Bool = true }
 

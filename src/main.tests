@@ -301,12 +301,13 @@ test "a broken driver is tried for as long as the feed lasts, and then given up 
   })
 }
 
-test "a signal stops busy and idle drivers quietly" with scenarios {
+test "a signal stops busy and idle drivers, and isn't logged as their failure" with scenarios {
   with_signs(["busy 20000", "idle 10"], () => {
     process = start_relay()
     say(process, ["a closed"])
     process.signal(:term)
-    expect process.wait_for_exit(3s) == 143 and process.stderr() == ""
+    expect process.wait_for_exit(3s) == 143
+    expect process.stderr() == "sign busy: unacknowledged closures: a\n"
   })
 }
 
@@ -681,5 +682,16 @@ test "however the program ends, each closure was acknowledged or is logged once"
     for (sign, owed) in [("hung", closed), ("listed", own), ("dark", closed)] {
       expect logged_closures(process, sign) == if owed.is_empty() { [] } else { [owed] }
     }
+  })
+}
+
+test "a signal doesn't finish the feed's last line" with scenarios {
+  with_signs(["p 0"], () => {
+    process = start_busy_relay()
+    process.type_text("a closed; b op")
+    wait(1s)
+    process.signal(:term)
+    expect process.wait_for_exit(1s) == 143 and process.stderr() == ""
+    expect later_messages("p").is_empty()
   })
 }

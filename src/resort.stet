@@ -321,6 +321,12 @@ pub fn Resort.has_failed_picture(self, sign: SignId) -> Bool {
   @signs[sign].has_failed_picture
 }
 
+pub fn Resort.owed_closures(self, sign: SignId) -> Batch {
+  require sign < @signs.size
+
+  @signs[sign].owed_closures()
+}
+
 pub fn Resort.progress(self) -> FeedProgress { @feed }
 
 pub fn Resort.snapshot(self) -> Resort { self }
