@@ -106,3 +106,30 @@ seq -f 'lift%.0f closed' 20000 | "$PROGRAM" run deaf.json 2> log || code=$?
 test $code = 1
 grep -q "didn't answer within" log
 grep -q 'giving up' log
+
+# A second copy is kept out even if the socket's file is gone, and the first carries on.
+rm received
+"$PROGRAM" run signs.json < feed 2> log &
+relay=$!
+trap 'kill $relay 2> /dev/null || true' EXIT
+exec 3> feed
+echo 'a open 5' >&3
+wait_for test -e received
+first_driver=$(cat driver.pid)
+rm slowsigns.sock
+code=0
+"$PROGRAM" run signs.json < /dev/null 2> refusal || code=$?
+test $code = 2
+grep -q 'another copy is running' refusal
+echo 'a closed' >&3
+wait_for grep -q 'a closed' received
+test "$(cat driver.pid)" = "$first_driver"
+
+# A copy with its own config and socket can run beside it, and one that was killed keeps nobody out.
+echo '{"signs": [{"name": "other", "command": "echo ready; cat"}]}' > other.json
+"$PROGRAM" run other.json --socket other.sock < /dev/null
+kill -KILL $relay
+wait $relay || true
+trap - EXIT
+echo 'a open 6' | "$PROGRAM" run signs.json
+printf 'a open 5\na closed\na open 6\n' | diff - received
