@@ -370,6 +370,50 @@ test "there's no status without a running copy, and no second copy beside one" w
   })
 }
 
+// Ways to name two sockets.
+table Socket | option: Str                     | file: Str {
+  usual      | ""                              | "slowsigns.sock"
+  relative   | "--socket ./slowsigns.sock"     | "slowsigns.sock"
+  absolute   | "--socket /here/slowsigns.sock" | "slowsigns.sock"
+  other      | "--socket other.sock"           | "other.sock"
+}
+
+type Event = start(Socket) | kill(Socket) | stop(Socket) | delete(Socket) | replace_config
+
+test "a copy starts just when no other has its socket, whatever becomes of the files" (
+  events: List<Event>,
+) with scenarios {
+  with_signs(["p 0"], () => {
+    var running = Map<Text, HostProcess>()
+    for number, event in events {
+      match event {
+        :start(socket) => {
+          process = start_command("run signs.json {socket.option}".trim())
+          process.type_text("a open {number}\n")
+          wait(1s)
+          is_second = running.has(socket.file)
+          expect process.exit_code() == if is_second { 2 } else { none }
+          expect Received.of("p").has("1 a open {number}") == not is_second
+          if not is_second { running[socket.file] = process }
+        }
+
+        :kill(socket) | :stop(socket) => {
+          process = running.swap_remove(socket.file) else continue
+          process.signal(if event is :kill(_) { :kill } else { :term })
+          _ = process.wait_for_exit(1s)
+        }
+
+        :delete(socket) => io.remove("./{socket.file}") catch e { panic("{e}") }
+        :replace_config => {
+          config_text = scenarios.read_file("signs.json") else panic("there's a config")
+          scenarios.remove_file("signs.json")
+          scenarios.write_file("signs.json", config_text)
+        }
+      }
+    }
+  })
+}
+
 // The status's rows about the sign's lifts, with single spaces.
 fn rows_of(sign: Str) -> List<Text> {
   report = run_command("status").stdout
