@@ -35,6 +35,8 @@ and for repaints too.
 14. Whether the feed ends normally or in an error, the same bytes give the same closures.
 15. When a signal stops the program, or a sign is given up on, the log names every closure that the
     sign is still owed, in one line. A sign that's owed none gets no such line.
+16. While a copy runs, another on the same socket starts no driver, even if the socket's file is gone.
+    A copy that has ended, in any way, keeps none out.
 
 ## Other rules
 - Changes belong together if the feed writes them on one line. What belonged with an update is
@@ -113,5 +115,5 @@ and for repaints too.
   program and is replaced if it fails. If `cat` can't be started, the log is lost.
 - What can't be written to standard error, as on a full disk, is lost. The log goes on as soon as a
   later write works, and begins with a line that says so.
-- A second copy on the same socket refuses to start. Anyone who may write to the socket's file can
-  read the status.
+- A second copy that's refused after the socket's file was deleted leaves a dead file in its place.
+- Anyone who may write to the socket's file can read the status.

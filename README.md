@@ -112,6 +112,23 @@ should go and look at that sign.
 
     sign summit: unacknowledged closures: gondola ridge
 
+## One copy at a time
+Two copies that drove one sign could paint over each other's closures. So while a copy runs, another
+with the same socket exits with 2 before it starts any driver, whatever its config.
+
+That rests on a name among Linux's abstract sockets, made from the socket's full path with links
+resolved. The kernel holds the name for as long as the copy lives, and frees it even after SIGKILL. It
+has no file, so deleting the socket's file or replacing the config doesn't let a second copy in. But
+without that file, the status can't be reached until the program is restarted. The protection ends here:
+- A copy with another `--socket` isn't kept out, even with the same config. By default the socket is in
+  the working folder, so nor is one that's started in another folder.
+- Once the socket's file is gone, nor is a copy in another network namespace, as in a container, or one
+  that finds the same folder under another path, as after a rename. One on another machine never is.
+- The name has no permissions. Any process in the same network namespace can take it first, and so
+  keep the program from starting. That includes a copy in a container that has the same path.
+- It keeps out copies, and not drivers that an earlier copy left running. That happens if SIGKILL also
+  hits the program's helper processes, as when it's sent to all that `pidof` finds by the full path.
+
 ## How far it's checked
 **Proved,** of the code that decides what each sign is sent, for any order of lines, messages,
 acknowledgments and restarts of drivers. For a sign with a list, each rule is about the lifts on it.
@@ -183,9 +200,9 @@ run time.
   slow holds up the feed or another sign. test/hostile.py tries an endless line, a feed that never
   pauses, a log that nobody reads (on a pipe, a socket and a terminal, with and without the right to
   open it), a driver that floods it, and status callers that stall.
-- Everything about processes, time limits and signals, on a simulated machine and with real ones.
-  test/flood.py sends half a million lines about 102 lifts to 26 signs. It took about a second and
-  6 MB when it was written.
+- Everything about processes, time limits, signals and second copies, on a simulated machine and with
+  real ones. test/flood.py sends half a million lines about 102 lifts to 26 signs. It took about a
+  second and 6 MB when it was written.
 
 NOTES.md has the finer rules.
 
@@ -196,5 +213,5 @@ NOTES.md has the finer rules.
 | batches, groups, backlog | Merging updates, and choosing a sign's next message |
 | layouts, signs, resort, status | What each sign has room for and has acknowledged, the true picture, and the report |
 | intake, keeper, control, live | The tasks for the feed, each sign and the socket, and what they share |
-| driver, log, copier, main | A driver's process, the way to standard error, and the command line |
+| driver, log, copier, lock, main | A driver's process, the way to standard error, keeping a second copy out, and the command line |
 | terms/, proofs/ | The words that claims use, and the lemmas behind them |

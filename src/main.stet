@@ -11,6 +11,7 @@ import ./driver
 import ./intake
 import ./keeper
 import ./live { Live }
+import ./lock
 import ./log { Queued }
 import ./resort { Resort }
 
@@ -57,8 +58,9 @@ fn relay_and_serve_status(signs: [SignConfig], listener: net.Conn, log_pipe: net
 fn run(config_file: Path, socket: Path) -> u8 {
   loaded = config.load(config_file) catch e { return io.report(2, "slowsigns: {e}") }
 
-  // This comes before any driver starts, so that a second copy can't write to the same signs.
+  // These come before any driver starts, so that a second copy can't write to the same signs.
   listener = net.listen_at(socket) catch e { return io.report(2, "slowsigns: {e}") }
+  _lock = lock.acquire(socket) catch e { return io.report(2, "slowsigns: {e}") }
 
   // A signal cancels the work, which then needs long enough to stop its drivers.
   (is_complete, received) = sockets.until_signal([:int, :term, :hup], driver.grace * 2, () => {
