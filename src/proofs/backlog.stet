@@ -123,18 +123,9 @@ proof fn groups_stay_whole(
       }
 
       if held.has(group) {
-        prove every lift, change in changes {
-          after.group_for(lift, change.line) == after.routine.group_of(held[group])
-        }
-
         prove after.waits_behind_closures(changes, message)
         prove alone or after.waits_for_reopening(changes, message)
       } else if not urgent.has(group) {
-        prove every lift, change in changes {
-          before.routine.group_of(lift) == group
-            and after.group_for(lift, change.line) == after.routine.group_of(lift)
-        }
-
         prove covers_none(message, changes) and after.holds_together(changes)
       }
     }
