@@ -104,6 +104,8 @@ and for repaints too.
 - A driver that has to stop gets SIGTERM, and SIGKILL 2 seconds later. At the end of the feed, it
   first gets the end of its input and 2 seconds to exit by itself.
 - SIGTERM, SIGINT and SIGHUP stop the drivers at once, without sending what's waiting.
+- A new driver is owed the closure of every closed lift. Until it acknowledges those, a line about
+  unacknowledged closures names them, even if an earlier driver had acknowledged them.
 - Nothing is saved. When the program itself starts again, the feed has to report every lift again.
   Until it does, waiting times are dropped, a sign with a list is incomplete, and one without is up to
   date with no lift known.
