@@ -1,13 +1,5 @@
 # Notes
 
-## Open questions about the spec
-- Should a new driver be owed a closure that an earlier driver acknowledged? It is, since nobody knows
-  what its sign shows after a failure. So the message that goes ahead of a failing picture has every
-  closed lift, and a driver that can't take that many at once hears of no further closure.
-- Is a signal one of the ways that the feed ends? It isn't taken as one, since the program has to stop
-  at once. So a closure on an unfinished line, or one that's still unread, is then neither sent nor
-  logged. That includes the SIGHUP from a feed that's also the program's controlling terminal.
-
 ## Rules that must always hold
 For a sign with a list, rules 1 to 8 are about the lifts on it. They hold however full a message is,
 and for repaints too.
@@ -103,9 +95,12 @@ and for repaints too.
 - After the feed has ended, a sign is given up on at its driver's third failure.
 - A driver that has to stop gets SIGTERM, and SIGKILL 2 seconds later. At the end of the feed, it
   first gets the end of its input and 2 seconds to exit by itself.
-- SIGTERM, SIGINT and SIGHUP stop the drivers at once, without sending what's waiting.
-- A new driver is owed the closure of every closed lift. Until it acknowledges those, a line about
-  unacknowledged closures names them, even if an earlier driver had acknowledged them.
+- SIGTERM, SIGINT and SIGHUP stop the drivers at once, without sending what's waiting. A signal isn't
+  an end of the feed, so an unfinished or unread line is then neither sent nor logged. That includes
+  the SIGHUP from a feed that's also the program's controlling terminal.
+- A new driver is owed the closure of every closed lift, even one that an earlier driver acknowledged,
+  since nobody knows what its sign shows after a failure. Until it acknowledges those, a line about
+  unacknowledged closures names them.
 - Nothing is saved. When the program itself starts again, the feed has to report every lift again.
   Until it does, waiting times are dropped, a sign with a list is incomplete, and one without is up to
   date with no lift known.
