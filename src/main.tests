@@ -1,79 +1,23 @@
 // These tests run the real main on a simulated machine, with a fake driver in place of sh.
 import io
-import json
 import tasks
 import unix
 import server/scenarios {
   CommandResult, HostProcess, becomes_true, run_command, start_command, wait,
 }
-
-// The messages that each sign's drivers have read, or have acknowledged.
-type Journal { by_sign: Map<Text, List<Text>> = Map() }
-
-fn Journal.record(edit self, sign: Str, line: Str) { @by_sign.get_or_insert(sign, []).push(line) }
-fn Journal.of(self, sign: Str) -> List<Text> { copy (@by_sign.get(sign) else return []) }
-
-shared port Received = Journal { record, of }
-shared port Acknowledged = Journal { record, of }
+import ./fake_signs { Acknowledged, FakeSign, Fault, Journal, Received }
 
 with Received = Journal {}, Acknowledged = Journal {}
 
-// The command is the sign's name, and then how many milliseconds each message takes. After that may
-// come a fault, which the sign's first driver has at its second message, or "broken", or "once" for
-// drivers that each quit at their second message, or "tires" for two minutes after their third. The
-// fault "stalls" is followed by a number of seconds, and "refuses" by a lift. One that "plods"
-// takes its time for each lift. One that "balks" is slow to start, and quits at the sign's first
-// message.
-fn fake_driver(_program: Str) -> u8 {
-  words = Env.args()[1].words().map(word => copy word)
-  delay = Duration.from_ms(words[1].to_int() else panic("a delay is a number"))
-  fault = words.get(2) else ""
-  if fault == "broken" { return 127 }
-  if fault == "balks" { _ = tasks.sleep(1s) }
-  io.write_stdout("ready\n") catch _ { return 1 }
-  io.each_stdin_line(line => {
-    Received.record(words[0], line.utf8_lossy())
-    _ = tasks.sleep(if fault == "plods" { delay * line.split(';').count() } else { delay })
-    if fault == "balks" and Received.of(words[0]).size == 1 { fail NoAnswer {} }
-    if fault == "refuses" and line.contains(words[3]) {
-      io.write_stdout("error\n")
-      return
-    }
-
-    if fault == "once" and line.starts_with("2 ") { fail NoAnswer {} }
-    if Received.of(words[0]).size == 2 {
-      match fault {
-        "crashes" => fail NoAnswer {}
-        "hangs" => _ = tasks.sleep(24h)
-        "stalls" => _ = tasks.sleep(1s * (words[3].to_int() else panic("a stall is a number")))
-        "babbles" => io.write_stdout("oops\n")
-        else => {}
-      }
-    }
-
-    io.write_stdout(concat(["ok ", line.cut(' ').0, "\n"]))
-    Acknowledged.record(words[0], line.utf8_lossy())
-    if words.has("tires") and line.starts_with("3 ") {
-      _ = tasks.sleep(2m)
-      fail NoAnswer {}
-    }
-  }) catch _ {
-    return 1
-  }
-
-  0
-}
-
-// A command may be followed by a comma and the sign's other settings, as JSON.
-fn with_signs(commands: [Str], scene: fn()) {
-  signs = commands.map(sign => {
-    (command, settings) = sign.cut(',')
-    more = if settings is some(members) { ",{members}" } else { "" }
-    "\{\"name\": {json.quote(command.cut(' ').0)}, \"command\": {json.quote(command)}{more}}"
-  })
-
-  files: [(Str, [u8])] = [("signs.json", "\{\"signs\": [{signs.join(", ")}]}")]
-  scenarios.run(main, autostart: false, files: files, other_programs: fake_driver, scene)
+fn with_signs(signs: [FakeSign], scene: fn()) {
+  files: [(Str, [u8])] = [("signs.json", fake_signs.config_for(signs))]
+  scenarios.run(
+    main,
+    autostart: false,
+    files: files,
+    other_programs: _ => fake_signs.run_driver(signs),
+    scene,
+  )
 }
 
 // Starts the program, and waits for its drivers.
@@ -92,7 +36,9 @@ fn say(process: HostProcess, lines: [Str]) {
 }
 
 test "a quick sign gets everything, while a slow one gets what matters" with scenarios {
-  with_signs(["quick 10", "slow 5000"], () => {
+  quick = FakeSign { name: "quick", delay: 10ms }
+  slow = FakeSign { name: "slow", delay: 5s }
+  with_signs([quick, slow], () => {
     process = start_relay()
     say(process, ["a open 1; b open", "a wait 2", "b closed", "a wait 3", "b open 4"])
     expect Received.of("quick")
@@ -129,7 +75,7 @@ test "closures go ahead of a reopening, and the rest of its group follows" with 
     ("a closed; c wait 9\na open", "a closed; c open 9, a open"),
   )
 
-  with_signs(["slow 5000"], () => {
+  with_signs([FakeSign { name: "slow", delay: 5s }], () => {
     process = start_busy_relay()
     say(process, [lines])
     process.close_input()
@@ -150,7 +96,7 @@ fn play_while_busy(lines: [Str]) -> HostProcess {
 }
 
 test "waits that are far off go before the others" with scenarios {
-  with_signs(["slow 5000"], () => {
+  with_signs([FakeSign { name: "slow", delay: 5s }], () => {
     _ = play_while_busy([
       "a wait 9", "b wait 8", "c wait 0", "d wait 30", "b wait 11", "e hold", "e open",
     ])
@@ -178,7 +124,7 @@ test "a message is filled with the most important groups that fit" with scenario
     ),
   )
 
-  with_signs(["slow 5000, \"fill_to\": {fill_to}"], () => {
+  with_signs([FakeSign { name: "slow", delay: 5s, settings: ["\"fill_to\": {fill_to}"] }], () => {
     _ = play_while_busy([lines])
     expect Received.of("slow")[0] == "1 {five_lifts}"
     expect later_messages("slow").join(", ") == expected
@@ -186,7 +132,9 @@ test "a message is filled with the most important groups that fit" with scenario
 }
 
 test "a message never waits to be filled, and has its closures first" with scenarios {
-  with_signs([`quick 10, "fill_to": 4`, `slow 5000, "fill_to": 4`], () => {
+  quick = FakeSign { name: "quick", delay: 10ms, settings: [`"fill_to": 4`] }
+  slow = FakeSign { name: "slow", delay: 5s, settings: [`"fill_to": 4`] }
+  with_signs([quick, slow], () => {
     _ = play_while_busy(["a hold", "b closed"])
     expect later_messages("quick") == ["a hold", "b closed"]
     expect Received.of("slow")[1..] == ["2 b closed; a hold"]
@@ -194,7 +142,7 @@ test "a message never waits to be filled, and has its closures first" with scena
 }
 
 test "a bad line with no closure is reported and skipped" with scenarios {
-  with_signs(["base 10"], () => {
+  with_signs([FakeSign { name: "base", delay: 10ms }], () => {
     result = run_command("run signs.json", input: "a open 5\n\na hold; b shut\nb closed\na wait 1")
     expect result.exit_code == 1 and Received.of("base").join(" ").contains("b closed")
     expect not Received.of("base").join(" ").contains("hold")
@@ -204,7 +152,7 @@ test "a bad line with no closure is reported and skipped" with scenarios {
 }
 
 test "a line with a mistake still gives its closures" with scenarios {
-  with_signs(["slow 5000"], () => {
+  with_signs([FakeSign { name: "slow", delay: 5s }], () => {
     process = start_busy_relay()
     say(process, ["a closed; b wait -1; c wait 7", "b closed; b open", "c closed now"])
     expect run_command("status").stdout.starts_with("feed: 4 lines (3 ignored)")
@@ -220,14 +168,14 @@ test "a line with a mistake still gives its closures" with scenarios {
 
 test "a line that's cut short or isn't UTF-8 still gives its closures" with scenarios {
   rest: List<u8> = each(copy "b wai".bytes, [0xff, '\n'], [])
-  with_signs(["base 10"], () => {
+  with_signs([FakeSign { name: "base", delay: 10ms }], () => {
     result = run_command("run signs.json", input: concat(["a open 5\na closed; ", rest]))
     expect result.exit_code == 1 and Received.of("base").join(" ").ends_with("a closed")
   })
 }
 
 test "a lift whose name comes with a byte-order mark can be closed in mid-line" with scenarios {
-  with_signs(["base 10"], () => {
+  with_signs([FakeSign { name: "base", delay: 10ms }], () => {
     process = start_relay()
     say(process, ["\u{feff}a open 5", "b open; \u{feff}a closed"])
     expect Received.of("base") == ["1 a open 5", "2 a closed; b open"]
@@ -235,7 +183,7 @@ test "a lift whose name comes with a byte-order mark can be closed in mid-line" 
 }
 
 test "a line of over 1 MiB is skipped to its end, and one of 1 MiB is read" with scenarios {
-  with_signs(["base 10"], () => {
+  with_signs([FakeSign { name: "base", delay: 10ms }], () => {
     longest = "a closed".pad_end((1 << 20) - 1)
     too_long = "b closed;".pad_end((1 << 20) - 8) + "c closed"
     result = run_command("run signs.json", input: "{too_long}\n{longest}\nd shut\n")
@@ -246,7 +194,7 @@ test "a line of over 1 MiB is skipped to its end, and one of 1 MiB is read" with
 }
 
 test "an empty feed, a missing config and the help" with scenarios {
-  with_signs(["base 10"], () => {
+  with_signs([FakeSign { name: "base", delay: 10ms }], () => {
     expect run_command("run signs.json") == CommandResult {}
     expect run_command("run missing.json").exit_code == 2
     expect run_command("--help").stdout.contains("usage")
@@ -255,12 +203,14 @@ test "an empty feed, a missing config and the help" with scenarios {
 
 test "a driver that fails is replaced, and its sign loses no closure" with scenarios {
   (fault, logged) = each(
-    ("crashes", "the driver quit with exit code 1"),
-    ("hangs", "the driver didn't answer within 30s"),
-    ("babbles", "the driver unexpectedly said oops"),
+    (Fault.quits_at_message(2), "the driver quit with exit code 1"),
+    (Fault.hangs_at_message(2), "the driver didn't answer within 30s"),
+    (Fault.babbles_at_message(2), "the driver unexpectedly said oops"),
   )
 
-  with_signs(["faulty 1200 {fault}", "sound 10"], () => {
+  faulty = FakeSign { name: "faulty", delay: 1200ms, faults: [fault] }
+  sound = FakeSign { name: "sound", delay: 10ms }
+  with_signs([faulty, sound], () => {
     process = start_relay()
     say(process, ["a open 1; b open 2; c hold", "a closed", "a open 3"])
     expect Received.of("sound").size == 3
@@ -276,7 +226,13 @@ test "a driver that fails is replaced, and its sign loses no closure" with scena
 }
 
 test "a driver that has worked is replaced within half a second, every time" with scenarios {
-  with_signs(["flaky 10 once"], () => {
+  flaky = FakeSign {
+    name: "flaky",
+    delay: 10ms,
+    faults: [:each_driver_quits_at_its_second_message],
+  }
+
+  with_signs([flaky], () => {
     process = start_relay()
     say(process, ["a open 0"])
     for minutes in 1..=12 {
@@ -288,7 +244,9 @@ test "a driver that has worked is replaced within half a second, every time" wit
 }
 
 test "a broken driver is tried for as long as the feed lasts, and then given up on" with scenarios {
-  with_signs(["dark 10 broken", "sound 10"], () => {
+  dark = FakeSign { name: "dark", faults: [:cannot_start] }
+  sound = FakeSign { name: "sound", delay: 10ms }
+  with_signs([dark, sound], () => {
     process = start_relay()
     say(process, ["a closed"])
     wait(5m)
@@ -302,7 +260,9 @@ test "a broken driver is tried for as long as the feed lasts, and then given up 
 }
 
 test "a signal stops busy and idle drivers, and isn't logged as their failure" with scenarios {
-  with_signs(["busy 20000", "idle 10"], () => {
+  busy = FakeSign { name: "busy", delay: 20s }
+  idle = FakeSign { name: "idle", delay: 10ms }
+  with_signs([busy, idle], () => {
     process = start_relay()
     say(process, ["a closed"])
     process.signal(:term)
@@ -321,7 +281,7 @@ fn status_of(sign: Str) -> Text {
 }
 
 test "the status follows a sign through a restart" with scenarios {
-  with_signs(["hill 5000 crashes"], () => {
+  with_signs([FakeSign { name: "hill", delay: 5s, faults: [:quits_at_message(2)] }], () => {
     process = start_relay()
     say(process, ["a open 1; b open 2"])
     wait(6s)
@@ -338,7 +298,9 @@ test "the status follows a sign through a restart" with scenarios {
 }
 
 test "operators can ask at once, while the feed and the drivers are busy" with scenarios {
-  with_signs(["quick 10", "slow 900"], () => {
+  quick = FakeSign { name: "quick", delay: 10ms }
+  slow = FakeSign { name: "slow", delay: 900ms }
+  with_signs([quick, slow], () => {
     process = start_relay()
     (_, results) = simulate(
       only: [],
@@ -359,7 +321,7 @@ test "operators can ask at once, while the feed and the drivers are busy" with s
 }
 
 test "there's no status without a running copy, and no second copy beside one" with scenarios {
-  with_signs(["base 10"], () => {
+  with_signs([FakeSign { name: "base", delay: 10ms }], () => {
     expect run_command("status").exit_code == 1
     first = start_relay()
     expect run_command("run signs.json", input: "a open\n").exit_code == 2
@@ -383,7 +345,7 @@ type Event = start(Socket) | kill(Socket) | stop(Socket) | delete(Socket) | repl
 test "a copy starts just when no other has its socket, whatever becomes of the files" (
   events: List<Event>,
 ) with scenarios {
-  with_signs(["p 0"], () => {
+  with_signs([FakeSign { name: "p" }], () => {
     var running = Map<Text, HostProcess>()
     for number, event in events {
       match event {
@@ -422,7 +384,9 @@ fn rows_of(sign: Str) -> List<Text> {
 }
 
 test "a sign with a list isn't held back by the other lifts, or judged by them" with scenarios {
-  with_signs([`p 5000, "lifts": ["a", "b"]`, "q 5000"], () => {
+  p = FakeSign { name: "p", delay: 5s, settings: [`"lifts": ["a", "b"]`] }
+  q = FakeSign { name: "q", delay: 5s }
+  with_signs([p, q], () => {
     process = start_relay()
     say(process, [five_lifts, "c closed", "a wait 6; c open", "d closed; b wait 7"])
     expect rows_of("p") == ["p a unknown open 6", "p b unknown open 7"]
@@ -437,7 +401,14 @@ test "a sign with a list isn't held back by the other lifts, or judged by them" 
 }
 
 test "a lift that isn't on a sign's list ties nothing together, and is never sent" with scenarios {
-  with_signs([`p 5000 tires, "lifts": ["a", "b"]`], () => {
+  p = FakeSign {
+    name: "p",
+    delay: 5s,
+    faults: [:quits_after_message(3, 2m)],
+    settings: [`"lifts": ["a", "b"]`],
+  }
+
+  with_signs([p], () => {
     process = play_while_busy(["a wait 6; c wait 6", "b wait 7; c wait 7"])
     say(process, ["c closed"])
     expect status_of("p") == "p up to date - 0 0"
@@ -450,7 +421,7 @@ test "a lift that isn't on a sign's list ties nothing together, and is never sen
 }
 
 test "a mistake about another lift still spoils the line" with scenarios {
-  with_signs([`p 5000, "lifts": ["a", "b"]`], () => {
+  with_signs([FakeSign { name: "p", delay: 5s, settings: [`"lifts": ["a", "b"]`] }], () => {
     _ = play_while_busy(["a wait 6; b closed; c shut"])
     expect later_messages("p") == ["b closed"]
   })
@@ -458,7 +429,7 @@ test "a mistake about another lift still spoils the line" with scenarios {
 
 test "a sign is incomplete until each lift on its list has a state" with scenarios {
   is_reported_at_last = each(false, true)
-  with_signs([`p 10, "lifts": ["a", "x"]`], () => {
+  with_signs([FakeSign { name: "p", delay: 10ms, settings: [`"lifts": ["a", "x"]`] }], () => {
     process = start_relay()
     say(process, ["a open 5", "X closed", "X open", "x wait 3"])
     expect Received.of("p") == ["1 a open 5"]
@@ -477,9 +448,12 @@ test "a sign is incomplete until each lift on its list has a state" with scenari
 }
 
 test "a lift is logged when it first gets a state, and only if no sign has it" with scenarios {
-  (other, logged) = each((`q 10, "lifts": ["b"]`, "d e"), ("q 10", ""))
+  (q, logged) = each(
+    (FakeSign { name: "q", delay: 10ms, settings: [`"lifts": ["b"]`] }, "d e"),
+    (FakeSign { name: "q", delay: 10ms }, ""),
+  )
 
-  with_signs([`p 10, "lifts": ["a"]`, other], () => {
+  with_signs([FakeSign { name: "p", delay: 10ms, settings: [`"lifts": ["a"]`] }, q], () => {
     input = "a open; b open; c wait 1; d hold\nd open\ne closed; f open; g shut\ne open\n"
     log = run_command("run signs.json", input: input).stderr.lines()
     expect log.filter_map(line => line.strip_prefix("feed: no sign lists the lift ")).join(" ")
@@ -501,14 +475,14 @@ test "a bad setting is refused before any driver starts" with scenarios {
     (`"repaint_seconds": null`, "repaint_seconds is null"),
   )
 
-  with_signs(["sound 10", "p 10, {setting}"], () => {
+  sound = FakeSign { name: "sound", delay: 10ms }
+  p = FakeSign { name: "p", delay: 10ms, settings: [setting] }
+  with_signs([sound, p], () => {
     result = run_command("run signs.json", input: "a open\n")
     expect result.exit_code == 2 and result.stderr.contains(reason)
     expect Received.of("sound").is_empty() and Received.of("p").is_empty()
   })
 }
-
-const repainted = `"repaint_seconds": 2`
 
 // Feeds the first line at once, and returns a second after the drivers have acknowledged it.
 fn start_with_line(line: Str) -> HostProcess {
@@ -528,7 +502,9 @@ fn expect_after(pause: Duration, sign: Str, message: Str) {
 }
 
 test "a sign is repainted though nothing changes, if it asks for that" with scenarios {
-  with_signs(["p 0, {repainted}", "q 0"], () => {
+  p = FakeSign { name: "p", settings: [`"repaint_seconds": 2`] }
+  q = FakeSign { name: "q" }
+  with_signs([p, q], () => {
     _ = start_with_line("a open 5; b hold; c closed")
     expect Received.of("p") == ["1 c closed; a open 5; b hold"]
     expect_after(1s, "p", "2 c closed; a open 5; b hold")
@@ -539,7 +515,7 @@ test "a sign is repainted though nothing changes, if it asks for that" with scen
 }
 
 test "other messages don't put off a repaint" with scenarios {
-  with_signs(["p 0, {repainted}"], () => {
+  with_signs([FakeSign { name: "p", settings: [`"repaint_seconds": 2`] }], () => {
     say(start_with_line("a open 5; b open 5"), ["a wait 6"])
     expect Received.of("p")[1..] == ["2 a open 6"]
     expect_after(500ms, "p", "3 a open 6; b open 5")
@@ -547,7 +523,13 @@ test "other messages don't put off a repaint" with scenarios {
 }
 
 test "an overdue repaint goes once, and carries the waiting changes" with scenarios {
-  with_signs(["p 0 stalls 6, {repainted}"], () => {
+  p = FakeSign {
+    name: "p",
+    faults: [:stalls_at_message(2, 6s)],
+    settings: [`"repaint_seconds": 2`],
+  }
+
+  with_signs([p], () => {
     process = start_with_line("a open 5; b open 5; c open 5; d open 5")
     say(process, ["a wait 6", "b wait 7", "c hold"])
     expect_after(4500ms, "p", "3 a open 6; b open 7; c hold; d open 5")
@@ -557,7 +539,8 @@ test "an overdue repaint goes once, and carries the waiting changes" with scenar
 }
 
 test "a repaint has just the listed lifts that have a state" with scenarios {
-  with_signs([`p 0, "lifts": ["a", "x"], ` + repainted], () => {
+  p = FakeSign { name: "p", settings: [`"lifts": ["a", "x"]`, `"repaint_seconds": 2`] }
+  with_signs([p], () => {
     _ = start_with_line("a open 5; b open 5")
     expect_after(1s, "p", "2 a open 5")
     expect status_of("p") == "p incomplete - 0 0"
@@ -565,7 +548,13 @@ test "a repaint has just the listed lifts that have a state" with scenarios {
 }
 
 test "a repaint finds a driver that has hung, and the next one begins afresh" with scenarios {
-  with_signs([`p 0 hangs, "timeout_seconds": 3, ` + repainted], () => {
+  p = FakeSign {
+    name: "p",
+    faults: [:hangs_at_message(2)],
+    settings: [`"timeout_seconds": 3`, `"repaint_seconds": 2`],
+  }
+
+  with_signs([p], () => {
     process = start_with_line("a open 5")
     expect status_of("p") == "p up to date - 0 0"
     wait(2s)
@@ -582,7 +571,13 @@ test "a repaint finds a driver that has hung, and the next one begins afresh" wi
 }
 
 test "no repaint is sent after the feed has ended" with scenarios {
-  with_signs(["p 0 stalls 3, {repainted}"], () => {
+  p = FakeSign {
+    name: "p",
+    faults: [:stalls_at_message(2, 3s)],
+    settings: [`"repaint_seconds": 2`],
+  }
+
+  with_signs([p], () => {
     process = start_with_line("a open 5; b open 5")
     say(process, ["a wait 6", "b wait 7"])
     process.close_input()
@@ -591,7 +586,7 @@ test "no repaint is sent after the feed has ended" with scenarios {
 }
 
 test "a repaint's time counts from acknowledgments, and may be a fraction" with scenarios {
-  with_signs([`p 700, "repaint_seconds": 0.5`], () => {
+  with_signs([FakeSign { name: "p", delay: 700ms, settings: [`"repaint_seconds": 0.5`] }], () => {
     process = start_relay()
     wait(1m)
     expect Received.of("p").is_empty()
@@ -607,7 +602,13 @@ test "a due repaint carries a closure, but follows one that's over" with scenari
     ("a open 9; b wait 7", "a closed, a open 9; b open 7; c open 6"),
   )
 
-  with_signs(["p 0 stalls 3, {repainted}"], () => {
+  p = FakeSign {
+    name: "p",
+    faults: [:stalls_at_message(2, 3s)],
+    settings: [`"repaint_seconds": 2`],
+  }
+
+  with_signs([p], () => {
     say(start_with_line("a open 5; b open 5; c open 5"), ["c wait 6", "a closed", line])
     wait(3s)
     expect later_messages("p")[1..].join(", ") == expected
@@ -615,7 +616,13 @@ test "a due repaint carries a closure, but follows one that's over" with scenari
 }
 
 test "a closure reaches a driver that's too slow for the whole picture" with scenarios {
-  with_signs([`p 300 plods, "timeout_seconds": 1, ` + repainted], () => {
+  p = FakeSign {
+    name: "p",
+    faults: [:takes_for_each_lift(300ms)],
+    settings: [`"timeout_seconds": 1`, `"repaint_seconds": 2`],
+  }
+
+  with_signs([p], () => {
     process = start_relay()
     say(process, five_lifts.split_text("; ").list())
     expect becomes_true(10s, () => process.stderr().contains("didn't answer within 1s"))
@@ -631,7 +638,7 @@ test "a closure reaches a driver that's too slow for the whole picture" with sce
 }
 
 test "a closure reaches a driver that refuses another lift, and the pauses grow" with scenarios {
-  with_signs(["p 0 refuses Gondola"], () => {
+  with_signs([FakeSign { name: "p", faults: [:refuses_lift("Gondola")] }], () => {
     process = start_relay()
     say(process, ["ridge open 5", "Gondola open 6"])
     wait(1500ms)
@@ -643,7 +650,12 @@ test "a closure reaches a driver that refuses another lift, and the pauses grow"
 }
 
 test "closures go alone from a failed picture until one is acknowledged" with scenarios {
-  with_signs(["p 0 balks tires"], () => {
+  p = FakeSign {
+    name: "p",
+    faults: [:is_ready_after(1s), :quits_at_message(1), :quits_after_message(4, 2m)],
+  }
+
+  with_signs([p], () => {
     process = start_command("run signs.json")
     process.type_text("a open 5; b open 5; c closed\n")
     wait(1500ms)
@@ -669,7 +681,9 @@ test "stopping the program names the closures that each sign is owed" with scena
     ("c wait 9", ""),
   )
 
-  with_signs(["p 0 hangs", "q 0"], () => {
+  p = FakeSign { name: "p", faults: [:hangs_at_message(2)] }
+  q = FakeSign { name: "q" }
+  with_signs([p, q], () => {
     process = start_busy_relay()
     say(process, lines.lines())
     expect status_of("q") == "q up to date - 0 0"
@@ -679,7 +693,7 @@ test "stopping the program names the closures that each sign is owed" with scena
 }
 
 test "giving up on a sign names the closures that it's owed" with scenarios {
-  with_signs(["p 0 refuses ridge"], () => {
+  with_signs([FakeSign { name: "p", faults: [:refuses_lift("ridge")] }], () => {
     result = run_command("run signs.json", input: "ridge closed; meadow open 5\n")
     expect result.exit_code == 1
     expect result.stderr.lines().last_items(2) == [
@@ -710,7 +724,13 @@ test "however the program ends, each closure was acknowledged or is logged once"
     if said is :closed { copy name.name } else { none }
   }))
 
-  signs = ["quick 0", "hung 0 hangs", `listed 0 hangs, "lifts": ["a", "b"]`, "dark 0 broken"]
+  signs = [
+    FakeSign { name: "quick" },
+    FakeSign { name: "hung", faults: [:hangs_at_message(2)] },
+    FakeSign { name: "listed", faults: [:hangs_at_message(2)], settings: [`"lifts": ["a", "b"]`] },
+    FakeSign { name: "dark", faults: [:cannot_start] },
+  ]
+
   with_signs(signs, () => {
     process = start_busy_relay()
     say(process, [reports.map(((name, said)) => "{name.name} {said.name}\n").join("")])
@@ -730,7 +750,7 @@ test "however the program ends, each closure was acknowledged or is logged once"
 }
 
 test "a signal doesn't finish the feed's last line" with scenarios {
-  with_signs(["p 0"], () => {
+  with_signs([FakeSign { name: "p" }], () => {
     process = start_busy_relay()
     process.type_text("a closed; b op")
     wait(1s)
