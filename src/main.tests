@@ -20,9 +20,11 @@ fn with_signs(signs: [FakeSign], scene: fn()) {
   )
 }
 
-// Starts the program, and waits for its drivers.
-fn start_relay() -> HostProcess {
+// Starts the program, and gives its drivers a second to get ready. The feed has any early line from
+// the start, so that's in their first picture.
+fn start_relay(early_line: Str? = none) -> HostProcess {
   process = start_command("run signs.json")
+  if early_line is some(line) { process.type_text("{line}\n") }
   wait(1s)
   process
 }
@@ -50,14 +52,7 @@ test "a quick sign gets everything, while a slow one gets what matters" with sce
   })
 }
 
-// Gives a sign a first message that keeps it busy while the rest of the feed arrives.
-fn start_busy_relay() -> HostProcess {
-  process = start_relay()
-  say(process, ["a open 5; b open 5; c open 5"])
-  process
-}
-
-// The messages after that one, with the lifts in alphabetical order.
+// The messages after the sign's first, with the lifts in alphabetical order.
 fn later_messages(sign: Str) -> List<Text> {
   Received.of(sign)[1..]
     .map(line => (line.cut(' ').1 else "").split_text("; ").list().sorted().join("; "))
@@ -76,30 +71,23 @@ test "closures go ahead of a reopening, and the rest of its group follows" with 
   )
 
   with_signs([FakeSign { name: "slow", delay: 5s }], () => {
-    process = start_busy_relay()
-    say(process, [lines])
+    process = start_relay()
+    say(process, [three_lifts, lines])
     process.close_input()
     expect process.wait_for_exit(1m) == 0
     expect later_messages("slow").join(", ") == expected
   })
 }
 
+const three_lifts = "a open 5; b open 5; c open 5"
 const five_lifts = "a open 5; b open 5; c open 5; d open 5; e open 5"
-
-// Feeds the lines while each sign is busy with its first message, and lets the signs catch up.
-fn play_while_busy(lines: [Str]) -> HostProcess {
-  process = start_relay()
-  say(process, [five_lifts])
-  say(process, lines)
-  wait(1m)
-  process
-}
 
 test "waits that are far off go before the others" with scenarios {
   with_signs([FakeSign { name: "slow", delay: 5s }], () => {
-    _ = play_while_busy([
-      "a wait 9", "b wait 8", "c wait 0", "d wait 30", "b wait 11", "e hold", "e open",
-    ])
+    process = start_relay()
+    say(process, [five_lifts, "a wait 9", "b wait 8", "c wait 0", "d wait 30", "b wait 11"])
+    say(process, ["e hold", "e open"])
+    wait(1m)
     expect later_messages("slow") == ["b open 11", "c open 0", "d open 30", "e open", "a open 9"]
   })
 }
@@ -125,7 +113,8 @@ test "a message is filled with the most important groups that fit" with scenario
   )
 
   with_signs([FakeSign { name: "slow", delay: 5s, settings: ["\"fill_to\": {fill_to}"] }], () => {
-    _ = play_while_busy([lines])
+    say(start_relay(), [five_lifts, lines])
+    wait(1m)
     expect Received.of("slow")[0] == "1 {five_lifts}"
     expect later_messages("slow").join(", ") == expected
   })
@@ -135,7 +124,8 @@ test "a message never waits to be filled, and has its closures first" with scena
   quick = FakeSign { name: "quick", delay: 10ms, settings: [`"fill_to": 4`] }
   slow = FakeSign { name: "slow", delay: 5s, settings: [`"fill_to": 4`] }
   with_signs([quick, slow], () => {
-    _ = play_while_busy(["a hold", "b closed"])
+    say(start_relay(), [five_lifts, "a hold", "b closed"])
+    wait(1m)
     expect later_messages("quick") == ["a hold", "b closed"]
     expect Received.of("slow")[1..] == ["2 b closed; a hold"]
   })
@@ -153,8 +143,8 @@ test "a bad line with no closure is reported and skipped" with scenarios {
 
 test "a line with a mistake still gives its closures" with scenarios {
   with_signs([FakeSign { name: "slow", delay: 5s }], () => {
-    process = start_busy_relay()
-    say(process, ["a closed; b wait -1; c wait 7", "b closed; b open", "c closed now"])
+    process = start_relay()
+    say(process, [three_lifts, "a closed; b wait -1; c wait 7", "b closed; b open", "c closed now"])
     expect run_command("status").stdout.starts_with("feed: 4 lines (3 ignored)")
     process.close_input()
     expect process.wait_for_exit(1m) == 1 and later_messages("slow") == ["a closed; b closed"]
@@ -409,7 +399,9 @@ test "a lift that isn't on a sign's list ties nothing together, and is never sen
   }
 
   with_signs([p], () => {
-    process = play_while_busy(["a wait 6; c wait 6", "b wait 7; c wait 7"])
+    process = start_relay()
+    say(process, [five_lifts, "a wait 6; c wait 6", "b wait 7; c wait 7"])
+    wait(1m)
     say(process, ["c closed"])
     expect status_of("p") == "p up to date - 0 0"
     expect Received.of("p") == ["1 a open 5; b open 5", "2 a open 6", "3 b open 7"]
@@ -422,7 +414,8 @@ test "a lift that isn't on a sign's list ties nothing together, and is never sen
 
 test "a mistake about another lift still spoils the line" with scenarios {
   with_signs([FakeSign { name: "p", delay: 5s, settings: [`"lifts": ["a", "b"]`] }], () => {
-    _ = play_while_busy(["a wait 6; b closed; c shut"])
+    say(start_relay(), [five_lifts, "a wait 6; b closed; c shut"])
+    wait(1m)
     expect later_messages("p") == ["b closed"]
   })
 }
@@ -484,14 +477,6 @@ test "a bad setting is refused before any driver starts" with scenarios {
   })
 }
 
-// Feeds the first line at once, and returns a second after the drivers have acknowledged it.
-fn start_with_line(line: Str) -> HostProcess {
-  process = start_command("run signs.json")
-  process.type_text("{line}\n")
-  wait(1s)
-  process
-}
-
 // Expects the sign's next message after this long, give or take a tenth of a second.
 fn expect_after(pause: Duration, sign: Str, message: Str) {
   earlier = Received.of(sign)
@@ -505,7 +490,7 @@ test "a sign is repainted though nothing changes, if it asks for that" with scen
   p = FakeSign { name: "p", settings: [`"repaint_seconds": 2`] }
   q = FakeSign { name: "q" }
   with_signs([p, q], () => {
-    _ = start_with_line("a open 5; b hold; c closed")
+    _ = start_relay(early_line: "a open 5; b hold; c closed")
     expect Received.of("p") == ["1 c closed; a open 5; b hold"]
     expect_after(1s, "p", "2 c closed; a open 5; b hold")
     expect_after(1900ms, "p", "3 c closed; a open 5; b hold")
@@ -516,7 +501,7 @@ test "a sign is repainted though nothing changes, if it asks for that" with scen
 
 test "other messages don't put off a repaint" with scenarios {
   with_signs([FakeSign { name: "p", settings: [`"repaint_seconds": 2`] }], () => {
-    say(start_with_line("a open 5; b open 5"), ["a wait 6"])
+    say(start_relay(early_line: "a open 5; b open 5"), ["a wait 6"])
     expect Received.of("p")[1..] == ["2 a open 6"]
     expect_after(500ms, "p", "3 a open 6; b open 5")
   })
@@ -530,7 +515,7 @@ test "an overdue repaint goes once, and carries the waiting changes" with scenar
   }
 
   with_signs([p], () => {
-    process = start_with_line("a open 5; b open 5; c open 5; d open 5")
+    process = start_relay(early_line: "a open 5; b open 5; c open 5; d open 5")
     say(process, ["a wait 6", "b wait 7", "c hold"])
     expect_after(4500ms, "p", "3 a open 6; b open 7; c hold; d open 5")
     expect status_of("p") == "p up to date - 0 0"
@@ -541,7 +526,7 @@ test "an overdue repaint goes once, and carries the waiting changes" with scenar
 test "a repaint has just the listed lifts that have a state" with scenarios {
   p = FakeSign { name: "p", settings: [`"lifts": ["a", "x"]`, `"repaint_seconds": 2`] }
   with_signs([p], () => {
-    _ = start_with_line("a open 5; b open 5")
+    _ = start_relay(early_line: "a open 5; b open 5")
     expect_after(1s, "p", "2 a open 5")
     expect status_of("p") == "p incomplete - 0 0"
   })
@@ -555,7 +540,7 @@ test "a repaint finds a driver that has hung, and the next one begins afresh" wi
   }
 
   with_signs([p], () => {
-    process = start_with_line("a open 5")
+    process = start_relay(early_line: "a open 5")
     expect status_of("p") == "p up to date - 0 0"
     wait(2s)
     expect run_command("status").stdout.words().list().join(" ").ends_with("p behind 1.0s 0 0")
@@ -578,7 +563,7 @@ test "no repaint is sent after the feed has ended" with scenarios {
   }
 
   with_signs([p], () => {
-    process = start_with_line("a open 5; b open 5")
+    process = start_relay(early_line: "a open 5; b open 5")
     say(process, ["a wait 6", "b wait 7"])
     process.close_input()
     expect process.wait_for_exit(1m) == 0 and later_messages("p") == ["a open 6", "b open 7"]
@@ -609,7 +594,7 @@ test "a due repaint carries a closure, but follows one that's over" with scenari
   }
 
   with_signs([p], () => {
-    say(start_with_line("a open 5; b open 5; c open 5"), ["c wait 6", "a closed", line])
+    say(start_relay(early_line: "a open 5; b open 5; c open 5"), ["c wait 6", "a closed", line])
     wait(3s)
     expect later_messages("p")[1..].join(", ") == expected
   })
@@ -656,9 +641,8 @@ test "closures go alone from a failed picture until one is acknowledged" with sc
   }
 
   with_signs([p], () => {
-    process = start_command("run signs.json")
-    process.type_text("a open 5; b open 5; c closed\n")
-    wait(1500ms)
+    process = start_relay(early_line: "a open 5; b open 5; c closed")
+    wait(500ms)
     expect Received.of("p") == ["1 c closed; a open 5; b open 5"]
 
     say(process, ["a closed; b wait 9"])
@@ -684,7 +668,8 @@ test "stopping the program names the closures that each sign is owed" with scena
   p = FakeSign { name: "p", faults: [:hangs_at_message(2)] }
   q = FakeSign { name: "q" }
   with_signs([p, q], () => {
-    process = start_busy_relay()
+    process = start_relay()
+    say(process, [three_lifts])
     say(process, lines.lines())
     expect status_of("q") == "q up to date - 0 0"
     process.signal(signal)
@@ -732,8 +717,8 @@ test "however the program ends, each closure was acknowledged or is logged once"
   ]
 
   with_signs(signs, () => {
-    process = start_busy_relay()
-    say(process, [reports.map(((name, said)) => "{name.name} {said.name}\n").join("")])
+    process = start_relay()
+    say(process, [three_lifts, reports.map(((name, said)) => "{name.name} {said.name}\n").join("")])
     if is_feed_ended {
       process.close_input()
       expect becomes_true(25s, () => process.stderr().contains("sign dark: giving up"))
@@ -751,7 +736,8 @@ test "however the program ends, each closure was acknowledged or is logged once"
 
 test "a signal doesn't finish the feed's last line" with scenarios {
   with_signs([FakeSign { name: "p" }], () => {
-    process = start_busy_relay()
+    process = start_relay()
+    say(process, [three_lifts])
     process.type_text("a closed; b op")
     wait(1s)
     process.signal(:term)
