@@ -1,4 +1,4 @@
-// These tests run the real main on a simulated machine, with a fake driver in place of sh.
+// What the tests in scenes/ share. They run the real main on a simulated machine.
 import io
 import tasks
 import unix
@@ -9,7 +9,12 @@ import ./fake_signs { Acknowledged, FakeSign, Fault, Journal, Received }
 
 with Received = Journal {}, Acknowledged = Journal {}
 
-fn with_signs(signs: [FakeSign], scene: fn()) {
+// First lines, which keep a slow sign busy while the rest of the feed arrives.
+pub const three_lifts = "a open 5; b open 5; c open 5"
+pub const five_lifts = "a open 5; b open 5; c open 5; d open 5; e open 5"
+
+// Runs the scene on a machine that has the program, and these signs in signs.json.
+pub fn with_signs(signs: [FakeSign], scene: fn()) {
   files: [(Str, [u8])] = [("signs.json", fake_signs.config_for(signs))]
   scenarios.run(
     main,
@@ -22,7 +27,7 @@ fn with_signs(signs: [FakeSign], scene: fn()) {
 
 // Starts the program, and gives its drivers a second to get ready. The feed has any early line from
 // the start, so that's in their first picture.
-fn start_relay(early_line: Str? = none) -> HostProcess {
+pub fn start_relay(early_line: Str? = none) -> HostProcess {
   process = start_command("run signs.json")
   if early_line is some(line) { process.type_text("{line}\n") }
   wait(1s)
@@ -30,157 +35,33 @@ fn start_relay(early_line: Str? = none) -> HostProcess {
 }
 
 // Writes the lines half a second apart.
-fn say(process: HostProcess, lines: [Str]) {
+pub fn say(process: HostProcess, lines: [Str]) {
   for line in lines {
     process.type_text("{line}\n")
     wait(500ms)
   }
 }
 
-test "a quick sign gets everything, while a slow one gets what matters" with scenarios {
-  quick = FakeSign { name: "quick", delay: 10ms }
-  slow = FakeSign { name: "slow", delay: 5s }
-  with_signs([quick, slow], () => {
-    process = start_relay()
-    say(process, ["a open 1; b open", "a wait 2", "b closed", "a wait 3", "b open 4"])
-    expect Received.of("quick")
-      == ["1 a open 1; b open", "2 a open 2", "3 b closed", "4 a open 3", "5 b open 4"]
-
-    process.close_input()
-    expect process.wait_for_exit(1m) == 0 and process.stderr() == ""
-    expect Received.of("slow") == ["1 a open 1; b open", "2 b closed", "3 b open 4", "4 a open 3"]
-  })
-}
-
 // The messages after the sign's first, with the lifts in alphabetical order.
-fn later_messages(sign: Str) -> List<Text> {
+pub fn later_messages(sign: Str) -> List<Text> {
   Received.of(sign)[1..]
     .map(line => (line.cut(' ').1 else "").split_text("; ").list().sorted().join("; "))
 }
 
-test "closures go ahead of a reopening, and the rest of its group follows" with scenarios {
-  (lines, expected) = each(
-    ("a closed; b wait 9\na open; b closed", "a closed; b closed, a open; b closed"),
-    (
-      "a closed\na open; b closed\nb open; c closed",
-      "a closed; b closed; c closed, a open; b open; c closed",
-    ),
-    ("a closed\na open; b closed; c wait 20", "a closed; b closed, a open; b closed; c open 20"),
-    ("a closed; c wait 9\na open; c wait 20", "a closed, a open; c open 20"),
-    ("a closed; c wait 9\na open", "a closed; c open 9, a open"),
-  )
-
-  with_signs([FakeSign { name: "slow", delay: 5s }], () => {
-    process = start_relay()
-    say(process, [three_lifts, lines])
-    process.close_input()
-    expect process.wait_for_exit(1m) == 0
-    expect later_messages("slow").join(", ") == expected
-  })
+// The status's line for a sign, with single spaces and no time.
+pub fn status_of(sign: Str) -> Text {
+  result = run_command("status")
+  expect result.exit_code == 0
+  line =
+    result.stdout.lines().first_where(line => line.starts_with("{sign} ")) else panic("no line")
+  line.words().filter(word => not word.contains(".")).join(" ")
 }
 
-const three_lifts = "a open 5; b open 5; c open 5"
-const five_lifts = "a open 5; b open 5; c open 5; d open 5; e open 5"
-
-test "waits that are far off go before the others" with scenarios {
-  with_signs([FakeSign { name: "slow", delay: 5s }], () => {
-    process = start_relay()
-    say(process, [five_lifts, "a wait 9", "b wait 8", "c wait 0", "d wait 30", "b wait 11"])
-    say(process, ["e hold", "e open"])
-    wait(1m)
-    expect later_messages("slow") == ["b open 11", "c open 0", "d open 30", "e open", "a open 9"]
-  })
-}
-
-test "a message is filled with the most important groups that fit" with scenarios {
-  (fill_to, lines, expected) = each(
-    (
-      3,
-      "a wait 6\nb wait 7\nc hold\nd wait 20\ne closed",
-      "c hold; d open 20; e closed, a open 6; b open 7",
-    ),
-    (
-      2,
-      "a hold\nb wait 20; c wait 6\nd wait 7\ne wait 8",
-      "a hold; d open 7, b open 20; c open 6, e open 8",
-    ),
-    (2, "d hold\na closed\nb closed\nc closed", "a closed; b closed; c closed, d hold"),
-    (
-      5,
-      "a closed\na open; b wait 20\nc wait 6\nd hold\nd open 5",
-      "a closed; c open 6, a open; b open 20",
-    ),
-  )
-
-  with_signs([FakeSign { name: "slow", delay: 5s, settings: ["\"fill_to\": {fill_to}"] }], () => {
-    say(start_relay(), [five_lifts, lines])
-    wait(1m)
-    expect Received.of("slow")[0] == "1 {five_lifts}"
-    expect later_messages("slow").join(", ") == expected
-  })
-}
-
-test "a message never waits to be filled, and has its closures first" with scenarios {
-  quick = FakeSign { name: "quick", delay: 10ms, settings: [`"fill_to": 4`] }
-  slow = FakeSign { name: "slow", delay: 5s, settings: [`"fill_to": 4`] }
-  with_signs([quick, slow], () => {
-    say(start_relay(), [five_lifts, "a hold", "b closed"])
-    wait(1m)
-    expect later_messages("quick") == ["a hold", "b closed"]
-    expect Received.of("slow")[1..] == ["2 b closed; a hold"]
-  })
-}
-
-test "a bad line with no closure is reported and skipped" with scenarios {
-  with_signs([FakeSign { name: "base", delay: 10ms }], () => {
-    result = run_command("run signs.json", input: "a open 5\n\na hold; b shut\nb closed\na wait 1")
-    expect result.exit_code == 1 and Received.of("base").join(" ").contains("b closed")
-    expect not Received.of("base").join(" ").contains("hold")
-    expect result.stderr.contains("line 3 was ignored: expected a lift")
-    expect result.stderr.contains("line 5 was ignored: the feed ended in the middle of it")
-  })
-}
-
-test "a line with a mistake still gives its closures" with scenarios {
-  with_signs([FakeSign { name: "slow", delay: 5s }], () => {
-    process = start_relay()
-    say(process, [three_lifts, "a closed; b wait -1; c wait 7", "b closed; b open", "c closed now"])
-    expect run_command("status").stdout.starts_with("feed: 4 lines (3 ignored)")
-    process.close_input()
-    expect process.wait_for_exit(1m) == 1 and later_messages("slow") == ["a closed; b closed"]
-    expect process.stderr().lines() == [
-      "feed: line 2 was ignored: a waiting time isn't a whole number of minutes. 1 closure was taken from it",
-      "feed: line 3 was ignored: it names a lift twice. 1 closure was taken from it",
-      "feed: line 4 was ignored: expected a lift and then open, open MINUTES, wait MINUTES, hold or closed",
-    ]
-  })
-}
-
-test "a line that's cut short or isn't UTF-8 still gives its closures" with scenarios {
-  rest: List<u8> = each(copy "b wai".bytes, [0xff, '\n'], [])
-  with_signs([FakeSign { name: "base", delay: 10ms }], () => {
-    result = run_command("run signs.json", input: concat(["a open 5\na closed; ", rest]))
-    expect result.exit_code == 1 and Received.of("base").join(" ").ends_with("a closed")
-  })
-}
-
-test "a lift whose name comes with a byte-order mark can be closed in mid-line" with scenarios {
-  with_signs([FakeSign { name: "base", delay: 10ms }], () => {
-    process = start_relay()
-    say(process, ["\u{feff}a open 5", "b open; \u{feff}a closed"])
-    expect Received.of("base") == ["1 a open 5", "2 a closed; b open"]
-  })
-}
-
-test "a line of over 1 MiB is skipped to its end, and one of 1 MiB is read" with scenarios {
-  with_signs([FakeSign { name: "base", delay: 10ms }], () => {
-    longest = "a closed".pad_end((1 << 20) - 1)
-    too_long = "b closed;".pad_end((1 << 20) - 8) + "c closed"
-    result = run_command("run signs.json", input: "{too_long}\n{longest}\nd shut\n")
-    expect result.exit_code == 1 and Received.of("base") == ["1 a closed"]
-    expect result.stderr.contains("line 1 was ignored: it's longer than 1 MiB")
-    expect result.stderr.contains("line 3 was ignored: expected a lift")
-  })
+// The status's rows about the sign's lifts, with single spaces.
+pub fn rows_of(sign: Str) -> List<Text> {
+  report = run_command("status").stdout
+  details = report.cut_text("SHOULD SHOW\n").1 else return []
+  details.lines().filter(row => row.starts_with("{sign} ")).map(row => row.words().list().join(" "))
 }
 
 test "an empty feed, a missing config and the help" with scenarios {
@@ -259,15 +140,6 @@ test "a signal stops busy and idle drivers, and isn't logged as their failure" w
     expect process.wait_for_exit(3s) == 143
     expect process.stderr() == "sign busy: unacknowledged closures: a\n"
   })
-}
-
-// The status's line for a sign, with single spaces and no time.
-fn status_of(sign: Str) -> Text {
-  result = run_command("status")
-  expect result.exit_code == 0
-  line =
-    result.stdout.lines().first_where(line => line.starts_with("{sign} ")) else panic("no line")
-  line.words().filter(word => not word.contains(".")).join(" ")
 }
 
 test "the status follows a sign through a restart" with scenarios {
@@ -364,13 +236,6 @@ test "a copy starts just when no other has its socket, whatever becomes of the f
       }
     }
   })
-}
-
-// The status's rows about the sign's lifts, with single spaces.
-fn rows_of(sign: Str) -> List<Text> {
-  report = run_command("status").stdout
-  details = report.cut_text("SHOULD SHOW\n").1 else return []
-  details.lines().filter(row => row.starts_with("{sign} ")).map(row => row.words().list().join(" "))
 }
 
 test "a sign with a list isn't held back by the other lifts, or judged by them" with scenarios {
