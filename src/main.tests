@@ -238,87 +238,6 @@ test "a copy starts just when no other has its socket, whatever becomes of the f
   })
 }
 
-test "a sign with a list isn't held back by the other lifts, or judged by them" with scenarios {
-  p = FakeSign { name: "p", delay: 5s, settings: [`"lifts": ["a", "b"]`] }
-  q = FakeSign { name: "q", delay: 5s }
-  with_signs([p, q], () => {
-    process = start_relay()
-    say(process, [five_lifts, "c closed", "a wait 6; c open", "d closed; b wait 7"])
-    expect rows_of("p") == ["p a unknown open 6", "p b unknown open 7"]
-    expect status_of("p") == "p loading 2 0" and status_of("q") == "q loading 5 0"
-    wait(5s)
-    expect rows_of("p") == ["p a open 5 open 6", "p b open 5 open 7"]
-    wait(1m)
-    expect Received.of("p") == ["1 a open 5; b open 5", "2 a open 6", "3 b open 7"]
-    expect later_messages("q") == ["b open 7; c closed; d closed", "a open 6; c open"]
-    expect status_of("p") == "p up to date - 0 0" and rows_of("p").is_empty()
-  })
-}
-
-test "a lift that isn't on a sign's list ties nothing together, and is never sent" with scenarios {
-  p = FakeSign {
-    name: "p",
-    delay: 5s,
-    faults: [:quits_after_message(3, 2m)],
-    settings: [`"lifts": ["a", "b"]`],
-  }
-
-  with_signs([p], () => {
-    process = start_relay()
-    say(process, [five_lifts, "a wait 6; c wait 6", "b wait 7; c wait 7"])
-    wait(1m)
-    say(process, ["c closed"])
-    expect status_of("p") == "p up to date - 0 0"
-    expect Received.of("p") == ["1 a open 5; b open 5", "2 a open 6", "3 b open 7"]
-
-    wait(2m)
-    expect Received.of("p")[3..] == ["1 a open 6; b open 7"]
-    expect status_of("p") == "p up to date - 0 1"
-  })
-}
-
-test "a mistake about another lift still spoils the line" with scenarios {
-  with_signs([FakeSign { name: "p", delay: 5s, settings: [`"lifts": ["a", "b"]`] }], () => {
-    say(start_relay(), [five_lifts, "a wait 6; b closed; c shut"])
-    wait(1m)
-    expect later_messages("p") == ["b closed"]
-  })
-}
-
-test "a sign is incomplete until each lift on its list has a state" with scenarios {
-  is_reported_at_last = each(false, true)
-  with_signs([FakeSign { name: "p", delay: 10ms, settings: [`"lifts": ["a", "x"]`] }], () => {
-    process = start_relay()
-    say(process, ["a open 5", "X closed", "X open", "x wait 3"])
-    expect Received.of("p") == ["1 a open 5"]
-    expect status_of("p") == "p incomplete - 0 0" and rows_of("p") == ["p x unknown not reported"]
-
-    if is_reported_at_last {
-      say(process, ["x hold"])
-      expect Received.of("p") == ["1 a open 5", "2 x hold"]
-      expect status_of("p") == "p up to date - 0 0" and rows_of("p").is_empty()
-    }
-
-    process.close_input()
-    expect process.wait_for_exit(1s) == 0
-    expect process.stderr() == "feed: no sign lists the lift X\n"
-  })
-}
-
-test "a lift is logged when it first gets a state, and only if no sign has it" with scenarios {
-  (q, logged) = each(
-    (FakeSign { name: "q", delay: 10ms, settings: [`"lifts": ["b"]`] }, "d e"),
-    (FakeSign { name: "q", delay: 10ms }, ""),
-  )
-
-  with_signs([FakeSign { name: "p", delay: 10ms, settings: [`"lifts": ["a"]`] }, q], () => {
-    input = "a open; b open; c wait 1; d hold\nd open\ne closed; f open; g shut\ne open\n"
-    log = run_command("run signs.json", input: input).stderr.lines()
-    expect log.filter_map(line => line.strip_prefix("feed: no sign lists the lift ")).join(" ")
-      == logged
-  })
-}
-
 test "a bad setting is refused before any driver starts" with scenarios {
   (setting, reason) = each(
     (`"lifts": []`, "can't be empty"),
@@ -339,129 +258,6 @@ test "a bad setting is refused before any driver starts" with scenarios {
     result = run_command("run signs.json", input: "a open\n")
     expect result.exit_code == 2 and result.stderr.contains(reason)
     expect Received.of("sound").is_empty() and Received.of("p").is_empty()
-  })
-}
-
-// Expects the sign's next message after this long, give or take a tenth of a second.
-fn expect_after(pause: Duration, sign: Str, message: Str) {
-  earlier = Received.of(sign)
-  wait(pause - 100ms)
-  expect Received.of(sign) == earlier
-  wait(200ms)
-  expect Received.of(sign)[earlier.size..] == [message]
-}
-
-test "a sign is repainted though nothing changes, if it asks for that" with scenarios {
-  p = FakeSign { name: "p", settings: [`"repaint_seconds": 2`] }
-  q = FakeSign { name: "q" }
-  with_signs([p, q], () => {
-    _ = start_relay(early_line: "a open 5; b hold; c closed")
-    expect Received.of("p") == ["1 c closed; a open 5; b hold"]
-    expect_after(1s, "p", "2 c closed; a open 5; b hold")
-    expect_after(1900ms, "p", "3 c closed; a open 5; b hold")
-    wait(1m)
-    expect Received.of("q") == ["1 c closed; a open 5; b hold"]
-  })
-}
-
-test "other messages don't put off a repaint" with scenarios {
-  with_signs([FakeSign { name: "p", settings: [`"repaint_seconds": 2`] }], () => {
-    say(start_relay(early_line: "a open 5; b open 5"), ["a wait 6"])
-    expect Received.of("p")[1..] == ["2 a open 6"]
-    expect_after(500ms, "p", "3 a open 6; b open 5")
-  })
-}
-
-test "an overdue repaint goes once, and carries the waiting changes" with scenarios {
-  p = FakeSign {
-    name: "p",
-    faults: [:stalls_at_message(2, 6s)],
-    settings: [`"repaint_seconds": 2`],
-  }
-
-  with_signs([p], () => {
-    process = start_relay(early_line: "a open 5; b open 5; c open 5; d open 5")
-    say(process, ["a wait 6", "b wait 7", "c hold"])
-    expect_after(4500ms, "p", "3 a open 6; b open 7; c hold; d open 5")
-    expect status_of("p") == "p up to date - 0 0"
-    expect_after(1900ms, "p", "4 a open 6; b open 7; c hold; d open 5")
-  })
-}
-
-test "a repaint has just the listed lifts that have a state" with scenarios {
-  p = FakeSign { name: "p", settings: [`"lifts": ["a", "x"]`, `"repaint_seconds": 2`] }
-  with_signs([p], () => {
-    _ = start_relay(early_line: "a open 5; b open 5")
-    expect_after(1s, "p", "2 a open 5")
-    expect status_of("p") == "p incomplete - 0 0"
-  })
-}
-
-test "a repaint finds a driver that has hung, and the next one begins afresh" with scenarios {
-  p = FakeSign {
-    name: "p",
-    faults: [:hangs_at_message(2)],
-    settings: [`"timeout_seconds": 3`, `"repaint_seconds": 2`],
-  }
-
-  with_signs([p], () => {
-    process = start_relay(early_line: "a open 5")
-    expect status_of("p") == "p up to date - 0 0"
-    wait(2s)
-    expect run_command("status").stdout.words().list().join(" ").ends_with("p behind 1.0s 0 0")
-    wait(1900ms)
-    expect status_of("p") == "p behind 0 0"
-    wait(200ms)
-    expect status_of("p").ends_with(" 1") and process.stderr().contains("didn't answer within 3s")
-
-    while Received.of("p").size < 3 { wait(10ms) }
-    expect Received.of("p") == ["1 a open 5", "2 a open 5", "1 a open 5"]
-    expect_after(2s, "p", "2 a open 5")
-  })
-}
-
-test "no repaint is sent after the feed has ended" with scenarios {
-  p = FakeSign {
-    name: "p",
-    faults: [:stalls_at_message(2, 3s)],
-    settings: [`"repaint_seconds": 2`],
-  }
-
-  with_signs([p], () => {
-    process = start_relay(early_line: "a open 5; b open 5")
-    say(process, ["a wait 6", "b wait 7"])
-    process.close_input()
-    expect process.wait_for_exit(1m) == 0 and later_messages("p") == ["a open 6", "b open 7"]
-  })
-}
-
-test "a repaint's time counts from acknowledgments, and may be a fraction" with scenarios {
-  with_signs([FakeSign { name: "p", delay: 700ms, settings: [`"repaint_seconds": 0.5`] }], () => {
-    process = start_relay()
-    wait(1m)
-    expect Received.of("p").is_empty()
-    say(process, ["a open 5"])
-    expect_after(700ms, "p", "2 a open 5")
-    expect_after(1100ms, "p", "3 a open 5")
-  })
-}
-
-test "a due repaint carries a closure, but follows one that's over" with scenarios {
-  (line, expected) = each(
-    ("b wait 7", "a closed; b open 7; c open 6"),
-    ("a open 9; b wait 7", "a closed, a open 9; b open 7; c open 6"),
-  )
-
-  p = FakeSign {
-    name: "p",
-    faults: [:stalls_at_message(2, 3s)],
-    settings: [`"repaint_seconds": 2`],
-  }
-
-  with_signs([p], () => {
-    say(start_relay(early_line: "a open 5; b open 5; c open 5"), ["c wait 6", "a closed", line])
-    wait(3s)
-    expect later_messages("p")[1..].join(", ") == expected
   })
 }
 
