@@ -14,16 +14,21 @@ pub data FakeSign {
 
 // A message's number counts all that the sign has received, so a fault that has one happens once.
 pub type Fault =
-  | cannot_start  // It exits with 127.
+  | cannot_start
   | is_ready_after(Duration)
   | takes_for_each_lift(Duration)
-  | refuses_lift(Text)     // It answers `error`.
-  | quits_at_message(Int)  // It exits with 1, and doesn't answer.
+  // A driver refuses by answering `error`.
+  | refuses_lift(Text)
+  | refuses_message(Int)
+  // It exits with 1, and doesn't answer.
+  | quits_at_message(Int)
+  | each_driver_quits_at_its_second_message
+  // It answers, and exits once it has been idle for the pause.
+  | quits_after_message(number: Int, pause: Duration)
   | hangs_at_message(Int)
   | stalls_at_message(number: Int, pause: Duration)
-  | babbles_at_message(Int)                            // It says `oops` before its answer.
-  | quits_after_message(number: Int, pause: Duration)  // It answers, and is idle for the pause.
-  | each_driver_quits_at_its_second_message
+  // It says `oops` before its answer.
+  | babbles_at_message(Int)
 
 // Messages as they were written, for each sign.
 pub data Journal { by_sign: Map<Text, List<Text>> = Map() }
@@ -71,6 +76,7 @@ fn FakeSign.answer(self, message: Str) {
     match fault {
       :takes_for_each_lift(pause) => _ = tasks.sleep(pause * message.split(';').count())
       :refuses_lift(lift) if message.contains(lift) => return io.write_stdout("error\n")
+      :refuses_message(number) if number == count => return io.write_stdout("error\n")
       :quits_at_message(number) if number == count => fail NoAnswer {}
       :hangs_at_message(number) if number == count => _ = tasks.sleep(24h)
       :stalls_at_message(number, pause) if number == count => _ = tasks.sleep(pause)

@@ -1,7 +1,7 @@
 // Drivers that fail, and what the next ones are sent.
 import server/scenarios { becomes_true, wait }
 import ../fake_signs { Acknowledged, FakeSign, Fault, Journal, Received }
-import ../main { five_lifts, later_messages, say, start_relay, status_of, with_signs }
+import ../main { five_lifts, later_messages, rows_of, say, start_relay, status_of, with_signs }
 
 with Received = Journal {}, Acknowledged = Journal {}
 
@@ -63,6 +63,16 @@ test "a broken driver is tried for as long as the feed lasts, and then given up 
   })
 }
 
+test "a driver that's never ready times out, and its sign is down" with scenarios {
+  p = FakeSign { name: "p", faults: [:is_ready_after(24h)], settings: [`"timeout_seconds": 1`] }
+  with_signs([p], () => {
+    process = start_relay(early_line: "a closed")
+    wait(100ms)
+    expect process.stderr() == "sign p: the driver didn't answer within 1s\n"
+    expect status_of("p") == "p driver down 1 1" and rows_of("p") == ["p a unknown closed"]
+  })
+}
+
 test "a closure reaches a driver that's too slow for the whole picture" with scenarios {
   p = FakeSign {
     name: "p",
@@ -116,5 +126,26 @@ test "closures go alone from a failed picture until one is acknowledged" with sc
     say(process, ["b closed; a open 3"])
     wait(3m)
     expect Received.of("p")[3..] == ["3 b closed; a open 3", "1 b closed; c closed; a open 3"]
+  })
+}
+
+test "a closure that goes alone isn't filled, and the picture after it is" with scenarios {
+  p = FakeSign {
+    name: "p",
+    faults: [:is_ready_after(1s), :refuses_message(1), :stalls_at_message(2, 2s)],
+    settings: [`"lifts": ["a", "b", "d"]`, `"fill_to": 4`],
+  }
+
+  with_signs([p], () => {
+    process = start_relay(early_line: "a open 5; b closed; c closed")
+    wait(2s)
+    expect Received.of("p") == ["1 b closed; a open 5", "1 b closed"]
+    expect Acknowledged.of("p").is_empty()
+
+    say(process, ["d hold"])
+    wait(2s)
+    expect later_messages("p") == ["b closed", "a open 5; b closed; d hold"]
+    expect Received.of("p")[2].starts_with("2 b closed; ")
+    expect status_of("p") == "p up to date - 0 1"
   })
 }

@@ -30,6 +30,21 @@ test "a line with a mistake still gives its closures" with scenarios {
   })
 }
 
+test "the closures on a bad last line are counted, and sent before the exit" with scenarios {
+  with_signs([FakeSign { name: "p", delay: 5s }], () => {
+    process = start_relay()
+    say(process, ["a closed; b closed; c shut"])
+    expect Received.of("p") == ["1 a closed; b closed"]
+    expect process.stderr().ends_with(". 2 closures were taken from it\n")
+
+    process.close_input()
+    wait(1s)
+    summary = run_command("status").stdout.lines()[0]
+    expect summary == "feed: 1 line (1 ignored), the latest 1.5s ago, ended"
+    expect process.wait_for_exit(1m) == 1 and Acknowledged.of("p") == ["1 a closed; b closed"]
+  })
+}
+
 test "a line that's cut short or isn't UTF-8 still gives its closures" with scenarios {
   rest: List<u8> = each(copy "b wai".bytes, [0xff, '\n'], [])
   with_signs([FakeSign { name: "base", delay: 10ms }], () => {

@@ -62,6 +62,23 @@ test "a repaint's time counts from acknowledgments, and may be a fraction" with 
   })
 }
 
+test "a sign is loading during a repaint that has a lift which is new to it" with scenarios {
+  p = FakeSign {
+    name: "p",
+    faults: [:stalls_at_message(2, 2s), :stalls_at_message(3, 1s)],
+    settings: [`"repaint_seconds": 1`],
+  }
+
+  with_signs([p], () => {
+    say(start_relay(), ["a open 5", "a wait 6", "b open 2"])
+    expect_after(1s, "p", "3 a open 6; b open 2")
+    expect status_of("p") == "p loading 1 0"
+    wait(1s)
+    expect status_of("p") == "p up to date - 0 0"
+    expect Received.of("p") == ["1 a open 5", "2 a open 6", "3 a open 6; b open 2"]
+  })
+}
+
 test "a repaint has just the listed lifts that have a state" with scenarios {
   p = FakeSign { name: "p", settings: [`"lifts": ["a", "x"]`, `"repaint_seconds": 2`] }
   with_signs([p], () => {

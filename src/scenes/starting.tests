@@ -47,6 +47,14 @@ test "a bad setting is refused before any driver starts" with scenarios {
   })
 }
 
+test "a socket's path that names an ordinary file is refused, and the file is kept" with scenarios {
+  with_signs([FakeSign { name: "p" }], () => {
+    config = scenarios.read_file("signs.json")
+    expect run_command("run signs.json --socket signs.json", input: "a open\n").exit_code == 2
+    expect Received.of("p").is_empty() and scenarios.read_file("signs.json") == config
+  })
+}
+
 test "there's no status without a running copy, and no second copy beside one" with scenarios {
   with_signs([FakeSign { name: "base", delay: 10ms }], () => {
     expect run_command("status").exit_code == 1
@@ -56,6 +64,19 @@ test "there's no status without a running copy, and no second copy beside one" w
 
     first.signal(:kill)
     expect run_command("run signs.json", input: "a open\n") == CommandResult {}
+  })
+}
+
+test "a copy with another config is kept out after the socket's file is deleted" with scenarios {
+  (p, q) = (FakeSign { name: "p" }, FakeSign { name: "q" })
+  with_signs([p, q], () => {
+    scenarios.write_file("signs.json", fake_signs.config_for([p]))
+    scenarios.write_file("other.json", fake_signs.config_for([q]))
+    first = start_relay()
+    io.remove("slowsigns.sock") catch e { panic("{e}") }
+    expect run_command("run other.json", input: "a open\n").exit_code == 2
+    expect Received.of("q").is_empty() and first.exit_code() is none
+    expect run_command("status").exit_code == 1
   })
 }
 

@@ -63,6 +63,26 @@ test "stopping the program names the closures that each sign is owed" with scena
   })
 }
 
+test "a new driver is owed every closed lift's closure, but only once it's ready" with scenarios {
+  is_ready = each(false, true)
+  p = FakeSign {
+    name: "p",
+    faults: [:is_ready_after(2s), :quits_after_message(1, 1s), :hangs_at_message(2)],
+  }
+
+  with_signs([p], () => {
+    process = start_relay(early_line: "a closed; b open 5")
+    wait(if is_ready { 5s } else { 3s })
+    expect Acknowledged.of("p") == ["1 a closed; b open 5"]
+    expect Received.of("p")[1..] == if is_ready { ["1 a closed; b open 5"] } else { [] }
+
+    process.signal(:term)
+    expect process.wait_for_exit(1s) == 143
+    owed = if is_ready { "sign p: unacknowledged closures: a\n" } else { "" }
+    expect process.stderr() == "sign p: the driver quit with exit code 1\n{owed}"
+  })
+}
+
 test "giving up on a sign names the closures that it's owed" with scenarios {
   with_signs([FakeSign { name: "p", faults: [:refuses_lift("ridge")] }], () => {
     result = run_command("run signs.json", input: "ridge closed; meadow open 5\n")
