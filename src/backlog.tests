@@ -1,18 +1,5 @@
 import random
-import ./helpers
-
-// The messages for a sign that shows `shown`, and was busy while these lines arrived.
-fn messages(lines: [Str], shown: Str = "", fill_to: Int = 1) -> List<Text> {
-  var backlog = Backlog.new(), sent = List<Text>(), display = helpers.display(shown)
-  for index, line in lines { backlog.add(helpers.batch(line, index + 1)) }
-  while backlog.take_next(display, fill_to) is some(batch) {
-    sent.push(helpers.words(batch))
-    for lift, update in batch { display[lift] = update.state }
-  }
-
-  expect backlog.is_empty()
-  sent
-}
+import ./helpers { display_words, messages }
 
 test "closures go first, and all at once" {
   expect messages(["a open 5", "b hold", "c closed", "d closed; e open 20"])
@@ -110,10 +97,6 @@ fn latest(changes: [Change]) -> Display {
   Map.of(changes.sorted_by(change => change.line), change => (copy change.lift, change.state))
 }
 
-fn words(states: Display) -> Text {
-  states.map((lift, state) => "{lift} {state.words()}").sorted().join("; ")
-}
-
 // The message with the closures, if there are any, and the others in no particular order.
 fn model_messages(changes: [Change]) -> (Display?, List<Display>) {
   closures = changes.filter(change => change.state is :closed)
@@ -131,22 +114,39 @@ fn model_messages(changes: [Change]) -> (Display?, List<Display>) {
   (if closures.is_empty() { none } else { latest(closures + going) }, others)
 }
 
-test "groups are split and joined only as the model says" (seed: u32) {
-  var rng = random.new(seed), lines = List<Text>(), changes = List<Change>()
-  for line in 0..1 + rng.below(9) {
-    reports = Map.of_pairs(List.filled_by(1 + rng.below(3), _ => {
-      state: State = if rng.below(3) == 0 { :closed } else { :open(line) }
-      ("lift{rng.below(7)}", state)
+// Returns a random feed's lines, and the same feed as the model's changes. Each line has a number
+// of reports from `sizes`, with states from `states_for` that line.
+fn random_feed(
+  edit rng: random.Rng,
+  max_lines: Int,
+  lift_count: Int,
+  sizes: [Int],
+  states_for: fn(Int) -> List<State>,
+) -> (List<Text>, List<Change>) {
+  var lines = List<Text>(), changes = List<Change>()
+  for line in 0..1 + rng.below(max_lines) {
+    states = states_for(line)
+    reports = Map.of_pairs(List.filled_by(sizes[rng.below(sizes.size)], _ => {
+      ("lift{rng.below(lift_count)}", states[rng.below(states.size)])
     }))
 
     lines.push(reports.map((lift, state) => "{lift} {state.words()}").join("; "))
     for lift, state in reports { changes.push(Change { line, lift, state }) }
   }
 
+  (lines, changes)
+}
+
+test "groups are split and joined only as the model says" (seed: u32) {
+  var rng = random.new(seed)
+  (lines, changes) = random_feed(edit rng, max_lines: 9, lift_count: 7, sizes: [1, 2, 3], line => {
+    [:closed, :open(line), :open(line)]
+  })
+
   var sent = messages(lines.map(line => line[..]))
   (first, others) = model_messages(changes)
-  if first is some(closing) { expect sent.remove(0) == words(closing) }
-  expect sent.sorted() == others.map(words).sorted()
+  if first is some(closing) { expect sent.remove(0) == display_words(closing) }
+  expect sent.sorted() == others.map(display_words).sorted()
 }
 
 // Holds come first, then openings, far-off waits and other waits.
@@ -187,7 +187,7 @@ fn model_filled(changes: [Change], take display: Display, fill_to: Int) -> List<
     }
 
     if message.is_empty() { return sent }
-    sent.push(words(message))
+    sent.push(display_words(message))
     for lift, state in message { display[lift] = state }
     message.clear()
   }
@@ -198,17 +198,9 @@ test "messages are ordered and filled as the model says" (seed: u32) {
   states: [State] = [:closed, :hold, :open(none), :open(0), :open(1), :open(5), :open(9), :open(10)]
   for fill_to in 1..=6 {
     display = Map.of_pairs(List.filled_by(8, n => ("lift{n}", states[rng.below(8)])))
-    var lines = List<Text>(), changes = List<Change>()
-    for line in 0..1 + rng.below(14) {
-      reports = Map.of_pairs(List.filled_by(1 + rng.below(3) / 2, _ => {
-        ("lift{rng.below(9)}", states[rng.below(8)])
-      }))
-
-      lines.push(reports.map((lift, state) => "{lift} {state.words()}").join("; "))
-      for lift, state in reports { changes.push(Change { line, lift, state }) }
-    }
-
-    expect messages(lines.map(line => line[..]), words(display), fill_to)
+    (lines, changes) =
+      random_feed(edit rng, max_lines: 14, lift_count: 9, sizes: [1, 1, 2], _ => states)
+    expect messages(lines.map(line => line[..]), display_words(display), fill_to)
       == model_filled(changes, display, fill_to)
   }
 }

@@ -55,8 +55,7 @@ test "whatever else is on a line, its closures count" (parts: List<(Name, Part)>
   }
 
   with Stdin = FakeStdin { input: line } { expect read_feed() == is_sound }
-  picture = Live.snapshot().picture
-  expect Map.of_pairs(picture.map((lift, update) => (copy lift, update.state))) == expected
+  expect helpers.states_in(Live.snapshot().picture) == expected
   expect Live.progress().lines == 1
 }
 

@@ -153,8 +153,7 @@ fn Observer.send(edit self, which: Which) {
   expect is_ready and not message.is_empty()
   @judge(@signs[which], message)
   if is_repaint {
-    states = Map.of_pairs(message.map((lift, update) => (copy lift, update.state)))
-    expect states == @truth_for(@signs[which])  // Rule 11
+    expect helpers.states_in(message) == @truth_for(@signs[which])  // Rule 11
     expect @resort.signs[which].behind_since() == (was_behind_since else now)
     expect not @resort.has_backlog(which)
   }
