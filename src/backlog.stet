@@ -33,7 +33,7 @@ pub fn Backlog.of_picture(picture: Batch, owed: Batch) -> Backlog {
   }
 
   claim every lift: Lift, line: Int, state: State {
-    if result.holds(lift, line, state) {
+    if result.has_update(lift, line, state) {
       says(picture, lift, line, state) or says(owed, lift, line, state)
     }
   }
@@ -44,7 +44,7 @@ pub fn Backlog.of_picture(picture: Batch, owed: Batch) -> Backlog {
   }
 
   claim every changes: Batch {
-    if covers_all(picture, changes) { result.holds_together(changes) }
+    if covers_all(picture, changes) { result.has_in_one_group(changes) }
   }
 
   var closures = Groups.new(), routine = Groups.new()
@@ -100,7 +100,7 @@ pub fn Backlog.unsent_closures(self) -> Batch {
   claim every lift: Lift { @owes_closure(lift) == result.has(lift) }
 
   claim every lift, update in result {
-    update.state is :closed and @holds(lift, update.line, update.state)
+    update.state is :closed and @has_update(lift, update.line, update.state)
   }
 
   @closures.updates()
@@ -110,7 +110,7 @@ pub fn Backlog.unsent_closures(self) -> Batch {
 // belongs with them.
 pub fn Backlog.add(edit self, changes: Batch) {
   proved require every lift: Lift, line: Int, state: State {
-    if @holds(lift, line, state) and changes.has(lift) { line < changes[lift].line }
+    if @has_update(lift, line, state) and changes.has(lift) { line < changes[lift].line }
   }
 
   claim @comes_from(old self, changes)
@@ -118,9 +118,9 @@ pub fn Backlog.add(edit self, changes: Batch) {
     @last_state(lift) == (changes.get(lift)?.state else (old self).last_state(lift))
   }
 
-  claim @holds_together(changes)
+  claim @has_in_one_group(changes)
   claim every earlier: Batch {
-    if (old self).holds_together(earlier) { @holds_together(earlier) }
+    if (old self).has_in_one_group(earlier) { @has_in_one_group(earlier) }
   }
 
   // A new closure is kept, and no old one is merged away.
@@ -193,7 +193,7 @@ fn Backlog.join_groups_of(edit self, changes: Batch) -> Group {
   }
 
   claim every earlier: Batch {
-    if (old self).holds_together(earlier) { @holds_together(earlier) }
+    if (old self).has_in_one_group(earlier) { @has_in_one_group(earlier) }
   }
 
   claim every lift, change in changes {
@@ -243,7 +243,7 @@ pub fn Backlog.take_next(
   }
 
   claim every changes: Batch {
-    if (old self).holds_together(changes) {
+    if (old self).has_in_one_group(changes) {
       @has_kept_together(changes, result else Map(), old self, display)
         or (closures_alone and @waits_behind_closures(changes, result else Map()))
     }
@@ -300,17 +300,17 @@ fn fill(edit message: Batch, edit routine: Groups, display: Display, fill_to: In
   if message.size >= fill_to { return }
 
   // A lift that's in the message and still waiting has a closure that must go ahead of its group.
-  held = Set.of(message.filter_map((lift, _) => routine.group_of(lift)))
-  batches.merge(edit message, routine.take_filling(display, fill_to - message.size, held))
+  deferred = Set.of(message.filter_map((lift, _) => routine.group_of(lift)))
+  batches.merge(edit message, routine.take_filling(display, fill_to - message.size, deferred))
 }
 
-// Removes and returns every closure. The rest of its group comes too, unless a reopening holds that
-// back or the closures have to go alone.
+// Removes and returns every closure. The rest of its group comes too, unless a reopening defers
+// that or the closures have to go alone.
 fn Backlog.take_closures(edit self, alone: Bool) -> Batch {
   claim @closures.is_empty(), has_split(old self, result, @routine)
   claim @routine.size() <= (old @routine).size() + (old @closures).size()
   claim every changes: Batch {
-    if (old self).holds_together(changes) {
+    if (old self).has_in_one_group(changes) {
       @has_sent_or_kept(changes, result) or (alone and @waits_behind_closures(changes, result))
     }
   }
@@ -320,18 +320,18 @@ fn Backlog.take_closures(edit self, alone: Bool) -> Batch {
   }
 
   closures = replace(edit @closures, Groups.new())
-  held = if alone { all_groups(@routine) } else { held_groups(closures, @routine) }
+  deferred = if alone { all_groups(@routine) } else { deferred_groups(closures, @routine) }
   urgent = Set.of(closures.waiting.map((_, closure) => closure.group))
   prove every _, closure in closures.waiting { urgent.has(closure.group) }
   var message = closures.updates()
-  companions = @routine.take_groups(group => urgent.has(group) and not held.has(group))
+  companions = @routine.take_groups(group => urgent.has(group) and not deferred.has(group))
   batches.merge(edit message, companions)
   spec rest = @routine
-  keep_tied(edit @routine, closures, held)
+  keep_tied(edit @routine, closures, deferred)
   prove has_split(old self, message, @routine)
   prove every lift: Lift, line: Int {
     if (old self).group_for(lift, line) is some(group) {
-      has_followed_group(self, message, lift, line, urgent.has(group), held.get(group))
+      has_followed_group(self, message, lift, line, urgent.has(group), deferred.get(group))
     }
   }
 
@@ -339,23 +339,23 @@ fn Backlog.take_closures(edit self, alone: Bool) -> Batch {
     if (old @routine).ties(a, b) and rest.has(a) { rest.ties(a, b) and @routine.ties(a, b) }
   }
 
-  proof groups_stay_whole(old self, self, message, urgent, held, alone)
+  proof groups_stay_whole(old self, self, message, urgent, deferred, alone)
   message
 }
 
-// The groups that a reopening holds back, each with one of its lifts that has reopened.
-fn held_groups(closures: Groups, routine: Groups) -> Map<Group, Lift> {
+// The groups that a reopening defers, each with one of its lifts that has reopened.
+fn deferred_groups(closures: Groups, routine: Groups) -> Map<Group, Lift> {
   claim every group, lift in result { closures.has(lift) and routine.group_of(lift) == group }
   claim every lift, _ in closures.waiting {
     if routine.group_of(lift) is some(group) { result.has(group) }
   }
 
-  var held = Map<Group, Lift>()
+  var deferred = Map<Group, Lift>()
   for lift, _ in closures.waiting {
-    if routine.group_of(lift) is some(group) { held[group] = lift }
+    if routine.group_of(lift) is some(group) { deferred[group] = lift }
   }
 
-  held
+  deferred
 }
 
 // Every group, each with one of its lifts.
@@ -370,18 +370,18 @@ fn all_groups(routine: Groups) -> Map<Group, Lift> {
 
 // A closure that goes ahead of its group leaves its lift in that group, or a later state of the
 // lift could go ahead too.
-fn keep_tied(edit routine: Groups, closures: Groups, held: Map<Group, Lift>) {
-  proved require every _, member in held { routine.has(member) }
+fn keep_tied(edit routine: Groups, closures: Groups, deferred: Map<Group, Lift>) {
+  proved require every _, member in deferred { routine.has(member) }
   claim only_repeats(routine, old routine, closures)
   claim routine.size() <= (old routine).size() + closures.size()
   claim every lift, closure in closures.waiting {
-    if held.get(closure.group) is some(member) { routine.ties(lift, member) }
+    if deferred.get(closure.group) is some(member) { routine.ties(lift, member) }
   }
 
   for lift, closure in closures.waiting {
     invariant only_repeats(routine, old routine, closures)
     invariant routine.size() + _rest.size() <= (old routine).size() + closures.size()
 
-    if held.get(closure.group) is some(member) { routine.tie(lift, closure.update, member) }
+    if deferred.get(closure.group) is some(member) { routine.tie(lift, closure.update, member) }
   }
 }

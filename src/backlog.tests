@@ -100,10 +100,11 @@ fn latest(changes: [Change]) -> Display {
 // The message with the closures, if there are any, and the others in no particular order.
 fn model_messages(changes: [Change]) -> (Display?, List<Display>) {
   closures = changes.filter(change => change.state is :closed)
-  held = tied_to(changes, changes.filter(change => is_after_closure(changes, change)), _ => false)
-  going = tied_to(changes, closures, _ => false).filter(change => not held.has(change))
+  deferred =
+    tied_to(changes, changes.filter(change => is_after_closure(changes, change)), _ => false)
+  going = tied_to(changes, closures, _ => false).filter(change => not deferred.has(change))
   rest = changes.filter(change => not going.has(change))
-  went_ahead = closures.filter(closure => held.has(closure)).map(closure => copy closure.lift)
+  went_ahead = closures.filter(closure => deferred.has(closure)).map(closure => copy closure.lift)
 
   var others = List<Display>()
   for change in rest {

@@ -185,7 +185,7 @@ pub fn Groups.take_next(edit self, display: Display) -> Batch? {
 
 // Removes and returns the groups that fit in the room, trying them in the order of `take_next`. The
 // others keep their turns.
-pub fn Groups.take_filling(edit self, display: Display, room: Int, held: Set<Group>) -> Batch {
+pub fn Groups.take_filling(edit self, display: Display, room: Int, deferred: Set<Group>) -> Batch {
   proved require room >= 0
   claim result.size <= room, @size() <= (old self).size()
   claim every lift: Lift {
@@ -193,7 +193,7 @@ pub fn Groups.take_filling(edit self, display: Display, room: Int, held: Set<Gro
       result.get(lift) == (old self).get(lift)
         and not @has(lift)
         and (old self).group_of(lift) is some(group)
-        and not held.has(group)
+        and not deferred.has(group)
     } else {
       @waiting.get(lift) == (old @waiting).get(lift)
     }
@@ -208,10 +208,10 @@ pub fn Groups.take_filling(edit self, display: Display, room: Int, held: Set<Gro
   var chosen = Set<Group>(), filled = 0
   for (_, group) in @differences_from(display).sorted_by(((kind, _)) => Int(kind)) {
     invariant 0 <= filled <= room and filled == groups.count(each => chosen.has(each))
-    invariant every each in chosen { not held.has(each) }
+    invariant every each in chosen { not deferred.has(each) }
 
     if filled == room { break }
-    if chosen.has(group) or held.has(group) or sizes[group] > room - filled { continue }
+    if chosen.has(group) or deferred.has(group) or sizes[group] > room - filled { continue }
     chosen.add(group)
     filled += sizes[group]
   }

@@ -78,7 +78,7 @@ pub fn Resort.hear(edit self, reports: Map<Lift, Report>, now: MonotonicTime) ->
   // Every sign hears just what the line changed of its own lifts, all together and with the line's
   // number.
   claim every id in 0..@signs.size {
-    has_heard(@signs[id], (old @signs)[id].heard, @picture, old @picture, @feed.lines)
+    has_heard_difference(@signs[id], (old @signs)[id].heard, @picture, old @picture, @feed.lines)
   }
 
   // When a lift closes, every sign that has it is owed that closure.
@@ -98,12 +98,12 @@ pub fn Resort.hear(edit self, reports: Map<Lift, Report>, now: MonotonicTime) ->
     if @picture.has(lift) or @signs.any(sign => sign.layout.has(lift)) { none } else { copy lift }
   })
 
-  paint(edit @picture, changes)
+  update_picture(edit @picture, changes)
   tell(edit @signs, changes)
   unlisted
 }
 
-fn paint(edit picture: Batch, changes: Batch) {
+fn update_picture(edit picture: Batch, changes: Batch) {
   claim every lift: Lift {
     picture.get(lift) == (changes.get(lift) else (old picture).get(lift))
   }
@@ -131,12 +131,18 @@ fn tell(edit signs: [Sign], changes: Batch) {
 spec fn has_heard_its_part(sign: Sign, changes: Batch, earlier: Sign) -> Bool {
   if every lift, _ in changes { not earlier.layout.has(lift) } { return identical(sign, earlier) }
   sign.heard.last() is some(own)
-    and sign.has_heard(own, earlier)
+    and sign.has_queued(own, earlier)
     and earlier.layout.is_part(own, changes)
 }
 
 // The sign's history has gained the difference that the two pictures have in its lifts, if any.
-spec fn has_heard(sign: Sign, earlier: [Batch], picture: Batch, before: Batch, line: Int) -> Bool {
+spec fn has_heard_difference(
+  sign: Sign,
+  earlier: [Batch],
+  picture: Batch,
+  before: Batch,
+  line: Int,
+) -> Bool {
   history: [Batch] = sign.heard
   if every lift: Lift {
     not sign.layout.has(lift) or picture.get(lift) == before.get(lift)

@@ -10,7 +10,7 @@ import ./layouts { Layout }
 import ./lifts { Lift, State }
 
 // A driver that's down holds the time since which its sign has been behind.
-type Driver = down(MonotonicTime) | ready | busy
+type DriverState = down(MonotonicTime) | ready | busy
 
 // A whole picture that the sign has yet to acknowledge. A new driver's waits in the backlog, as a
 // group with these lifts.
@@ -18,7 +18,7 @@ pub type WholePicture = waiting(List<Lift>) | in_flight
 
 pub type Sign {
   pub readonly layout: Layout,
-  driver: Driver,
+  driver: DriverState,
   // What the present driver has acknowledged.
   pub readonly display: Display = Map(),
   // The last message, until it's acknowledged. It outlasts a driver that stops before that.
@@ -68,7 +68,7 @@ pub type Sign {
   claim every message in @sent { is_from(message, @heard) }
   claim is_from(@in_flight, @heard)
   claim every lift: Lift, line: Int, state: State {
-    if @backlog.holds(lift, line, state) { any_says(@heard, lift, line, state) }
+    if @backlog.has_update(lift, line, state) { any_says(@heard, lift, line, state) }
   }
   claim every message in @sent {
     is_no_newer(message, @in_flight) and @backlog.follows(message)
@@ -76,7 +76,7 @@ pub type Sign {
   claim @backlog.follows(@in_flight)
   // A line's changes are waiting together, or have all been dealt with.
   claim @is_down() or every changes in @heard {
-    @backlog.holds_together(changes) or @has_caught_up_with(changes)
+    @backlog.has_in_one_group(changes) or @has_caught_up_with(changes)
   }
   // Only a new driver is owed a closure that the sign has been sent before.
   claim @is_down() or @is_starting() or every message in @sent { @backlog.closes_after(message) }
@@ -101,7 +101,7 @@ pub fn Sign.new(layout: Layout, now: MonotonicTime) -> Sign { Sign { layout, dri
 // Queues changes to the sign's own lifts, which belong together.
 pub fn Sign.hear(edit self, changes: Batch) {
   proved require all_precede(@heard, changes), @layout.has_all(changes)
-  claim @has_heard(changes, old self)
+  claim @has_queued(changes, old self)
 
   proof precedes_changes(@sent + [@in_flight], @heard, changes)
   @backlog.add(changes)

@@ -52,7 +52,7 @@ spec fn only_repeats(after: Groups, before: Groups, closures: Groups) -> Bool {
 }
 
 // What has become of a lift's change on this line, given whether its group had a closure, and which
-// lift held that group back.
+// lift deferred that group.
 spec fn has_followed_group(
   after: Backlog,
   message: Batch,
@@ -77,12 +77,12 @@ proof fn groups_stay_whole(
   after: Backlog,
   message: Batch,
   urgent: Set<Group>,
-  held: Map<Group, Lift>,
+  deferred: Map<Group, Lift>,
   alone: Bool,
 ) {
   require after.closures.is_empty()
   require every _, closure in before.closures.waiting { urgent.has(closure.group) }
-  require alone or every _, reopened in held {
+  require alone or every _, reopened in deferred {
     says_closed(message, reopened)
       and after.routine.get(reopened) is some(update)
       and update.state is not :closed
@@ -90,7 +90,7 @@ proof fn groups_stay_whole(
 
   require every lift: Lift, line: Int {
     if before.group_for(lift, line) is some(group) {
-      has_followed_group(after, message, lift, line, urgent.has(group), held.get(group))
+      has_followed_group(after, message, lift, line, urgent.has(group), deferred.get(group))
     }
   }
 
@@ -103,7 +103,7 @@ proof fn groups_stay_whole(
   }
 
   claim every changes: Batch {
-    if before.holds_together(changes) {
+    if before.has_in_one_group(changes) {
       after.has_sent_or_kept(changes, message)
         or (alone and after.waits_behind_closures(changes, message))
     }
@@ -118,15 +118,15 @@ proof fn groups_stay_whole(
             lift,
             change.line,
             urgent.has(group),
-            held.get(group),
+            deferred.get(group),
           )
       }
 
-      if held.has(group) {
+      if deferred.has(group) {
         prove after.waits_behind_closures(changes, message)
         prove alone or after.waits_for_reopening(changes, message)
       } else if not urgent.has(group) {
-        prove covers_none(message, changes) and after.holds_together(changes)
+        prove covers_none(message, changes) and after.has_in_one_group(changes)
       }
     }
   }
@@ -153,7 +153,7 @@ proof fn filling_keeps_groups_whole(
       prove every lift, _ in changes { after.routine.has(lift) }
       prove after.waits_for_reopening(changes, message)
     } else if covers_none(beginning, changes)
-        and unfilled.holds_together(changes)
+        and unfilled.has_in_one_group(changes)
         and changes.keys().first() is some(first) {
       prove every lift, change in changes {
         unfilled.routine.ties(lift, first)
@@ -161,7 +161,7 @@ proof fn filling_keeps_groups_whole(
       }
 
       if after.routine.has(first) {
-        prove covers_none(message, changes) and after.holds_together(changes)
+        prove covers_none(message, changes) and after.has_in_one_group(changes)
       } else {
         prove covers_all(message, changes)
       }
@@ -171,7 +171,7 @@ proof fn filling_keeps_groups_whole(
 
 proof fn changes_are_newest(backlog: Backlog, changes: Batch) {
   require every lift: Lift, line: Int, state: State {
-    if backlog.holds(lift, line, state) and changes.has(lift) { line < changes[lift].line }
+    if backlog.has_update(lift, line, state) and changes.has(lift) { line < changes[lift].line }
   }
 
   claim every lift, change in changes {
@@ -180,10 +180,10 @@ proof fn changes_are_newest(backlog: Backlog, changes: Batch) {
   }
 
   prove every lift: Lift {
-    if backlog.closures.get(lift) is some(was) { backlog.holds(lift, was.line, was.state) }
+    if backlog.closures.get(lift) is some(was) { backlog.has_update(lift, was.line, was.state) }
   }
 
   prove every lift: Lift {
-    if backlog.routine.get(lift) is some(was) { backlog.holds(lift, was.line, was.state) }
+    if backlog.routine.get(lift) is some(was) { backlog.has_update(lift, was.line, was.state) }
   }
 }

@@ -32,7 +32,7 @@ proof fn sending_splits_no_line(
 ) {
   require after.is_left_after(message, before)
   require every lift: Lift, line: Int, state: State {
-    if before.holds(lift, line, state) { any_says(heard, lift, line, state) }
+    if before.has_update(lift, line, state) { any_says(heard, lift, line, state) }
   }
 
   require every changes in heard {
@@ -42,7 +42,7 @@ proof fn sending_splits_no_line(
   }
 
   claim every changes in heard {
-    (after.holds_together(changes) and covers_none(message, changes))
+    (after.has_in_one_group(changes) and covers_none(message, changes))
       or after.waits_for_reopening(changes, message)
       or (closures_alone and after.waits_behind_closures(changes, message))
       or is_caught_up(changes, heard, after, message, display)
@@ -62,13 +62,13 @@ proof fn sending_keeps_line_whole(
 ) {
   require after.is_left_after(message, before)
   require every lift: Lift, line: Int, state: State {
-    if before.holds(lift, line, state) { any_says(heard, lift, line, state) }
+    if before.has_update(lift, line, state) { any_says(heard, lift, line, state) }
   }
 
   require after.has_kept_together(changes, message, before, display)
     or (closures_alone and after.waits_behind_closures(changes, message))
     or is_caught_up(changes, heard, before, Map(), display)
-  claim (after.holds_together(changes) and covers_none(message, changes))
+  claim (after.has_in_one_group(changes) and covers_none(message, changes))
     or after.waits_for_reopening(changes, message)
     or (closures_alone and after.waits_behind_closures(changes, message))
     or is_caught_up(changes, heard, after, message, display)

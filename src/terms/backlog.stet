@@ -2,7 +2,7 @@
 part of backlog
 
 // An update that gives this lift this state, as of this line, is waiting.
-pub spec fn Backlog.holds(self, lift: Lift, line: Int, state: State) -> Bool {
+pub spec fn Backlog.has_update(self, lift: Lift, line: Int, state: State) -> Bool {
   (@routine.get(lift) is some(update) and update.line == line and update.state == state)
     or (@closures.get(lift) is some(closure) and closure.line == line and closure.state == state)
 }
@@ -10,15 +10,15 @@ pub spec fn Backlog.holds(self, lift: Lift, line: Int, state: State) -> Bool {
 // Nothing that's waiting is older than what the batch says of its lift.
 pub spec fn Backlog.follows(self, batch: Batch) -> Bool {
   every lift: Lift, line: Int, state: State {
-    if @holds(lift, line, state) and batch.has(lift) { batch[lift].line <= line }
+    if @has_update(lift, line, state) and batch.has(lift) { batch[lift].line <= line }
   }
 }
 
 // All that's waiting was waiting in the earlier backlog, or is one of the changes.
 pub spec fn Backlog.comes_from(self, earlier: Backlog, changes: Batch) -> Bool {
   every lift: Lift, line: Int, state: State {
-    if @holds(lift, line, state) {
-      earlier.holds(lift, line, state) or says(changes, lift, line, state)
+    if @has_update(lift, line, state) {
+      earlier.has_update(lift, line, state) or says(changes, lift, line, state)
     }
   }
 }
@@ -26,10 +26,11 @@ pub spec fn Backlog.comes_from(self, earlier: Backlog, changes: Batch) -> Bool {
 // This and the message are parts of the earlier backlog, and of each lift the message has the
 // oldest.
 pub spec fn Backlog.is_left_after(self, message: Batch, earlier: Backlog) -> Bool {
-  (every lift, update in message { earlier.holds(lift, update.line, update.state) })
+  (every lift, update in message { earlier.has_update(lift, update.line, update.state) })
     and every lift: Lift, line: Int, state: State {
-      if @holds(lift, line, state) {
-        earlier.holds(lift, line, state) and (not message.has(lift) or message[lift].line <= line)
+      if @has_update(lift, line, state) {
+        earlier.has_update(lift, line, state)
+          and (not message.has(lift) or message[lift].line <= line)
       }
     }
 }
@@ -63,7 +64,7 @@ spec fn Backlog.group_for(self, lift: Lift, line: Int) -> Group? {
 }
 
 // One group has every one of the changes, or a later update of the same lift.
-pub spec fn Backlog.holds_together(self, changes: Batch) -> Bool {
+pub spec fn Backlog.has_in_one_group(self, changes: Batch) -> Bool {
   (every lift, change in changes { @group_for(lift, change.line) is not none })
     and every a: Lift, b: Lift {
       if changes.has(a) and changes.has(b) {
@@ -74,7 +75,7 @@ pub spec fn Backlog.holds_together(self, changes: Batch) -> Bool {
 
 // Of these changes the message has only closures, and they're all waiting in one group.
 pub spec fn Backlog.waits_behind_closures(self, changes: Batch, message: Batch) -> Bool {
-  @holds_together(changes) and every lift, change in changes {
+  @has_in_one_group(changes) and every lift, change in changes {
     not message.has(lift) or message[lift].line < change.line or says_closed(message, lift)
   }
 }
@@ -92,7 +93,7 @@ pub spec fn Backlog.waits_for_reopening(self, changes: Batch, message: Batch) ->
 // The changes have all gone in the message, have all stayed, or have let only closures go ahead.
 pub spec fn Backlog.has_sent_or_kept(self, changes: Batch, message: Batch) -> Bool {
   covers_all(message, changes)
-    or (covers_none(message, changes) and @holds_together(changes))
+    or (covers_none(message, changes) and @has_in_one_group(changes))
     or @waits_for_reopening(changes, message)
 }
 
@@ -112,7 +113,7 @@ pub spec fn Backlog.has_kept_together(
         and earlier.routine.get(lift) is some(update)
         and update.line >= change.line
         and display.get(lift) == update.state
-        and earlier.holds(lift, update.line, update.state)
+        and earlier.has_update(lift, update.line, update.state)
     })
 }
 

@@ -149,7 +149,7 @@ pub spec fn Sign.keeps_closures_of(self, earlier: Sign) -> Bool {
 }
 
 // The sign is the earlier one, with these changes queued.
-pub spec fn Sign.has_heard(self, changes: Batch, earlier: Sign) -> Bool {
+pub spec fn Sign.has_queued(self, changes: Batch, earlier: Sign) -> Bool {
   @driver == earlier.driver
     and @repaint_due == earlier.repaint_due
     and @has_failed_picture == earlier.has_failed_picture
