@@ -17,8 +17,9 @@ const max_failures_after_feed = 3
 pub fn keep_sign(id: SignId, sign: SignConfig, log_pipe: net.ConnId) -> Bool {
   tasks.cancel_when(
     () => run_drivers(id, sign, log_pipe),
-    // After a signal this doesn't wait for the driver to stop, as the program may be killed by
-    // then.
+    // This sleeps until it's canceled, which is either by a signal or because `run_drivers` has
+    // returned, as when it gives up. So it covers every ending. It's a task of its own so that
+    // after a signal it doesn't wait for the driver to stop, as the program may be killed by then.
     () => {
       _ = tasks.sleep(forever)
       log_owed_closures(id, sign.name)

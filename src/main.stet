@@ -58,7 +58,8 @@ fn relay_and_serve_status(signs: [SignConfig], listener: net.Conn, log_pipe: net
 fn run(config_file: Path, socket: Path) -> u8 {
   loaded = config.load(config_file) catch e { return io.report(2, "slowsigns: {e}") }
 
-  // These come before any driver starts, so that a second copy can't write to the same signs.
+  // These come before any driver starts, so that a second copy can't write to the same signs. The
+  // lock has to come second, as it's named after the real path of the file that `listen_at` makes.
   listener = net.listen_at(socket) catch e { return io.report(2, "slowsigns: {e}") }
   _lock = lock.acquire(socket) catch e { return io.report(2, "slowsigns: {e}") }
 
