@@ -228,14 +228,15 @@ fn Backlog.join_groups_of(edit self, changes: Batch) -> Group {
 }
 
 // Removes and returns the next message for a sign with this display. Returns none, and is then
-// empty, if nothing that's waiting would make a difference. With `closures_alone`, any closures
-// make a message of their own.
+// empty, if nothing that's waiting would make a difference. With `closures_alone`, the message has
+// the closures and nothing else.
 pub fn Backlog.take_next(
   edit self,
   display: Display,
   fill_to: Int = 1,
   closures_alone: Bool = false,
 ) -> Batch? {
+  proved require not closures_alone or @has_closure()
   claim @is_left_after(result else Map(), old self)
   claim every lift: Lift {
     not @owes_closure(lift)
@@ -244,12 +245,11 @@ pub fn Backlog.take_next(
 
   claim every changes: Batch {
     if (old self).has_in_one_group(changes) {
-      @has_kept_together(changes, result else Map(), old self, display)
-        or (closures_alone and @waits_behind_closures(changes, result else Map()))
+      @has_kept_together(changes, result else Map(), closures_alone, old self, display)
     }
   }
 
-  claim if closures_alone and (old self).has_closure() {
+  claim if closures_alone {
     every lift, _ in result else Map() { (old self).owes_closure(lift) }
   }
 
@@ -275,9 +275,8 @@ pub fn Backlog.take_next(
     @size() < (old self).size()
   }
 
-  is_alone = closures_alone and @has_closure()
   var message = try @take_beginning(display, closures_alone)
-  if is_alone { return message }
+  if closures_alone { return message }
   spec (beginning, unfilled) = (message, self)
   fill(edit message, edit @routine, display, fill_to)
   proof filling_keeps_groups_whole(old self, unfilled, self, beginning, message, display)
@@ -304,23 +303,21 @@ fn fill(edit message: Batch, edit routine: Groups, display: Display, fill_to: In
   batches.merge(edit message, routine.take_filling(display, fill_to - message.size, deferred))
 }
 
-// Removes and returns every closure. The rest of its group comes too, unless a reopening defers
-// that or the closures have to go alone.
-fn Backlog.take_closures(edit self, alone: Bool) -> Batch {
+// Removes and returns every closure. The rest of its group comes too, unless that's *deferred* to a
+// later message. A group with a reopening always is, and with `closures_alone` so is every other.
+fn Backlog.take_closures(edit self, closures_alone: Bool) -> Batch {
   claim @closures.is_empty(), has_split(old self, result, @routine)
   claim @routine.size() <= (old @routine).size() + (old @closures).size()
   claim every changes: Batch {
-    if (old self).has_in_one_group(changes) {
-      @has_sent_or_kept(changes, result) or (alone and @waits_behind_closures(changes, result))
-    }
+    if (old self).has_in_one_group(changes) { @has_sent_or_kept(changes, result, closures_alone) }
   }
 
-  claim if alone {
+  claim if closures_alone {
     every lift, _ in result { (old self).owes_closure(lift) }
   }
 
   closures = replace(edit @closures, Groups.new())
-  deferred = if alone { all_groups(@routine) } else { deferred_groups(closures, @routine) }
+  deferred = groups_with(if closures_alone { @routine } else { closures }, @routine)
   urgent = Set.of(closures.waiting.map((_, closure) => closure.group))
   prove every _, closure in closures.waiting { urgent.has(closure.group) }
   var message = closures.updates()
@@ -339,32 +336,22 @@ fn Backlog.take_closures(edit self, alone: Bool) -> Batch {
     if (old @routine).ties(a, b) and rest.has(a) { rest.ties(a, b) and @routine.ties(a, b) }
   }
 
-  proof groups_stay_whole(old self, self, message, urgent, deferred, alone)
+  proof groups_stay_whole(old self, self, message, urgent, deferred, closures_alone)
   message
 }
 
-// The groups that a reopening defers, each with one of its lifts that has reopened.
-fn deferred_groups(closures: Groups, routine: Groups) -> Map<Group, Lift> {
-  claim every group, lift in result { closures.has(lift) and routine.group_of(lift) == group }
-  claim every lift, _ in closures.waiting {
+// The routine groups that have a lift of `members`, each with one such lift.
+fn groups_with(members: Groups, routine: Groups) -> Map<Group, Lift> {
+  claim every group, lift in result { members.has(lift) and routine.group_of(lift) == group }
+  claim every lift, _ in members.waiting {
     if routine.group_of(lift) is some(group) { result.has(group) }
   }
 
-  var deferred = Map<Group, Lift>()
-  for lift, _ in closures.waiting {
-    if routine.group_of(lift) is some(group) { deferred[group] = lift }
+  var groups = Map<Group, Lift>()
+  for lift, _ in members.waiting {
+    if routine.group_of(lift) is some(group) { groups[group] = lift }
   }
 
-  deferred
-}
-
-// Every group, each with one of its lifts.
-fn all_groups(routine: Groups) -> Map<Group, Lift> {
-  claim every group, lift in result { routine.group_of(lift) == group }
-  claim every _, waiting in routine.waiting { result.has(waiting.group) }
-
-  var groups = Map<Group, Lift>()
-  for lift, waiting in routine.waiting { groups[waiting.group] = lift }
   groups
 }
 

@@ -111,6 +111,9 @@ pub fn Sign.hear(edit self, changes: Batch) {
 
 pub fn Sign.has_backlog(self) -> Bool { not @backlog.is_empty() }
 
+// Rule 13: true if the next message has the unsent closures, and nothing else.
+fn Sign.sends_closures_alone(self) -> Bool { @has_failed_picture and @backlog.has_closure() }
+
 // Returns the message to send now, if the driver is ready and there's anything to say.
 pub fn Sign.send(edit self) -> Batch? {
   claim if result is some(message) {
@@ -159,15 +162,17 @@ pub fn Sign.send(edit self) -> Batch? {
   }
 
   if @driver is not :ready { return none }
+  closures_alone = @sends_closures_alone()
+  prove closures_alone == @needs_closures_alone()
   @owed_in_flight = @backlog.unsent_closures()
-  next = @backlog.take_next(@display, @layout.fill_to, @has_failed_picture)
+  next = @backlog.take_next(@display, @layout.fill_to, closures_alone)
   proof sending_splits_no_line(
     @heard,
     @backlog,
     old @backlog,
     next else Map(),
     @display,
-    @has_failed_picture,
+    closures_alone,
   )
   @in_flight = try next
   if @whole_picture is some(:waiting(lifts)) and not @backlog.has_picture_of(lifts) {
@@ -179,12 +184,10 @@ pub fn Sign.send(edit self) -> Batch? {
   @in_flight
 }
 
-// A closure that's over has to be sent first, as the current picture doesn't have it. So has any
-// closure while the picture is failing.
+// A closure that's over has to be sent first, as the current picture doesn't have it. So do
+// closures that go alone.
 pub fn Sign.can_be_repainted(self) -> Bool {
-  @driver is :ready
-    and not @backlog.has_reopening()
-    and not (@has_failed_picture and @backlog.has_closure())
+  @driver is :ready and not @backlog.has_reopening() and not @sends_closures_alone()
 }
 
 // Returns the sign's whole part of the picture as its next message, in place of all that's waiting.

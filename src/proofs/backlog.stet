@@ -51,19 +51,19 @@ spec fn only_repeats(after: Groups, before: Groups, closures: Groups) -> Bool {
     }
 }
 
-// What has become of a lift's change on this line, given whether its group had a closure, and which
-// lift deferred that group.
+// What has become of a lift's change on this line, given whether its group had a closure. If the
+// group was deferred, `member` is one of its lifts.
 spec fn has_followed_group(
   after: Backlog,
   message: Batch,
   lift: Lift,
   line: Int,
   is_urgent: Bool,
-  reopened: Lift?,
+  member: Lift?,
 ) -> Bool {
   is_sent = message.has(lift) and message[lift].line >= line
   is_waiting = after.routine.get(lift) is some(update) and update.line >= line
-  if reopened is some(other) {
+  if member is some(other) {
     is_waiting and after.routine.ties(lift, other) and (not is_sent or says_closed(message, lift))
   } else if is_urgent {
     is_sent
@@ -78,11 +78,11 @@ proof fn groups_stay_whole(
   message: Batch,
   urgent: Set<Group>,
   deferred: Map<Group, Lift>,
-  alone: Bool,
+  closures_alone: Bool,
 ) {
   require after.closures.is_empty()
   require every _, closure in before.closures.waiting { urgent.has(closure.group) }
-  require alone or every _, reopened in deferred {
+  require closures_alone or every _, reopened in deferred {
     says_closed(message, reopened)
       and after.routine.get(reopened) is some(update)
       and update.state is not :closed
@@ -103,10 +103,7 @@ proof fn groups_stay_whole(
   }
 
   claim every changes: Batch {
-    if before.has_in_one_group(changes) {
-      after.has_sent_or_kept(changes, message)
-        or (alone and after.waits_behind_closures(changes, message))
-    }
+    if before.has_in_one_group(changes) { after.has_sent_or_kept(changes, message, closures_alone) }
   } by {
     if changes.keys().first() is some(first)
         and before.group_for(first, changes[first].line) is some(group) {
@@ -123,8 +120,9 @@ proof fn groups_stay_whole(
       }
 
       if deferred.has(group) {
-        prove after.waits_behind_closures(changes, message)
-        prove alone or after.waits_for_reopening(changes, message)
+        prove after.has_in_one_group(changes)
+        prove closures_alone or after.ties_to_reopening(changes, message)
+        prove after.lets_closures_ahead(changes, message, closures_alone)
       } else if not urgent.has(group) {
         prove covers_none(message, changes) and after.has_in_one_group(changes)
       }
@@ -143,15 +141,15 @@ proof fn filling_keeps_groups_whole(
   require unfilled.closures.is_empty(), after.closures.is_empty()
   require has_filled(message, after.routine, beginning, unfilled.routine)
   claim every changes: Batch {
-    if unfilled.has_kept_together(changes, beginning, before, display) {
-      after.has_kept_together(changes, message, before, display)
+    if unfilled.has_kept_together(changes, beginning, closures_alone: false, before, display) {
+      after.has_kept_together(changes, message, closures_alone: false, before, display)
     }
   } by {
     if covers_all(beginning, changes) {
       prove covers_all(message, changes)
-    } else if unfilled.waits_for_reopening(changes, beginning) {
+    } else if unfilled.lets_closures_ahead(changes, beginning, closures_alone: false) {
       prove every lift, _ in changes { after.routine.has(lift) }
-      prove after.waits_for_reopening(changes, message)
+      prove after.lets_closures_ahead(changes, message, closures_alone: false)
     } else if covers_none(beginning, changes)
         and unfilled.has_in_one_group(changes)
         and changes.keys().first() is some(first) {

@@ -36,15 +36,13 @@ proof fn sending_splits_no_line(
   }
 
   require every changes in heard {
-    after.has_kept_together(changes, message, before, display)
-      or (closures_alone and after.waits_behind_closures(changes, message))
+    after.has_kept_together(changes, message, closures_alone, before, display)
       or is_caught_up(changes, heard, before, Map(), display)
   }
 
   claim every changes in heard {
     (after.has_in_one_group(changes) and covers_none(message, changes))
-      or after.waits_for_reopening(changes, message)
-      or (closures_alone and after.waits_behind_closures(changes, message))
+      or after.lets_closures_ahead(changes, message, closures_alone)
       or is_caught_up(changes, heard, after, message, display)
   } by {
     sending_keeps_line_whole(changes, heard, after, before, message, display, closures_alone)
@@ -65,12 +63,10 @@ proof fn sending_keeps_line_whole(
     if before.has_update(lift, line, state) { any_says(heard, lift, line, state) }
   }
 
-  require after.has_kept_together(changes, message, before, display)
-    or (closures_alone and after.waits_behind_closures(changes, message))
+  require after.has_kept_together(changes, message, closures_alone, before, display)
     or is_caught_up(changes, heard, before, Map(), display)
   claim (after.has_in_one_group(changes) and covers_none(message, changes))
-    or after.waits_for_reopening(changes, message)
-    or (closures_alone and after.waits_behind_closures(changes, message))
+    or after.lets_closures_ahead(changes, message, closures_alone)
     or is_caught_up(changes, heard, after, message, display)
 
   prove is_from(message, heard)
@@ -78,8 +74,7 @@ proof fn sending_keeps_line_whole(
   if is_caught_up(changes, heard, before, Map(), display) {
     prove is_no_newer(changes, message)
     prove is_caught_up(changes, heard, after, message, display)
-  } else if not after.has_sent_or_kept(changes, message)
-      and not (closures_alone and after.waits_behind_closures(changes, message)) {
+  } else if not after.has_sent_or_kept(changes, message, closures_alone) {
     prove every lift, change in changes {
       had_state_since(heard, lift, change.line, display.get(lift))
     }

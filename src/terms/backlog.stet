@@ -73,16 +73,24 @@ pub spec fn Backlog.has_in_one_group(self, changes: Batch) -> Bool {
     }
 }
 
-// Of these changes the message has only closures, and they're all waiting in one group.
-pub spec fn Backlog.waits_behind_closures(self, changes: Batch, message: Batch) -> Bool {
-  @has_in_one_group(changes) and every lift, change in changes {
-    not message.has(lift) or message[lift].line < change.line or says_closed(message, lift)
-  }
+// The exception to rule 4. Of these changes the message has only closures, and they're all waiting
+// in one group. That's because closures go alone, or because the group has a reopening.
+pub spec fn Backlog.lets_closures_ahead(
+  self,
+  changes: Batch,
+  message: Batch,
+  closures_alone: Bool,
+) -> Bool {
+  @has_in_one_group(changes)
+    and (every lift, change in changes {
+      not message.has(lift) or message[lift].line < change.line or says_closed(message, lift)
+    })
+    and (closures_alone or @ties_to_reopening(changes, message))
 }
 
-// That group also has the reopening or hold of a lift that the message closes.
-pub spec fn Backlog.waits_for_reopening(self, changes: Batch, message: Batch) -> Bool {
-  @waits_behind_closures(changes, message) and any reopened: Lift {
+// The changes are tied to the reopening or hold of a lift that the message closes.
+spec fn Backlog.ties_to_reopening(self, changes: Batch, message: Batch) -> Bool {
+  any reopened: Lift {
     says_closed(message, reopened)
       and @routine.get(reopened) is some(update)
       and update.state is not :closed
@@ -90,11 +98,16 @@ pub spec fn Backlog.waits_for_reopening(self, changes: Batch, message: Batch) ->
   }
 }
 
-// The changes have all gone in the message, have all stayed, or have let only closures go ahead.
-pub spec fn Backlog.has_sent_or_kept(self, changes: Batch, message: Batch) -> Bool {
+// Rule 4: the changes have all gone in the message, have all stayed, or have let closures go ahead.
+pub spec fn Backlog.has_sent_or_kept(
+  self,
+  changes: Batch,
+  message: Batch,
+  closures_alone: Bool,
+) -> Bool {
   covers_all(message, changes)
     or (covers_none(message, changes) and @has_in_one_group(changes))
-    or @waits_for_reopening(changes, message)
+    or @lets_closures_ahead(changes, message, closures_alone)
 }
 
 // That's true of changes that were waiting together, or they have all been dropped because the
@@ -103,10 +116,11 @@ pub spec fn Backlog.has_kept_together(
   self,
   changes: Batch,
   message: Batch,
+  closures_alone: Bool,
   earlier: Backlog,
   display: Display,
 ) -> Bool {
-  @has_sent_or_kept(changes, message)
+  @has_sent_or_kept(changes, message, closures_alone)
     or (@closures.is_empty() and every lift, change in changes {
       not message.has(lift)
         and not @routine.has(lift)

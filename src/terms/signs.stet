@@ -34,7 +34,7 @@ pub spec fn Sign.shows_at_last(self, lift: Lift) -> State? {
 
 // Rule 10, for a message that this sign is sent next.
 pub spec fn Sign.is_filled_rightly(self, message: Batch?) -> Bool {
-  unfilled = @backlog.unfilled_message(@display, @has_failed_picture)
+  unfilled = @backlog.unfilled_message(@display, @needs_closures_alone())
   batches.is_filled_from(message, unfilled, @layout.fill_to)
 }
 
@@ -86,8 +86,7 @@ pub spec fn Sign.splits_no_line(self, message: Batch) -> Bool {
   every changes in @heard {
     covers_none(message, changes)
       or @has_caught_up_with(changes)
-      or @backlog.waits_for_reopening(changes, message)
-      or (@has_failed_picture and @backlog.waits_behind_closures(changes, message))
+      or @backlog.lets_closures_ahead(changes, message, closures_alone: @has_failed_picture)
   }
 }
 
