@@ -79,8 +79,9 @@ pub fn Backlog.is_empty(self) -> Bool { @closures.is_empty() and @routine.is_emp
 
 pub fn Backlog.has_closure(self) -> Bool { not @closures.is_empty() }
 
-// True if all of these lifts are waiting in one group, and not only to repeat closures.
-pub fn Backlog.has_picture_of(self, lifts: [Lift]) -> Bool {
+// Tells whether a new driver's picture, which had these lifts, has yet to be sent. It has for as
+// long as they're all waiting in one group, and not only to repeat closures.
+pub fn Backlog.has_unsent_picture(self, lifts: [Lift]) -> Bool {
   group = @routine.group_of(lifts.first() else return false) else return false
   lifts.all(lift => @routine.group_of(lift) == group)
     and lifts.any(lift => @routine.get(lift)?.state is not some(:closed))

@@ -129,7 +129,7 @@ fn Observer.is_first_picture(self, which: Which, message: Batch) -> Bool {
   if picture.all(lift => @truth()[lift] is :closed) { return true }
 
   // If every lift closes, it depends on the ties whether their reopenings follow as one picture.
-  picture.all(lift => message.has(lift)) and @resort.signs[which].whole_picture is some(:in_flight)
+  picture.all(lift => message.has(lift)) and @resort.signs[which].has_picture_in_flight()
 }
 
 fn Observer.send(edit self, which: Which) {

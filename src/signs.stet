@@ -9,24 +9,50 @@ import ./batches {
 import ./layouts { Layout }
 import ./lifts { Lift, State }
 
-// A driver that's down holds the time since which its sign has been behind.
-type DriverState = down(MonotonicTime) | ready | busy
+// A message that a driver has yet to answer.
+type InFlight {
+  message: Batch,
+  // The closures in it that are owed. Any others just repeat what the sign shows.
+  owed: Batch,
+  // True of a repaint, and of a new driver's picture.
+  is_whole_picture: Bool,
+}
+  claim every lift, closure in @owed {
+    closure.state is :closed and says(@message, lift, closure.line, :closed)
+  }
 
-// A whole picture that the sign has yet to acknowledge. A new driver's waits in the backlog, as a
-// group with these lifts.
-pub type WholePicture = waiting(List<Lift>) | in_flight
+type DriverState =
+  // Of a message that the last driver left unanswered, only the closures that were owed are kept.
+  | down(behind_since: MonotonicTime, owed: Batch)
+  | ready
+  | busy(InFlight)
+
+// What the sign has been sent and hasn't acknowledged.
+fn DriverState.in_flight(self) -> Batch {
+  match self {
+    :down(_, owed) => owed
+    :ready => Map()
+    :busy(unanswered) => unanswered.message
+  }
+}
+
+// Of that, the closures that are owed.
+fn DriverState.owed_in_flight(self) -> Batch {
+  match self {
+    :down(_, owed) => owed
+    :ready => Map()
+    :busy(unanswered) => unanswered.owed
+  }
+}
 
 pub type Sign {
   pub readonly layout: Layout,
   driver: DriverState,
   // What the present driver has acknowledged.
   pub readonly display: Display = Map(),
-  // The last message, until it's acknowledged. It outlasts a driver that stops before that.
-  in_flight: Batch = Map(),
-  // The closures in that message that are owed. Any others just repeat what the sign shows.
-  owed_in_flight: Batch = Map(),
   backlog: Backlog = Backlog.new(),
-  pub readonly whole_picture: WholePicture? = none,
+  // The lifts of a new driver's picture, for as long as that's waiting in the backlog.
+  unsent_picture: List<Lift>? = none,
   // True from when a driver fails with a whole picture unanswered, until one is acknowledged. The
   // picture may be more than any driver can take, so meanwhile closures go alone.
   pub readonly has_failed_picture: Bool = false,
@@ -49,31 +75,27 @@ pub type Sign {
       if @is_owed_closure(lift) { (old self).is_owed_closure(lift) }
     }
   }
-  claim if @driver is :ready { @in_flight.is_empty() }
   // Only a sign that asks for repaints has one planned, and a new driver begins with none.
   claim if @layout.repaint_after is none or @is_down() { @repaint_due is none }
   claim every method except [repaint, acknowledge, driver_stopped] {
     @repaint_due == old @repaint_due
   }
-  claim if @whole_picture is some(:in_flight) { @driver is :busy }
   claim every method except [acknowledge, driver_stopped] {
     @has_failed_picture == old @has_failed_picture
   }
-  claim every lift, closure in @owed_in_flight {
-    closure.state is :closed and says(@in_flight, lift, closure.line, :closed)
-  }
+  claim if @driver is :down(_, owed) { has_only_closures(owed) }
   // So each driver begins with a blank display.
-  claim if @driver is :down(_) { @display.is_empty() }
+  claim if @driver is :down(..) { @display.is_empty() }
   // All that it's sent, or may yet be, is a state that the feed gave on the line that it names.
   claim every message in @sent { is_from(message, @heard) }
-  claim is_from(@in_flight, @heard)
+  claim is_from(@driver.in_flight(), @heard)
   claim every lift: Lift, line: Int, state: State {
     if @backlog.has_update(lift, line, state) { any_says(@heard, lift, line, state) }
   }
   claim every message in @sent {
-    is_no_newer(message, @in_flight) and @backlog.follows(message)
+    is_no_newer(message, @driver.in_flight()) and @backlog.follows(message)
   }
-  claim @backlog.follows(@in_flight)
+  claim @backlog.follows(@driver.in_flight())
   // A line's changes are waiting together, or have all been dealt with.
   claim @is_down() or every changes in @heard {
     @backlog.has_in_one_group(changes) or @has_caught_up_with(changes)
@@ -96,16 +118,25 @@ pub table Condition | words: Str {
   up_to_date        | "up to date"
 }
 
-pub fn Sign.new(layout: Layout, now: MonotonicTime) -> Sign { Sign { layout, driver: :down(now) } }
+pub fn Sign.new(layout: Layout, now: MonotonicTime) -> Sign {
+  Sign { layout, driver: :down(now, Map()) }
+}
 
 // Queues changes to the sign's own lifts, which belong together.
 pub fn Sign.hear(edit self, changes: Batch) {
   proved require all_precede(@heard, changes), @layout.has_all(changes)
   claim @has_queued(changes, old self)
 
-  proof precedes_changes(@sent + [@in_flight], @heard, changes)
+  proof precedes_changes(@sent + [@driver.in_flight()], @heard, changes)
   @backlog.add(changes)
-  proof hearing_keeps_caught_up(@heard, @backlog, old @backlog, @in_flight, @display, changes)
+  proof hearing_keeps_caught_up(
+    @heard,
+    @backlog,
+    old @backlog,
+    @driver.in_flight(),
+    @display,
+    changes,
+  )
   @heard = proof_only(@heard + [changes])
 }
 
@@ -117,7 +148,7 @@ fn Sign.sends_closures_alone(self) -> Bool { @has_failed_picture and @backlog.ha
 // Returns the message to send now, if the driver is ready and there's anything to say.
 pub fn Sign.send(edit self) -> Batch? {
   claim if result is some(message) {
-    identical(@in_flight, message) and identical(@sent, old @sent + [message])
+    identical(@driver.in_flight(), message) and identical(@sent, old @sent + [message])
   } else {
     identical(@sent, old @sent)
   }
@@ -154,7 +185,7 @@ pub fn Sign.send(edit self) -> Batch? {
   claim every lift: Lift {
     if (old self).is_owed_closure(lift) {
       @is_owed_closure(lift)
-        and (old @driver is :down(_) | :busy
+        and (not (old self).is_ready()
           or (result is some(message)
             and says_closed(message, lift)
             and ((old self).is_starting() or has_new_closure(message, old @sent))))
@@ -164,7 +195,7 @@ pub fn Sign.send(edit self) -> Batch? {
   if @driver is not :ready { return none }
   closures_alone = @sends_closures_alone()
   prove closures_alone == @needs_closures_alone()
-  @owed_in_flight = @backlog.unsent_closures()
+  owed = @backlog.unsent_closures()
   next = @backlog.take_next(@display, @layout.fill_to, closures_alone)
   proof sending_splits_no_line(
     @heard,
@@ -174,14 +205,16 @@ pub fn Sign.send(edit self) -> Batch? {
     @display,
     closures_alone,
   )
-  @in_flight = try next
-  if @whole_picture is some(:waiting(lifts)) and not @backlog.has_picture_of(lifts) {
-    @whole_picture = :in_flight
-  }
+  message = try next
 
-  @driver = :busy
-  @sent = proof_only(@sent + [@in_flight])
-  @in_flight
+  // A new driver's picture may take more than one message, as closures can go ahead of it. So the
+  // one that counts as the picture is the first to leave none of it waiting.
+  is_whole_picture = @unsent_picture is some(lifts) and not @backlog.has_unsent_picture(lifts)
+  if is_whole_picture { @unsent_picture = none }
+
+  @driver = :busy(InFlight { message, owed, is_whole_picture })
+  @sent = proof_only(@sent + [message])
+  message
 }
 
 // A closure that's over has to be sent first, as the current picture doesn't have it. So do
@@ -195,7 +228,7 @@ pub fn Sign.repaint(edit self, picture: Batch, now: MonotonicTime) -> Batch {
   proved require @can_be_repainted(), @has_heard_all_of(picture)
   proved require every lift: Lift { @shows_at_last(lift) == @should_show(lift, picture) }
   claim @is_repainted_by(result, picture)
-  claim identical(@in_flight, result), identical(@sent, old @sent + [result])
+  claim identical(@driver.in_flight(), result), identical(@sent, old @sent + [result])
   claim every lift: Lift { @shows_at_last(lift) == (old self).shows_at_last(lift) }
   claim @splits_no_line(result)
   claim every lift: Lift {
@@ -204,31 +237,34 @@ pub fn Sign.repaint(edit self, picture: Batch, now: MonotonicTime) -> Batch {
     }
   }
 
-  @in_flight = batches.awaited_since(@layout.part_of(picture), @behind_since() else now)
-  prove is_latest_of(@in_flight, @heard)
-  prove every lift: Lift { @in_flight.get(lift)?.state == @should_show(lift, picture) }
-  owed = @backlog.unsent_closures()
-  prove every lift, closure in owed {
-    says_closed(@in_flight, lift) and closure.line <= @in_flight[lift].line
+  message = batches.awaited_since(@layout.part_of(picture), @behind_since() else now)
+  prove is_latest_of(message, @heard)
+  prove every lift: Lift { message.get(lift)?.state == @should_show(lift, picture) }
+  unsent = @backlog.unsent_closures()
+  prove every lift, closure in unsent {
+    says_closed(message, lift) and closure.line <= message[lift].line
   }
 
-  @owed_in_flight = @in_flight.filter((lift, _) => owed.has(lift))
+  owed = message.filter((lift, _) => unsent.has(lift))
   @backlog = Backlog.new()
-  proof repainting_catches_up(@heard, @backlog, @in_flight, @display)
-  @whole_picture = :in_flight
+  proof repainting_catches_up(@heard, @backlog, message, @display)
+  @unsent_picture = none
   @repaint_due = none
-  @driver = :busy
-  @sent = proof_only(@sent + [@in_flight])
-  @in_flight
+  @driver = :busy(InFlight { message, owed, is_whole_picture: true })
+  @sent = proof_only(@sent + [message])
+  message
+}
+
+// True if the driver has yet to answer a message that counts as a whole picture.
+pub fn Sign.has_picture_in_flight(self) -> Bool {
+  @driver is :busy(in_flight) and in_flight.is_whole_picture
 }
 
 pub fn Sign.acknowledge(edit self, now: MonotonicTime) {
   // A message that went to an earlier driver can't be acknowledged.
-  claim if old @driver is not :busy {
-    @driver == old @driver and @display == old @display and @in_flight == old @in_flight
-  }
+  claim if not (old self).is_busy() { identical(@driver, old @driver) and @display == old @display }
 
-  claim if old @driver is :busy {
+  claim if (old self).is_busy() {
     @driver is :ready
       and @messages_left() < (old self).messages_left()
       and every lift: Lift { @display.get(lift) == (old self).shows_next(lift) }
@@ -237,30 +273,24 @@ pub fn Sign.acknowledge(edit self, now: MonotonicTime) {
   claim every lift: Lift { @shows_at_last(lift) == (old self).shows_at_last(lift) }
 
   claim @has_timed_repaint(old self, now)
-  claim @has_failed_picture
-    == (old @has_failed_picture and old @whole_picture is not some(:in_flight))
+  claim @has_failed_picture == (old @has_failed_picture and not (old self).has_picture_in_flight())
 
-  if @driver is not :busy { return }
-  for lift, update in @in_flight { @display[lift] = update.state }
-  proof showing_keeps_caught_up(@heard, @backlog, @in_flight, old @display, @display)
-  @in_flight.clear()
-  @owed_in_flight.clear()
+  :busy(answered) = @driver else return
+  for lift, update in answered.message { @display[lift] = update.state }
+  proof showing_keeps_caught_up(@heard, @backlog, answered.message, old @display, @display)
+  if answered.is_whole_picture { @has_failed_picture = false }
   @driver = :ready
-  if @whole_picture is some(:in_flight) {
-    @whole_picture = none
-    @has_failed_picture = false
-  }
-
   if @repaint_due is none and @layout.repaint_after is some(pause) { @repaint_due = now + pause }
 }
 
 // Nobody knows what the sign shows from now on.
 pub fn Sign.driver_stopped(edit self, now: MonotonicTime) {
-  claim @driver is :down(_)
-  claim @has_failed_picture == (old @has_failed_picture or old @whole_picture is some(:in_flight))
+  claim @driver is :down(..)
+  claim @has_failed_picture == (old @has_failed_picture or (old self).has_picture_in_flight())
 
-  if @whole_picture.take() is some(:in_flight) { @has_failed_picture = true }
-  @driver = :down(@behind_since() else now)
+  if @has_picture_in_flight() { @has_failed_picture = true }
+  @driver = :down(@behind_since() else now, @driver.owed_in_flight())
+  @unsent_picture = none
   @display.clear()
   @repaint_due = none
   @failures += 1
@@ -277,14 +307,12 @@ pub fn Sign.driver_started(edit self, picture: Batch) {
     identical(self, old self)
   }
 
-  :down(since) = @driver else return
+  :down(since, _) = @driver else return
   current = batches.awaited_since(@layout.part_of(picture), since)
   prove is_latest_of(current, @heard)
   prove every changes in @heard { covers_all(current, changes) }
   @backlog = Backlog.of_picture(current, @owed_closures())
-  @whole_picture = if current.is_empty() { none } else { :waiting(current.keys()) }
-  @in_flight.clear()
-  @owed_in_flight.clear()
+  @unsent_picture = if current.is_empty() { none } else { current.keys() }
   @driver = :ready
 }
 
@@ -294,7 +322,7 @@ pub fn Sign.owed_closures(self) -> Batch {
   claim every message in @sent { is_no_newer(message, result) }
   claim every lift: Lift { @is_owed_closure(lift) == result.has(lift) }
 
-  var owed = @owed_in_flight
+  var owed = @driver.owed_in_flight()
   batches.merge(edit owed, @backlog.unsent_closures())
   owed
 }
@@ -306,15 +334,14 @@ pub fn Sign.wrong_lifts(self, picture: Batch) -> Batch {
 
 // When the oldest change that the sign is still waiting for arrived.
 pub fn Sign.behind_since(self) -> MonotonicTime? {
-  if @driver is :down(since) { return since }
-  unacknowledged = (copy @in_flight).into_list() + @backlog.updates()
-  unacknowledged
-    .filter_map(((lift, update)) => {
-      matters =
-        update.state is :closed or @in_flight.has(lift) or @display.get(lift) != update.state
-      if matters { update.since } else { none }
-    })
-    .min()
+  if @driver is :down(since, _) { return since }
+  in_flight = @driver.in_flight()
+  waiting = @backlog.updates().filter_map(((lift, update)) => {
+    matters = update.state is :closed or in_flight.has(lift) or @display.get(lift) != update.state
+    if matters { update.since } else { none }
+  })
+
+  (in_flight.map((_, update) => update.since) + waiting).min()
 }
 
 pub fn Sign.condition(self, picture: Batch) -> Condition {
@@ -330,7 +357,7 @@ pub fn Sign.condition(self, picture: Batch) -> Condition {
     (result is :up_to_date) == @layout.is_complete_in(picture)
   }
 
-  if @driver is :down(_) { return :down }
+  if @driver is :down(..) { return :down }
   if picture.any((lift, _) => @layout.has(lift) and not @display.has(lift)) { return :loading }
   is_settled = @driver is :ready and @owed_closures().is_empty()
   if not is_settled or not @wrong_lifts(picture).is_empty() { return :behind }

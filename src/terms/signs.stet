@@ -1,14 +1,14 @@
 // The words that claims about a sign use.
 part of signs
 
-pub spec fn Sign.is_down(self) -> Bool { @driver is :down(_) }
+pub spec fn Sign.is_down(self) -> Bool { @driver is :down(..) }
 
 pub spec fn Sign.is_ready(self) -> Bool { @driver is :ready }
 
 // The driver is ready for its first message.
 pub spec fn Sign.is_starting(self) -> Bool { @driver is :ready and @display.is_empty() }
 
-pub spec fn Sign.is_busy(self) -> Bool { @driver is :busy }
+pub spec fn Sign.is_busy(self) -> Bool { @driver is :busy(_) }
 
 // The lift's state in the picture, if it's one of the sign's own.
 pub spec fn Sign.should_show(self, lift: Lift, picture: Batch) -> State? {
@@ -24,7 +24,7 @@ pub spec fn Sign.has_heard_all_of(self, picture: Batch) -> Bool {
 
 // What the sign shows for the lift once it has acknowledged the message in flight.
 pub spec fn Sign.shows_next(self, lift: Lift) -> State? {
-  @in_flight.get(lift)?.state else @display.get(lift)
+  @driver.in_flight().get(lift)?.state else @display.get(lift)
 }
 
 // What it shows once it has acknowledged the backlog too.
@@ -43,7 +43,7 @@ pub spec fn Sign.is_filled_rightly(self, message: Batch?) -> Bool {
 pub spec fn Sign.is_repainted_by(self, message: Batch, picture: Batch) -> Bool {
   (every lift: Lift { message.get(lift)?.state == @should_show(lift, picture) })
     and @is_busy()
-    and @whole_picture is some(:in_flight)
+    and @has_picture_in_flight()
     and @messages_left() == 1
     and @repaint_due is none
 }
@@ -93,7 +93,7 @@ pub spec fn Sign.splits_no_line(self, message: Batch) -> Bool {
 // Once the message in flight is acknowledged, the sign shows each of these lifts in a state that it
 // had at this change or later. Nothing from before the change is still waiting.
 pub spec fn Sign.has_caught_up_with(self, changes: Batch) -> Bool {
-  is_caught_up(changes, @heard, @backlog, @in_flight, @display)
+  is_caught_up(changes, @heard, @backlog, @driver.in_flight(), @display)
 }
 
 spec fn is_caught_up(
@@ -117,12 +117,12 @@ spec fn had_state_since(history: [Batch], lift: Lift, line: Int, state: State?) 
 
 // The lift has closed, and the sign has yet to acknowledge that.
 pub spec fn Sign.is_owed_closure(self, lift: Lift) -> Bool {
-  @owed_in_flight.has(lift) or @backlog.owes_closure(lift)
+  @driver.owed_in_flight().has(lift) or @backlog.owes_closure(lift)
 }
 
 // The lift has closed, and the present or next driver has yet to be sent that.
 pub spec fn Sign.has_unsent_closure(self, lift: Lift) -> Bool {
-  if @driver is :busy { @backlog.owes_closure(lift) } else { @is_owed_closure(lift) }
+  if @driver is :busy(_) { @backlog.owes_closure(lift) } else { @is_owed_closure(lift) }
 }
 
 // What may become of the earlier sign's closures in one step.
@@ -131,7 +131,7 @@ pub spec fn Sign.keeps_closures_of(self, earlier: Sign) -> Bool {
   (every lift: Lift {
     if earlier.is_owed_closure(lift) and not @is_owed_closure(lift) {
       earlier.is_busy()
-        and says_closed(earlier.in_flight, lift)
+        and says_closed(earlier.driver.in_flight(), lift)
         and @display.get(lift) is some(:closed)
     }
   })
@@ -141,7 +141,7 @@ pub spec fn Sign.keeps_closures_of(self, earlier: Sign) -> Bool {
         if @sent.size == earlier.sent.size {
           @has_unsent_closure(lift)
         } else {
-          says_closed(@in_flight, lift)
+          says_closed(@driver.in_flight(), lift)
         }
       }
     }
@@ -149,7 +149,7 @@ pub spec fn Sign.keeps_closures_of(self, earlier: Sign) -> Bool {
 
 // The sign is the earlier one, with these changes queued.
 pub spec fn Sign.has_queued(self, changes: Batch, earlier: Sign) -> Bool {
-  @driver == earlier.driver
+  identical(@driver, earlier.driver)
     and @repaint_due == earlier.repaint_due
     and @has_failed_picture == earlier.has_failed_picture
     and identical(@layout, earlier.layout)
