@@ -245,7 +245,7 @@ pub fn Resort.send(edit self, sign: SignId, now: MonotonicTime) -> Batch? {
       and @signs[sign].repaint_due == (old @signs)[sign].repaint_due
   }
 
-  // Rule 12: there's no repaint without the setting, or after the feed has ended.
+  // Rule 11: there's no repaint without the setting, or after the feed has ended.
   claim if @signs[sign].layout.repaint_after is none or @feed.has_ended {
     result == (old @signs)[sign].ordinary_message()
   }
@@ -255,7 +255,7 @@ pub fn Resort.send(edit self, sign: SignId, now: MonotonicTime) -> Batch? {
     (old @signs)[sign].is_filled_rightly(result)
   }
 
-  // Rule 13: while the picture is failing, a message with closures that are owed has nothing else.
+  // Rule 12: while the picture is failing, a message with closures that are owed has nothing else.
   claim if result is some(message) and (old @signs)[sign].needs_closures_alone() {
     (old @signs)[sign].is_owed_all_of(message)
   }

@@ -179,7 +179,7 @@ fn Observer.judge(self, sign: Watched, message: Batch) {
 
   expect sign.untold.is_empty() or has_new_closure
   expect sign.untold.all(lift => batches.closes(message, lift))
-  if sign.needs_closures_alone() { expect Set.of(message.keys()) == sign.untold }  // Rule 13
+  if sign.needs_closures_alone() { expect Set.of(message.keys()) == sign.untold }  // Rule 12
 
   var after = sign.display
   for lift, update in message {

@@ -142,7 +142,7 @@ pub fn Sign.hear(edit self, changes: Batch) {
 
 pub fn Sign.has_backlog(self) -> Bool { not @backlog.is_empty() }
 
-// Rule 13: true if the next message has the unsent closures, and nothing else.
+// Rule 12: true if the next message has the unsent closures, and nothing else.
 fn Sign.sends_closures_alone(self) -> Bool { @has_failed_picture and @backlog.has_closure() }
 
 // Returns the message to send now, if the driver is ready and there's anything to say.

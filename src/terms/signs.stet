@@ -57,7 +57,7 @@ pub spec fn Sign.has_timed_repaint(self, earlier: Sign, now: MonotonicTime) -> B
   }
 }
 
-// Rule 13: the picture is failing, and the sign is owed a closure.
+// Rule 12: the picture is failing, and the sign is owed a closure.
 pub spec fn Sign.needs_closures_alone(self) -> Bool {
   @has_failed_picture and any lift: Lift { @is_owed_closure(lift) }
 }
