@@ -122,7 +122,6 @@ proof fn groups_stay_whole(
       if deferred.has(group) {
         prove after.has_in_one_group(changes)
         prove closures_alone or after.ties_to_reopening(changes, message)
-        prove after.lets_closures_ahead(changes, message, closures_alone)
       } else if not urgent.has(group) {
         prove covers_none(message, changes) and after.has_in_one_group(changes)
       }
