@@ -278,6 +278,7 @@ pub fn Resort.send(edit self, sign: SignId, now: MonotonicTime) -> Batch? {
     return @signs[sign].repaint(@picture, now)
   }
 
+  prove not is_repaint
   @signs[sign].send()
 }
 
